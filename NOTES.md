@@ -1,0 +1,30 @@
+# Notes
+
+## Open questions
+- **Can a fix be in several release lines?** The brief gives each fix one version, so every later
+  version counts as fixed. If a fix was backported to 2.4.9 but is missing from 3.0, note the
+  version from which it's always there, which keeps the workaround for longer than it's needed.
+- **Is there one maintainer, or several?** It's a role here, so a team can have a deputy.
+  Maintainers also invite people, and can demote or disable each other.
+- **May a developer preview an upgrade?** The brief only says that the maintainer can. A preview
+  changes nothing, and shows nothing that a developer can't see, so anyone on the team may.
+
+## Rules that always hold
+Who may see and do what:
+- Only people whom a maintainer has invited can see or change anything. They all see the whole
+  register, but only maintainers see email addresses.
+- A **developer** records and edits workarounds and bugs, notes the version that fixes a bug, lists a
+  library by name, marks a workaround as removed or put back, and previews upgrades.
+- A **maintainer** does all that too, records the versions in use, and manages libraries and people.
+
+The register:
+1. A workaround can only be marked as removed when every bug behind it is fixed in the version in
+   use. That goes by the versions at that moment, whatever the person's screen showed.
+2. Versions are compared part by part, as numbers. So 1.10 comes after 1.9, and 1.2 is 1.2.0.
+3. Only a maintainer changes a version in use, or renames or deletes a library.
+4. A removed workaround is raised again whenever one of its bugs isn't fixed in the version in use.
+5. A removed workaround's record can't be edited or deleted until it's put back.
+6. Every workaround has at least one bug behind it, and every bug is in a listed library.
+7. Only its author or a maintainer can delete a workaround's record.
+8. Nobody records or removes a workaround in someone else's name, and nobody rewrites the history.
+9. A preview changes nothing, and shows just what recording those versions would do.
