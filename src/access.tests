@@ -1,0 +1,46 @@
+import server/access_test { Customer }
+import server/scenarios { anonymous }
+import server/two_worlds
+import ./account { developer, maintainer }
+import ./main { play }
+import ./people { invited }
+
+// This fails if a developer can use what's only for maintainers, or someone who has left can use
+// anything. It finds each export by itself. The whole team shares the register.
+test "each route is kept to those who may use it" with scenarios {
+  set_time_limit(5m)
+  access_test.run(play, set_up_users, [
+    :shared("/_calls/reset/*"),
+    :shared("/_calls/libraries/*"),
+  ])
+}
+
+// The test above lets a `:shared` route send anything. This one plays a scene twice, changing only
+// a secret, and fails if any route then sends an outsider something different.
+test "only a maintainer can tell what someone's email address is" with scenarios {
+  set_time_limit(5m)
+  two_worlds.run(play, worlds => {
+    (admin, (bo, _)) = (maintainer(), invited("bo"))
+    _ = worlds.secretly_either(
+      owner: admin,
+      outsiders: [bo, anonymous()],
+      () => admin.post_call(Server.people.invite("Ann", "ann@example.com", :developer)),
+      () => admin.post_call(Server.people.invite("Ann", "amy@example.com", :developer)),
+    )
+  })
+}
+
+// This is called for each of two users, on one server. If the test can't make an export work, it
+// prints a line to add here, and a release waits for that.
+fn set_up_users(name: Str) -> Customer {
+  (user, signed_out, admin) = (developer(name), developer("old-{name}"), maintainer())
+  expect signed_out.post("/_calls/sign_out", "").status() == 204
+  (leaver, leaver_id) = invited("left-{name}", :maintainer)
+  Customer {
+    people: [user],
+    staff: [copy admin],
+    staff_only: ["/_calls/people/*"],
+    refused: [(signed_out, "/_calls/account/my_name")],
+    leavers: [(leaver, admin.new_call(Server.people.set_disabled(leaver_id, true)))],
+  }
+}

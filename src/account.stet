@@ -1,0 +1,27 @@
+// Signing in, and a user's own account.
+import server/backend { Password, Session, User }
+import ./roles
+import ./state { database, State }
+
+pub type UserName = state.UserName
+
+pub fn name_of(db: State, user_id: Str) -> Text { db.names.get(user_id) else "" }
+
+export query my_name(user: User, db: State) -> Text { name_of(db, user.id) }
+
+export query is_maintainer(user: User) -> Bool { roles.with_rank(user.role) is :maintainer }
+
+export mutation sign_in(edit session: Session, email: Text, password: Password) by anyone {
+  safe to repeat
+
+  backend.sign_in(edit session, email, password, database)
+}
+
+export mutation change_password(
+  edit session: Session,
+  user: User,
+  old_password: Password,
+  new_password: Password,
+) {
+  backend.change_password(edit session, user, old_password, new_password, database, (_, _) => {})
+}

@@ -1,0 +1,17 @@
+// The rules that every change has to follow, whichever mutation, job or sign-up made it. If one is
+// broken, nothing is saved. Each `proved require` shows that no mutation can break its rule.
+part of state
+
+pub State is saved_state.Stored {
+  keeps_members = true
+  keeps_jobs = true
+  staff_role = Role.maintainer.rank()  // The lowest rank for an export that takes `Staff`.
+
+  fn rules(before: State, after: State, edit tx: saved_state.Tx) {
+    State { names, libraries: _, last_library_id: _ } = after
+    is_maintainer = tx.role >= Role.maintainer.rank()
+
+    only_own_name = names.all_changes(before.names, (user_id, _, _) => user_id == tx.user_id)
+    tx.guard_rule("only a maintainer can set someone else's name", only_own_name or is_maintainer)
+  }
+}

@@ -1,0 +1,45 @@
+// What the server saves. The tables are private to this module, whose parts say who may read them
+// (access.stet), how they're changed (saving.stet) and what every change has to obey (rules.stet).
+part access, rules, saving
+
+import unicode
+import server/backend { User }
+import server/members
+import server/saved_state
+import server/store
+import ../share/register { Library, LibraryId, LibraryName }
+import ./roles { Role }
+
+pub type UserName = Text
+  where not it.is_blank() and it.char_count() <= 100, "Enter a name of up to 100 characters."
+
+pub data SavedLibrary { name: LibraryName }
+
+pub data LibraryIndexes { name: store.Index<Text> }
+
+pub LibraryIndexes is store.Indexes<LibraryId, SavedLibrary> {
+  fn add_keys(edit self, _id: LibraryId, library: SavedLibrary) {
+    @name.add_unique(unicode.name_key(library.name))
+  }
+}
+
+pub type State {
+  pub names: store.Table<Text, UserName> = store.Table(),  // by user id
+  libraries: store.Table<LibraryId, SavedLibrary, store.InMemory, LibraryIndexes> = store.Table(),
+
+  // An id is never given out twice, so an old link can't lead to something else.
+  last_library_id: Int = 0,
+}
+
+pub State is store.Tables
+
+pub const database = saved_state.Database<State>.new()
+
+// Users sign in with an email address that they've shown is theirs. Their session is in a cookie.
+pub const store_options: saved_state.Options = saved_state.Options {
+  members: members.Options {
+    token_transport: :cookie,
+    names: :confirmed_emails,
+    top_role: Role.maintainer.rank(),  // so that a maintainer who leaves can be removed by another
+  },
+}

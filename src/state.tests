@@ -1,0 +1,17 @@
+// These tests break each rule in rules.stet on purpose. The mutations never do, so nothing else
+// would notice if a rule were weakened or removed.
+
+// Returns whether the rules let this person make this edit. Max is the only maintainer.
+fn is_allowed(user_id: Str, make_edit: fn(edit State)) -> Bool {
+  role: Role = if user_id == "max" { :maintainer } else { :developer }
+  before = State {}
+  var after = copy before, tx = saved_state.fake_tx(user_id, Moment.epoch(), role.rank())
+  make_edit(edit after)
+  saved_state.run_rules(before, after, edit tx)
+  tx.broken_rule is none
+}
+
+test "only a maintainer can set someone else's name" {
+  expect is_allowed(each("ann", "max"), db => db.names.put("ann", "Ann"))
+  expect not is_allowed("bo", db => db.names.put("ann", "Ann"))
+}
