@@ -1,4 +1,5 @@
 // The register, as both the server and the page know it.
+import ./version { Version }
 
 pub type LibraryId = distinct Int
 
@@ -6,4 +7,8 @@ pub type LibraryId = distinct Int
 pub type LibraryName = Text
   where not it.is_blank() and it.char_count() <= 100, "Enter a name of up to 100 characters."
 
-pub data Library { key id: LibraryId, name: LibraryName }
+// `in_use` is none until a maintainer has recorded it.
+pub data Library { key id: LibraryId, name: LibraryName, in_use: Version? }
+
+// A change of version. `library` is as the maintainer saw it, with the version that it moves from.
+pub data Move { library: Library, to: Version }

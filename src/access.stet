@@ -10,8 +10,30 @@ pub fn Viewer.new(user: User) -> Viewer { Viewer { id: user.id, role: roles.with
 
 // ## Libraries
 
+pub fn Viewer.check_manages_libraries(self) {
+  claim succeeds == (@role is :maintainer)
+
+  if @role is not :maintainer {
+    fail calls.forbidden("Only a maintainer can change a library or its version.")
+  }
+}
+
+fn shown_library(id: LibraryId, saved: SavedLibrary) -> Library {
+  Library { id, name: saved.name, in_use: saved.in_use }
+}
+
 pub fn State.all_libraries(self, _viewer: Viewer) -> List<Library> {
-  @libraries.all_by(it => it.name).map(row => Library { id: row.key(), name: row.value().name })
+  @libraries.all_by(it => it.name).map(row => shown_library(row.key(), row.value()))
+}
+
+pub fn State.library(self, _viewer: Viewer, id: LibraryId) -> Library {
+  saved = @libraries.get(id) else fail calls.not_found("That library isn't in the register.")
+  shown_library(id, saved)
+}
+
+pub fn State.library_to_change(self, viewer: Viewer, id: LibraryId) -> Library {
+  viewer.check_manages_libraries()
+  @library(viewer, id)
 }
 
 pub fn State.library_named(self, _viewer: Viewer, name: Str) -> LibraryId? {

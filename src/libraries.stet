@@ -1,19 +1,61 @@
 // The outside libraries that the team's code depends on.
-import calls
+import calls { Edit, Seen }
 import unicode
 import server/backend { User }
-import ../share/register { Library, LibraryId, LibraryName }
+import ../share/register { Library, LibraryId, LibraryName, Move }
+import ../share/version { Version }
 import ./state { SavedLibrary, State, Viewer }
 
 // They're in the order of their names.
 export query list(user: User, db: State) -> List<Library> { db.all_libraries(Viewer(user)) }
 
-export mutation add(user: User, edit db: State, name: LibraryName) -> LibraryId {
-  if db.library_named(Viewer(user), name) is not none {
-    fail calls.invalid("That library is already listed.", field: "name")
-  }
+// A developer can list a library by name, so that they needn't wait for a maintainer to record a
+// bug.
+export mutation add(user: User, edit db: State, name: LibraryName, in_use: Version?) -> LibraryId {
+  viewer = Viewer(user)
+  if in_use is not none { viewer.check_manages_libraries() }
+  if db.library_named(viewer, name) is not none { fail name_is_taken() }
+  db.add_library(SavedLibrary { name: tidy(name), in_use })
+}
 
-  db.add_library(SavedLibrary { name: tidy(name) })
+export mutation rename(
+  user: User,
+  edit db: State,
+  id: LibraryId,
+  change: Edit<LibraryName>,
+) -> LibraryName {
+  viewer = Viewer(user)
+  library = db.library_to_change(viewer, id)
+  name = tidy(change.over(library.name))
+  if db.library_named(viewer, name) is some(other) and other != id { fail name_is_taken() }
+  db.put_library(Library { ..library, name })
+  name
+}
+
+export mutation delete(user: User, edit db: State, seen: Seen<Library>) {
+  library = db.library_to_change(Viewer(user), seen.value.id)
+  seen.check_unchanged(library)
+  db.delete_library(library.id)
+}
+
+// Records all of the moves, or none. A screen that's out of date can't undo a newer change unseen.
+export mutation set_versions(user: User, edit db: State, moves: List<Move>) {
+  viewer = Viewer(user)
+  viewer.check_manages_libraries()
+  for move in moves {
+    library = db.library(viewer, move.library.id)
+    if library != move.library {
+      fail calls.invalid(
+        "Someone has just changed {library.name}, so nothing was recorded. Check the preview again."
+      )
+    }
+
+    db.put_library(Library { ..library, in_use: move.to })
+  }
+}
+
+fn name_is_taken() -> calls.CallError {
+  calls.invalid("That library is already listed.", field: "name")
 }
 
 fn tidy(name: Str) -> LibraryName {

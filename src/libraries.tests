@@ -1,9 +1,27 @@
+import tasks
 import test_tabs { css }
-import server/scenarios { anonymous }
-import ./account { developer }
+import server/scenarios { TestClient, anonymous }
+import ../share/version { version }
+import ./account { developer, maintainer }
 import ./main { play }
 
 with scenarios
+
+pub fn library_named(client: TestClient, name: Str) -> Library {
+  copy (client.send(Server.libraries.list()).first_where(it => it.name == name) else never)
+}
+
+pub fn move_to(client: TestClient, name: Str, to: Str) -> Move {
+  Move { library: library_named(client, name), to: version(to) }
+}
+
+pub fn set_version(client: TestClient, name: Str, to: Str) {
+  client.send(Server.libraries.set_versions([move_to(client, name, to)]))
+}
+
+fn versions(client: TestClient) -> List<Text> {
+  client.send(Server.libraries.list()).map(it => "{it.name} {it.in_use else version("0")}")
+}
 
 test "a library is listed once, however its name is spelled" with test_tabs {
   play(() => {
@@ -21,6 +39,60 @@ test "a library is listed once, however its name is spelled" with test_tabs {
 test "a visitor can't see or add libraries" {
   play(() => {
     expect anonymous().send(Server.libraries.list()) fails e and e.kind is :signed_out
-    expect anonymous().send(Server.libraries.add("react")) fails e and e.kind is :signed_out
+    expect anonymous().send(Server.libraries.add("react", none)) fails e and e.kind is :signed_out
+  })
+}
+
+test "a developer can't set a version, or rename or delete a library" {
+  play(() => {
+    ann = developer("ann")
+    id = ann.send(Server.libraries.add("react", none))
+    expect ann.send(Server.libraries.add("vite", version("5"))) fails e and e.kind is :forbidden
+    expect set_version(ann, "react", "19") fails e and e.kind is :forbidden
+    expect ann.send(Server.libraries.rename(id, Edit.of("react", "vue"))) fails e
+      and e.kind is :forbidden
+    expect ann.send(Server.libraries.delete(Seen.of(library_named(ann, "react")))) fails e
+      and e.message == "Only a maintainer can change a library or its version."
+  })
+}
+
+test "a maintainer renames a library, but not to another's name, and deletes it" {
+  play(() => {
+    max = maintainer()
+    id = max.send(Server.libraries.add("raect", version("18.2")))
+    _ = max.send(Server.libraries.add("vite", version("5.1")))
+    expect max.send(Server.libraries.rename(id, Edit.of("raect", "Vite"))) fails e
+      and e.field == "name"
+    _ = max.send(Server.libraries.rename(id, Edit.of("raect", "react")))
+    _ = max.send(Server.libraries.rename(id, Edit.of("react", "React")))
+    expect versions(max) == ["React 18.2", "vite 5.1"]
+    max.send(Server.libraries.delete(Seen.of(library_named(max, "React"))))
+    expect versions(max) == ["vite 5.1"]
+  })
+}
+
+test "if one library has changed since the maintainer looked, none of their moves is recorded" {
+  play(() => {
+    max = maintainer()
+    for name in ["react", "vite"] { _ = max.send(Server.libraries.add(name, version("1"))) }
+    moves: List<Move> = [move_to(max, "react", "2"), move_to(max, "vite", "2")]
+    set_version(max, "vite", "3")
+    expect max.send(Server.libraries.set_versions(moves)) fails e
+      and e.message.starts_with("Someone has just changed vite")
+    expect versions(max) == ["react 1", "vite 3"]
+  })
+}
+
+test "of several moves from the same version at once, one is recorded" {
+  play(() => {
+    simulate(only: [], () => {
+      max = maintainer()
+      _ = max.send(Server.libraries.add("react", version("1")))
+      moves = ["2", "3", "4"].map(to => move_to(max, "react", to))
+      replies = tasks.map_index(3, i => max.post_call(Server.libraries.set_versions([moves[i]])))
+      expect replies.count(reply => reply.status() == 200) == 1
+      winner = replies.find_where(reply => reply.status() == 200) else never
+      expect library_named(max, "react").in_use == moves[winner].to
+    })
   })
 }

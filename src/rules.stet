@@ -8,10 +8,20 @@ pub State is saved_state.Stored {
   staff_role = Role.maintainer.rank()  // The lowest rank for an export that takes `Staff`.
 
   fn rules(before: State, after: State, edit tx: saved_state.Tx) {
-    State { names, libraries: _, last_library_id: _ } = after
+    State { names, libraries, last_library_id: _ } = after
     is_maintainer = tx.role >= Role.maintainer.rank()
 
     only_own_name = names.all_changes(before.names, (user_id, _, _) => user_id == tx.user_id)
     tx.guard_rule("only a maintainer can set someone else's name", only_own_name or is_maintainer)
+
+    only_lists_names = libraries.all_changes(before.libraries, (_, old_row, new_row) => {
+      old_row is none and new_row?.in_use is none
+    })
+
+    kept_versions = tx.keeps_rule(
+      "only a maintainer can set a version, or rename or delete a library",
+      is_maintainer or only_lists_names,
+    )
+    proved require kept_versions
   }
 }

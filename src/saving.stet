@@ -7,3 +7,9 @@ pub fn State.add_library(edit self, take library: SavedLibrary) -> LibraryId {
   @libraries.insert(id, library)
   id
 }
+
+pub fn State.put_library(edit self, library: Library) {
+  @libraries.put(library.id, SavedLibrary { name: library.name, in_use: library.in_use })
+}
+
+pub fn State.delete_library(edit self, id: LibraryId) { @libraries.remove(id) }

@@ -2,18 +2,20 @@
 // (access.stet), how they're changed (saving.stet) and what every change has to obey (rules.stet).
 part access, rules, saving
 
+import calls
 import unicode
 import server/backend { User }
 import server/members
 import server/saved_state
 import server/store
 import ../share/register { Library, LibraryId, LibraryName }
+import ../share/version { Version }
 import ./roles { Role }
 
 pub type UserName = Text
   where not it.is_blank() and it.char_count() <= 100, "Enter a name of up to 100 characters."
 
-pub data SavedLibrary { name: LibraryName }
+pub data SavedLibrary { name: LibraryName, in_use: Version? }
 
 pub data LibraryIndexes { name: store.Index<Text> }
 

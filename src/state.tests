@@ -1,10 +1,24 @@
 // These tests break each rule in rules.stet on purpose. The mutations never do, so nothing else
 // would notice if a rule were weakened or removed.
+import ../share/version { version }
+
+const react = LibraryId(1)
+
+// The team uses react 18.2.
+fn sample_state() -> State {
+  var sample = State {}
+  set_library(edit sample, react, "react", version("18.2"))
+  sample
+}
+
+fn set_library(edit db: State, id: LibraryId, name: LibraryName, in_use: Version?) {
+  db.libraries.put(id, SavedLibrary { name, in_use })
+}
 
 // Returns whether the rules let this person make this edit. Max is the only maintainer.
 fn is_allowed(user_id: Str, make_edit: fn(edit State)) -> Bool {
   role: Role = if user_id == "max" { :maintainer } else { :developer }
-  before = State {}
+  before = sample_state()
   var after = copy before, tx = saved_state.fake_tx(user_id, Moment.epoch(), role.rank())
   make_edit(edit after)
   saved_state.run_rules(before, after, edit tx)
@@ -14,4 +28,15 @@ fn is_allowed(user_id: Str, make_edit: fn(edit State)) -> Bool {
 test "only a maintainer can set someone else's name" {
   expect is_allowed(each("ann", "max"), db => db.names.put("ann", "Ann"))
   expect not is_allowed("bo", db => db.names.put("ann", "Ann"))
+}
+
+test "only a maintainer can set a version, or rename or delete a library" {
+  user = each("ann", "max")
+  may = user == "max"
+  expect is_allowed(user, db => set_library(edit db, LibraryId(2), "vite", none))
+  expect is_allowed(user, db => set_library(edit db, LibraryId(2), "vite", version("5"))) == may
+  expect is_allowed(user, db => set_library(edit db, react, "react", version("19"))) == may
+  expect is_allowed(user, db => set_library(edit db, react, "react", none)) == may
+  expect is_allowed(user, db => set_library(edit db, react, "vue", version("18.2"))) == may
+  expect is_allowed(user, db => db.libraries.remove(react)) == may
 }

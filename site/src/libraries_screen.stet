@@ -17,6 +17,7 @@ view LibrariesScreen() at "/" in Shell {
     }
   >
     <Field label="Name" name="name" required/>
+    <Field label="Version in use" name="in_use"/>
     <button class="primary">"Add library"</button>
   </form>
 }
