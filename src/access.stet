@@ -40,3 +40,28 @@ pub fn State.library_named(self, _viewer: Viewer, name: Str) -> LibraryId? {
   (id, _) = try @libraries.find(it => it.name, unicode.name_key(name))
   id
 }
+
+// ## Bugs
+// Anyone on the team may change any of them.
+
+fn State.shown_bug(self, id: BugId, saved: SavedBug) -> Bug {
+  SavedBug { library_id, title, link, fixed_in } = saved
+  library = @libraries.get(library_id) else panic("a bug's library is never deleted")
+  Bug { id, library: shown_library(library_id, library), title, link, fixed_in }
+}
+
+pub fn State.all_bugs(self, _viewer: Viewer) -> List<Bug> {
+  @bugs.all().reversed().map(row => @shown_bug(row.key(), row.value()))
+}
+
+pub fn State.bugs_in(self, _viewer: Viewer, library_id: LibraryId) -> List<Bug> {
+  @bugs.all_with_key(it => it.library, library_id).map(row => @shown_bug(row.key(), row.value()))
+}
+
+pub fn State.bug(self, _viewer: Viewer, id: BugId) -> Bug {
+  @shown_bug(id, @bugs.get(id) else fail calls.not_found("That bug has been deleted."))
+}
+
+pub fn State.has_bugs_in(self, _viewer: Viewer, library_id: LibraryId) -> Bool {
+  @bugs.count_by(it => it.library, library_id) > 0
+}

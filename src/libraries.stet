@@ -33,8 +33,13 @@ export mutation rename(
 }
 
 export mutation delete(user: User, edit db: State, seen: Seen<Library>) {
-  library = db.library_to_change(Viewer(user), seen.value.id)
+  viewer = Viewer(user)
+  library = db.library_to_change(viewer, seen.value.id)
   seen.check_unchanged(library)
+  if db.has_bugs_in(viewer, library.id) {
+    fail calls.invalid("{library.name} still has bugs recorded, so it can't be deleted.")
+  }
+
   db.delete_library(library.id)
 }
 
@@ -52,6 +57,12 @@ export mutation set_versions(user: User, edit db: State, moves: List<Move>) {
 
     db.put_library(Library { ..library, in_use: move.to })
   }
+}
+
+// Lists the library, with no version, if it's new.
+pub fn find_or_add(edit db: State, viewer: Viewer, name: Str) -> LibraryId {
+  db.library_named(viewer, name)
+    else db.add_library(SavedLibrary { name: tidy(name), in_use: none })
 }
 
 fn name_is_taken() -> calls.CallError {

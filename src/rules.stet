@@ -8,7 +8,7 @@ pub State is saved_state.Stored {
   staff_role = Role.maintainer.rank()  // The lowest rank for an export that takes `Staff`.
 
   fn rules(before: State, after: State, edit tx: saved_state.Tx) {
-    State { names, libraries, last_library_id: _ } = after
+    State { names, libraries, bugs: _, last_library_id: _, last_bug_id: _ } = after
     is_maintainer = tx.role >= Role.maintainer.rank()
 
     only_own_name = names.all_changes(before.names, (user_id, _, _) => user_id == tx.user_id)
@@ -23,5 +23,22 @@ pub State is saved_state.Stored {
       is_maintainer or only_lists_names,
     )
     proved require kept_versions
+  }
+
+  // A release also tests these on the rows that it starts with.
+  fn invariants(before: State, after: State, edit checks: saved_state.Checks) {
+    State { libraries, bugs, .. } = after
+
+    library_exists = bugs.all_new_values(
+      before.bugs,
+      bug => bug.library_id,
+      id => libraries.has(id),
+    )
+      and libraries.all_changes(before.libraries, (id, _, _) => {
+        libraries.has(id) or bugs.count_by(it => it.library, id) == 0
+      })
+
+    kept_libraries = checks.keeps_rule("every bug is in a listed library", library_exists)
+    proved require kept_libraries
   }
 }

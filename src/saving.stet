@@ -13,3 +13,13 @@ pub fn State.put_library(edit self, library: Library) {
 }
 
 pub fn State.delete_library(edit self, id: LibraryId) { @libraries.remove(id) }
+
+pub fn State.add_bug(edit self, take bug: SavedBug) -> BugId {
+  @last_bug_id += 1
+  id = BugId(@last_bug_id)
+  @bugs.insert(id, bug)
+  id
+}
+
+pub fn State.put_bug(edit self, id: BugId, take bug: SavedBug) { @bugs.put(id, bug) }
+pub fn State.delete_bug(edit self, id: BugId) { @bugs.remove(id) }

@@ -8,7 +8,7 @@ import server/backend { User }
 import server/members
 import server/saved_state
 import server/store
-import ../share/register { Library, LibraryId, LibraryName }
+import ../share/register { Bug, BugId, Library, LibraryId, LibraryName, Link, Title }
 import ../share/version { Version }
 import ./roles { Role }
 
@@ -25,12 +25,22 @@ pub LibraryIndexes is store.Indexes<LibraryId, SavedLibrary> {
   }
 }
 
+pub data SavedBug { library_id: LibraryId, title: Title, link: Link?, fixed_in: Version? }
+
+pub data BugIndexes { library: store.Index<LibraryId> }
+
+pub BugIndexes is store.Indexes<BugId, SavedBug> {
+  fn add_keys(edit self, _id: BugId, bug: SavedBug) { @library.add(bug.library_id) }
+}
+
 pub type State {
   pub names: store.Table<Text, UserName> = store.Table(),  // by user id
   libraries: store.Table<LibraryId, SavedLibrary, store.InMemory, LibraryIndexes> = store.Table(),
+  bugs: store.Table<BugId, SavedBug, store.InMemory, BugIndexes> = store.Table(),
 
   // An id is never given out twice, so an old link can't lead to something else.
   last_library_id: Int = 0,
+  last_bug_id: Int = 0,
 }
 
 pub State is store.Tables

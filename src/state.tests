@@ -3,12 +3,22 @@
 import ../share/version { version }
 
 const react = LibraryId(1)
+const lodash = LibraryId(9)
+const flicker = BugId(1)
+const leak = BugId(2)
 
-// The team uses react 18.2.
+// The team uses react 18.2, which has the fix for one of its two bugs.
 fn sample_state() -> State {
   var sample = State {}
   set_library(edit sample, react, "react", version("18.2"))
+  set_library(edit sample, lodash, "lodash", none)
+  set_bug(edit sample, flicker, react, version("18.2.0"))
+  set_bug(edit sample, leak, react, version("18.10"))
   sample
+}
+
+fn set_bug(edit db: State, id: BugId, library_id: LibraryId, fixed_in: Version?) {
+  db.bugs.put(id, SavedBug { library_id, title: "A bug", link: none, fixed_in })
 }
 
 fn set_library(edit db: State, id: LibraryId, name: LibraryName, in_use: Version?) {
@@ -38,5 +48,11 @@ test "only a maintainer can set a version, or rename or delete a library" {
   expect is_allowed(user, db => set_library(edit db, react, "react", version("19"))) == may
   expect is_allowed(user, db => set_library(edit db, react, "react", none)) == may
   expect is_allowed(user, db => set_library(edit db, react, "vue", version("18.2"))) == may
-  expect is_allowed(user, db => db.libraries.remove(react)) == may
+  expect is_allowed(user, db => db.libraries.remove(lodash)) == may
+}
+
+test "every bug is in a listed library" {
+  expect is_allowed("ann", db => set_bug(edit db, each(leak, BugId(3)), lodash, none))
+  expect not is_allowed("ann", db => set_bug(edit db, each(leak, BugId(3)), LibraryId(2), none))
+  expect not is_allowed("max", db => db.libraries.remove(react))
 }

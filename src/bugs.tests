@@ -1,0 +1,81 @@
+import server/scenarios { TestClient }
+import ../share/register { LibraryName, Title }
+import ../share/version { Version, version }
+import ./account { developer, maintainer }
+import ./libraries { library_named, set_version }
+import ./main { play }
+
+with scenarios
+
+// A blank `fixed_in` is for a bug that has no fix.
+pub fn add_bug(client: TestClient, library: LibraryName, title: Title, fixed_in: Str) -> BugId {
+  client.send(Server.bugs.add(BugDetails { library, title, fixed_in: Version.read(fixed_in) }))
+}
+
+pub fn bug_titled(client: TestClient, title: Str) -> Bug {
+  copy (client.send(Server.bugs.list()).first_where(it => it.title == title) else never)
+}
+
+pub fn note_fix(client: TestClient, title: Str, fixed_in: Str) {
+  bug = bug_titled(client, title)
+  noted = BugDetails { ..bug.details(), fixed_in: Version.read(fixed_in) }
+  _ = client.send(Server.bugs.update(bug.id, Edit.of(bug.details(), noted)))
+}
+
+test "a bug is fixed for us once its fix is noted and the version in use has it" {
+  play(() => {
+    (ann, max) = (developer("ann"), maintainer())
+    _ = add_bug(ann, "react", "Flicker", "")
+    expect bug_titled(ann, "Flicker").status() is :open
+    note_fix(ann, "Flicker", "18.10")
+    expect bug_titled(ann, "Flicker").status() is :awaits_upgrade
+    set_version(max, "react", "18.9")
+    expect bug_titled(ann, "Flicker").status() is :awaits_upgrade
+    set_version(max, "react", "18.10.0")
+    expect bug_titled(ann, "Flicker").status() is :fixed
+    note_fix(ann, "Flicker", "")
+    expect bug_titled(ann, "Flicker").status() is :open
+  })
+}
+
+test "a bug lists its library if that's new, and keeps it from being deleted" {
+  play(() => {
+    (ann, max) = (developer("ann"), maintainer())
+    _ = (add_bug(ann, "react", "Flicker", ""), add_bug(ann, " React", "Leak", ""))
+    expect ann.send(Server.libraries.list()).map(it => (it.name, it.in_use)) == [("react", none)]
+
+    deleting = Server.libraries.delete(Seen.of(library_named(max, "react")))
+    expect max.send(deleting) fails e
+      and e.message == "react still has bugs recorded, so it can't be deleted."
+    for title in ["Flicker", "Leak"] {
+      ann.send(Server.bugs.delete(Seen.of(bug_titled(ann, title))))
+    }
+
+    max.send(deleting)
+  })
+}
+
+test "a library can't have the same bug twice, though another library can" {
+  play(() => {
+    ann = developer("ann")
+    flicker = BugDetails { library: "react", title: "Flicker", link: "https://bugs.example/1" }
+    _ = ann.send(Server.bugs.add(flicker))
+    expect add_bug(ann, "react", "flicker ", "") fails e and e.field == "title"
+    expect ann.send(Server.bugs.add(BugDetails { ..flicker, title: "Blinks" })) fails e
+      and e.field == "link"
+    _ = ann.send(Server.bugs.add(BugDetails { ..flicker, library: "react-dom" }))
+  })
+}
+
+test "an old screen can't overwrite or delete a fix that someone has just noted" {
+  play(() => {
+    (ann, bo) = (developer("ann"), developer("bo"))
+    id = add_bug(ann, "react", "Flicker", "")
+    seen = bug_titled(ann, "Flicker")
+    note_fix(bo, "Flicker", "19")
+    retitled = Edit.of(seen.details(), BugDetails { ..seen.details(), title: "Blinks" })
+    expect ann.send(Server.bugs.update(id, retitled)) fails e and e.code == "changed_elsewhere"
+    expect ann.send(Server.bugs.delete(Seen.of(seen))) fails e and e.code == "changed_elsewhere"
+    expect bug_titled(ann, "Flicker").fixed_in == version("19")
+  })
+}
