@@ -8,6 +8,8 @@ pub check Viewer { pub readonly id: Text, role: Role }
 
 pub fn Viewer.new(user: User) -> Viewer { Viewer { id: user.id, role: roles.with_rank(user.role) } }
 
+pub fn State.name_of(self, user_id: Str) -> Text { @names.get(user_id) else "" }
+
 // ## Libraries
 
 pub fn Viewer.check_manages_libraries(self) {
@@ -64,4 +66,54 @@ pub fn State.bug(self, _viewer: Viewer, id: BugId) -> Bug {
 
 pub fn State.has_bugs_in(self, _viewer: Viewer, library_id: LibraryId) -> Bool {
   @bugs.count_by(it => it.library, library_id) > 0
+}
+
+pub fn State.has_bug(self, _viewer: Viewer, id: BugId) -> Bool { @bugs.has(id) }
+
+// ## Workarounds
+// The code belongs to the team, so anyone may edit any of them.
+
+fn State.bug_behind(self, id: BugId) -> Bug {
+  @shown_bug(id, @bugs.get(id) else panic("a workaround's bug is never deleted"))
+}
+
+fn State.shown_workaround(self, id: WorkaroundId, saved: SavedWorkaround) -> Workaround {
+  Workaround {
+    id,
+    revision: Revision { id, number: saved.revision },
+    title: saved.details.title,
+    location: saved.details.location,
+    bugs: saved.details.bug_ids.map(bug_id => @bug_behind(bug_id)),
+    author: @name_of(saved.author_id),
+    recorded_at: saved.recorded_at,
+  }
+}
+
+pub fn State.all_workarounds(self, _viewer: Viewer) -> List<Workaround> {
+  @workarounds.all().reversed().map(row => @shown_workaround(row.key(), row.value()))
+}
+
+pub fn State.workaround(self, viewer: Viewer, id: WorkaroundId) -> Workaround {
+  @shown_workaround(id, @saved_workaround(viewer, id))
+}
+
+pub fn State.saved_workaround(self, _viewer: Viewer, id: WorkaroundId) -> SavedWorkaround {
+  @workarounds.get(id) else fail calls.not_found("{tag(id)} isn't in the register.")
+}
+
+pub fn State.has_workarounds_for(self, _viewer: Viewer, bug_id: BugId) -> Bool {
+  @workarounds.count_by(it => it.bug, bug_id) > 0
+}
+
+pub fn Viewer.may_delete(self, saved: SavedWorkaround) -> Bool {
+  @role is :maintainer or saved.author_id == @id
+}
+
+pub fn State.workaround_to_delete(self, viewer: Viewer, id: WorkaroundId) -> SavedWorkaround {
+  saved = @saved_workaround(viewer, id)
+  if not viewer.may_delete(saved) {
+    fail calls.forbidden("Only its author or a maintainer can delete a workaround's record.")
+  }
+
+  saved
 }

@@ -32,8 +32,13 @@ export mutation update(
 }
 
 export mutation delete(user: User, edit db: State, seen: Seen<Bug>) {
-  bug = db.bug(Viewer(user), seen.value.id)
+  viewer = Viewer(user)
+  bug = db.bug(viewer, seen.value.id)
   seen.check_unchanged(bug)
+  if db.has_workarounds_for(viewer, bug.id) {
+    fail calls.invalid("This bug is behind a workaround, so it can't be deleted.")
+  }
+
   db.delete_bug(bug.id)
 }
 

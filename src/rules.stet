@@ -1,5 +1,5 @@
-// The rules that every change has to follow, whichever mutation, job or sign-up made it. If one is
-// broken, nothing is saved. Each `proved require` shows that no mutation can break its rule.
+// The rules that every change has to follow, whichever mutation or job made it. If one is broken,
+// nothing is saved. Each `proved require` shows that no mutation can break its rule.
 part of state
 
 pub State is saved_state.Stored {
@@ -8,7 +8,7 @@ pub State is saved_state.Stored {
   staff_role = Role.maintainer.rank()  // The lowest rank for an export that takes `Staff`.
 
   fn rules(before: State, after: State, edit tx: saved_state.Tx) {
-    State { names, libraries, bugs: _, last_library_id: _, last_bug_id: _ } = after
+    State { names, libraries, workarounds, .. } = after
     is_maintainer = tx.role >= Role.maintainer.rank()
 
     only_own_name = names.all_changes(before.names, (user_id, _, _) => user_id == tx.user_id)
@@ -23,22 +23,56 @@ pub State is saved_state.Stored {
       is_maintainer or only_lists_names,
     )
     proved require kept_versions
+
+    has_true_author = workarounds.all_changes(before.workarounds, (_, old_row, new_row) => {
+      saved = new_row else return true
+      saved.author_id == (old_row?.author_id else tx.user_id)
+    })
+
+    kept_authors = tx.keeps_rule(
+      "a workaround is recorded in its author's name, which never changes",
+      has_true_author,
+    )
+    proved require kept_authors
+
+    only_deletes_own = workarounds.all_changes(before.workarounds, (_, old_row, new_row) => {
+      new_row is not none or old_row?.author_id == tx.user_id
+    })
+
+    kept_records = tx.keeps_rule(
+      "only its author or a maintainer can delete a workaround",
+      is_maintainer or only_deletes_own,
+    )
+    proved require kept_records
   }
 
   // A release also tests these on the rows that it starts with.
   fn invariants(before: State, after: State, edit checks: saved_state.Checks) {
-    State { libraries, bugs, .. } = after
+    State { libraries, bugs, workarounds, .. } = after
 
-    library_exists = bugs.all_new_values(
-      before.bugs,
-      bug => bug.library_id,
-      id => libraries.has(id),
-    )
-      and libraries.all_changes(before.libraries, (id, _, _) => {
-        libraries.has(id) or bugs.count_by(it => it.library, id) == 0
-      })
+    library_exists =
+      bugs.all_new_values(before.bugs, bug => bug.library_id, id => libraries.has(id))
+    no_bugs_left = libraries.all_changes(before.libraries, (id, _, _) => {
+      libraries.has(id) or bugs.count_by(it => it.library, id) == 0
+    })
 
-    kept_libraries = checks.keeps_rule("every bug is in a listed library", library_exists)
+    kept_libraries =
+      checks.keeps_rule("every bug is in a listed library", library_exists and no_bugs_left)
     proved require kept_libraries
+
+    bugs_exist = workarounds.all_new_values(
+      before.workarounds,
+      saved => saved.details.bug_ids,
+      ids => ids.all(id => bugs.has(id)),
+    )
+    no_workarounds_left = bugs.all_changes(before.bugs, (id, _, _) => {
+      bugs.has(id) or workarounds.count_by(it => it.bug, id) == 0
+    })
+
+    kept_bugs = checks.keeps_rule(
+      "every bug behind a workaround is in the register",
+      bugs_exist and no_workarounds_left,
+    )
+    proved require kept_bugs
   }
 }

@@ -23,3 +23,16 @@ pub fn State.add_bug(edit self, take bug: SavedBug) -> BugId {
 
 pub fn State.put_bug(edit self, id: BugId, take bug: SavedBug) { @bugs.put(id, bug) }
 pub fn State.delete_bug(edit self, id: BugId) { @bugs.remove(id) }
+
+pub fn State.add_workaround(edit self, take saved: SavedWorkaround) -> WorkaroundId {
+  @last_workaround_id += 1
+  id = WorkaroundId(@last_workaround_id)
+  @workarounds.insert(id, saved)
+  id
+}
+
+pub fn State.revise_workaround(edit self, id: WorkaroundId, take saved: SavedWorkaround) {
+  @workarounds.put(id, SavedWorkaround { ..saved, revision: saved.revision + 1 })
+}
+
+pub fn State.delete_workaround(edit self, id: WorkaroundId) { @workarounds.remove(id) }

@@ -10,6 +10,7 @@ import server/saved_state
 import server/store
 import ../share/register { Bug, BugId, Library, LibraryId, LibraryName, Link, Title }
 import ../share/version { Version }
+import ../share/workaround { Details, Revision, Workaround, WorkaroundId, tag }
 import ./roles { Role }
 
 pub type UserName = Text
@@ -33,14 +34,36 @@ pub BugIndexes is store.Indexes<BugId, SavedBug> {
   fn add_keys(edit self, _id: BugId, bug: SavedBug) { @library.add(bug.library_id) }
 }
 
+pub data SavedWorkaround {
+  details: Details,
+  author_id: Text,
+  recorded_at: Moment,
+  revision: Int = 1,
+}
+
+pub data WorkaroundIndexes { bug: store.Index<BugId> }
+
+pub WorkaroundIndexes is store.Indexes<WorkaroundId, SavedWorkaround> {
+  fn add_keys(edit self, _id: WorkaroundId, saved: SavedWorkaround) {
+    claim every id: BugId {
+      @bug.has(id) == ((old @bug).has(id) or saved.details.bug_ids.has(id))
+    }
+
+    for id in saved.details.bug_ids { @bug.add(id) }
+  }
+}
+
 pub type State {
   pub names: store.Table<Text, UserName> = store.Table(),  // by user id
   libraries: store.Table<LibraryId, SavedLibrary, store.InMemory, LibraryIndexes> = store.Table(),
   bugs: store.Table<BugId, SavedBug, store.InMemory, BugIndexes> = store.Table(),
+  workarounds: store.Table<WorkaroundId, SavedWorkaround, store.InMemory, WorkaroundIndexes> =
+    store.Table(),
 
   // An id is never given out twice, so an old link can't lead to something else.
   last_library_id: Int = 0,
   last_bug_id: Int = 0,
+  last_workaround_id: Int = 0,
 }
 
 pub State is store.Tables

@@ -6,15 +6,28 @@ const react = LibraryId(1)
 const lodash = LibraryId(9)
 const flicker = BugId(1)
 const leak = BugId(2)
+const unused_bug = BugId(9)
+const ready = WorkaroundId(1)
+const blocked = WorkaroundId(2)
+const unused_id = WorkaroundId(9)
 
-// The team uses react 18.2, which has the fix for one of its two bugs.
+// The team uses react 18.2, which has the fix for the flicker and not the leak. Ann recorded
+// each workaround.
 fn sample_state() -> State {
   var sample = State {}
   set_library(edit sample, react, "react", version("18.2"))
   set_library(edit sample, lodash, "lodash", none)
   set_bug(edit sample, flicker, react, version("18.2.0"))
   set_bug(edit sample, leak, react, version("18.10"))
+  set_bug(edit sample, unused_bug, react, none)
+  sample.workarounds.put(ready, workaround_by("ann", [flicker]))
+  sample.workarounds.put(blocked, workaround_by("ann", [flicker, leak]))
   sample
+}
+
+fn workaround_by(author_id: Str, bug_ids: List<BugId>) -> SavedWorkaround {
+  details = Details { title: "Shim", location: "src/app.ts", bug_ids }
+  SavedWorkaround { details, author_id, recorded_at: Moment.epoch() }
 }
 
 fn set_bug(edit db: State, id: BugId, library_id: LibraryId, fixed_in: Version?) {
@@ -55,4 +68,24 @@ test "every bug is in a listed library" {
   expect is_allowed("ann", db => set_bug(edit db, each(leak, BugId(3)), lodash, none))
   expect not is_allowed("ann", db => set_bug(edit db, each(leak, BugId(3)), LibraryId(2), none))
   expect not is_allowed("max", db => db.libraries.remove(react))
+}
+
+test "every bug behind a workaround is in the register" {
+  id = each(ready, unused_id)
+  expect is_allowed("ann", db => db.workarounds.put(id, workaround_by("ann", [leak, unused_bug])))
+  expect not is_allowed("ann", db => db.workarounds.put(id, workaround_by("ann", [leak, BugId(3)])))
+  expect is_allowed("ann", db => db.bugs.remove(unused_bug))
+  expect not is_allowed("ann", db => db.bugs.remove(leak))
+}
+
+test "a workaround is recorded in its author's name, which never changes" {
+  expect is_allowed("bo", db => db.workarounds.put(unused_id, workaround_by("bo", [leak])))
+  expect is_allowed("bo", db => db.workarounds.put(ready, workaround_by("ann", [leak])))
+  expect not is_allowed("max", db => db.workarounds.put(unused_id, workaround_by("bo", [leak])))
+  expect not is_allowed("bo", db => db.workarounds.put(ready, workaround_by("bo", [leak])))
+}
+
+test "only its author or a maintainer can delete a workaround" {
+  expect is_allowed(each("ann", "max"), db => db.workarounds.remove(ready))
+  expect not is_allowed("bo", db => db.workarounds.remove(ready))
 }

@@ -1,0 +1,52 @@
+// A workaround, and where it stands given the bugs behind it.
+import ./register { Bug, BugId, Title }
+
+pub type WorkaroundId = distinct Int
+
+// What people call it, in the register and in their code.
+pub fn tag(id: WorkaroundId) -> Text { "W-{Int(id)}" }
+
+pub type Location = Text
+  where not it.is_blank() and it.char_count() <= 300, "Say where it is, in up to 300 characters."
+
+pub type LongText = Text where it.char_count() <= 5_000, "Keep this to 5,000 characters."
+
+// With no bugs, a workaround would count as ready for removal from the start.
+pub type BugIds = List<BugId>
+  where 1 <= it.size <= 50, "Choose from 1 to 50 bugs that make it necessary."
+
+// What a person types about a workaround.
+pub data Details {
+  title: Title,
+  location: Location,
+  bug_ids: BugIds,
+  notes: LongText = "",
+  code: LongText = "",
+}
+
+// Its number goes up whenever the workaround is edited, removed or put back.
+pub data Revision { id: WorkaroundId, number: Int }
+
+pub data Workaround {
+  key id: WorkaroundId,
+  revision: Revision,
+  title: Title,
+  location: Location,
+  bugs: List<Bug>,
+  author: Text,
+  recorded_at: Moment,
+}
+
+// The most pressing comes first.
+pub table Standing | label: Str {
+  ready            | "Ready to remove"
+  awaits_upgrade   | "Needs an upgrade"
+  awaits_fix       | "Waiting for a fix"
+}
+
+pub fn Workaround.standing(self) -> Standing {
+  claim (result is :ready) == every bug in @bugs { bug.is_fixed() }
+
+  if @bugs.all(bug => bug.is_fixed()) { return :ready }
+  if @bugs.any(bug => bug.fixed_in is none) { :awaits_fix } else { :awaits_upgrade }
+}
