@@ -52,6 +52,15 @@ pub fn has_fix(in_use: Version?, fixed_in: Version?) -> Bool {
 
 pub fn Bug.is_fixed(self) -> Bool { has_fix(@library.in_use, @fixed_in) }
 
+// Finishes a sentence that begins with the bug's title.
+pub fn Bug.explanation(self) -> Text {
+  name = @library.name
+  fix = @fixed_in else return "has no fix in {name} yet"
+  in_use =
+    @library.in_use else return "is fixed in {name} {fix}, but the version in use isn't recorded"
+  "is fixed in {name} {fix}, {if @is_fixed() { "and" } else { "but" }} we use {in_use}"
+}
+
 pub fn Bug.status(self) -> BugStatus {
   if @is_fixed() { :fixed } else if @fixed_in is none { :open } else { :awaits_upgrade }
 }

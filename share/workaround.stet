@@ -27,6 +27,11 @@ pub data Details {
 // Its number goes up whenever the workaround is edited, removed or put back.
 pub data Revision { id: WorkaroundId, number: Int }
 
+// A commit or a pull request, which is what to revert if the workaround is needed again.
+pub type Reference = Text where it.char_count() <= 300, "Keep this to 300 characters."
+
+pub data Removal { remover: Text, removed_at: Moment, reference: Reference }
+
 pub data Workaround {
   key id: WorkaroundId,
   revision: Revision,
@@ -35,18 +40,30 @@ pub data Workaround {
   bugs: List<Bug>,
   author: Text,
   recorded_at: Moment,
+  removal: Removal?,
 }
 
 // The most pressing comes first.
 pub table Standing | label: Str {
+  needed_again     | "Needed again"
   ready            | "Ready to remove"
   awaits_upgrade   | "Needs an upgrade"
   awaits_fix       | "Waiting for a fix"
+  removed          | "Removed"
 }
 
+// This is never saved, so it can't fall behind a change to a version or a fix.
 pub fn Workaround.standing(self) -> Standing {
-  claim (result is :ready) == every bug in @bugs { bug.is_fixed() }
+  spec all_fixed = every bug in @bugs { bug.is_fixed() }
+  claim (result is :ready) == (@removal is none and all_fixed)
+  claim (result is :needed_again) == (@removal is not none and not all_fixed)
+  claim (result is :removed) == (@removal is not none and all_fixed)
 
-  if @bugs.all(bug => bug.is_fixed()) { return :ready }
+  is_needed = @bugs.any(bug => not bug.is_fixed())
+  if @removal is not none {
+    return if is_needed { :needed_again } else { :removed }
+  }
+
+  if not is_needed { return :ready }
   if @bugs.any(bug => bug.fixed_in is none) { :awaits_fix } else { :awaits_upgrade }
 }

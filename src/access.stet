@@ -74,10 +74,17 @@ pub fn State.has_bug(self, _viewer: Viewer, id: BugId) -> Bool { @bugs.has(id) }
 // The code belongs to the team, so anyone may edit any of them.
 
 fn State.bug_behind(self, id: BugId) -> Bug {
+  claim result.is_fixed() == @is_fixed(id)
+
   @shown_bug(id, @bugs.get(id) else panic("a workaround's bug is never deleted"))
 }
 
 fn State.shown_workaround(self, id: WorkaroundId, saved: SavedWorkaround) -> Workaround {
+  // What's shown agrees with the saved rows, by the same test that rules.stet makes of a removal.
+  spec all_fixed = every bug_id in saved.details.bug_ids { @is_fixed(bug_id) }
+  claim (result.standing() is :ready) == (saved.removal is none and all_fixed)
+  claim (result.standing() is :needed_again) == (saved.removal is not none and not all_fixed)
+
   Workaround {
     id,
     revision: Revision { id, number: saved.revision },
@@ -86,6 +93,11 @@ fn State.shown_workaround(self, id: WorkaroundId, saved: SavedWorkaround) -> Wor
     bugs: saved.details.bug_ids.map(bug_id => @bug_behind(bug_id)),
     author: @name_of(saved.author_id),
     recorded_at: saved.recorded_at,
+    removal: saved.removal.map(removal => Removal {
+      remover: @name_of(removal.remover_id),
+      removed_at: removal.removed_at,
+      reference: removal.reference,
+    }),
   }
 }
 
@@ -105,12 +117,47 @@ pub fn State.has_workarounds_for(self, _viewer: Viewer, bug_id: BugId) -> Bool {
   @workarounds.count_by(it => it.bug, bug_id) > 0
 }
 
+// If a removed one could be edited, it might lose the bug that should raise it again.
+pub fn State.workaround_to_edit(self, viewer: Viewer, id: WorkaroundId) -> SavedWorkaround {
+  saved = @saved_workaround(viewer, id)
+  if saved.removal is not none {
+    fail calls.invalid("{tag(id)} has been removed, so its record is locked until it's put back.")
+  }
+
+  saved
+}
+
+// The rules would all hold if every removal were refused, so this claims exactly when one is
+// allowed.
+pub fn State.workaround_to_remove(self, viewer: Viewer, id: WorkaroundId) -> SavedWorkaround {
+  claim succeeds
+    == (@workarounds.row(id) is some(row)
+      and row.removal is none
+      and every bug_id in row.details.bug_ids { @is_fixed(bug_id) })
+
+  saved = @saved_workaround(viewer, id)
+  if saved.removal is some(removal) {
+    fail calls.invalid("{@name_of(removal.remover_id)} has already marked {tag(id)} as removed.")
+  }
+
+  for bug_id in saved.details.bug_ids {
+    bug = @bug_behind(bug_id)
+    if not bug.is_fixed() {
+      fail calls.invalid(
+        "{tag(id)} is still needed, so keep its code. “{bug.title}” {bug.explanation()}."
+      )
+    }
+  }
+
+  saved
+}
+
 pub fn Viewer.may_delete(self, saved: SavedWorkaround) -> Bool {
-  @role is :maintainer or saved.author_id == @id
+  saved.removal is none and (@role is :maintainer or saved.author_id == @id)
 }
 
 pub fn State.workaround_to_delete(self, viewer: Viewer, id: WorkaroundId) -> SavedWorkaround {
-  saved = @saved_workaround(viewer, id)
+  saved = @workaround_to_edit(viewer, id)
   if not viewer.may_delete(saved) {
     fail calls.forbidden("Only its author or a maintainer can delete a workaround's record.")
   }

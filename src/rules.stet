@@ -44,6 +44,35 @@ pub State is saved_state.Stored {
       is_maintainer or only_deletes_own,
     )
     proved require kept_records
+
+    only_removes_fixed = workarounds.all_new_values(
+      before.workarounds,
+      saved => (saved.removal, saved.details.bug_ids),
+      ((removal, bug_ids)) => removal is none or bug_ids.all(id => after.is_fixed(id)),
+    )
+    kept_removals = tx.keeps_rule(
+      "a workaround is only removed when every bug behind it is fixed in the version in use",
+      only_removes_fixed,
+    )
+    proved require kept_removals
+
+    has_true_remover = workarounds.all_new_values(
+      before.workarounds,
+      saved => saved.removal,
+      removal => removal is none or removal?.remover_id == tx.user_id,
+    )
+    kept_removers =
+      tx.keeps_rule("nobody removes a workaround in someone else's name", has_true_remover)
+    proved require kept_removers
+
+    only_puts_back = workarounds.all_changes(before.workarounds, (_, old_row, new_row) => {
+      previous = old_row else return true
+      previous.removal is none
+        or (new_row is some(saved) and saved.removal is none and saved.details == previous.details)
+    })
+
+    kept_locks = tx.keeps_rule("a removed workaround can only be put back", only_puts_back)
+    proved require kept_locks
   }
 
   // A release also tests these on the rows that it starts with.
@@ -75,4 +104,12 @@ pub State is saved_state.Stored {
     )
     proved require kept_bugs
   }
+}
+
+// This reads the saved rows by itself, so the rules don't rest on how a bug is shown.
+fn State.is_fixed(self, bug_id: BugId) -> Bool {
+  @bugs.get(bug_id) is some(bug)
+    and bug.fixed_in is some(fix)
+    and @libraries.get(bug.library_id)?.in_use is some(in_use)
+    and not in_use.is_before(fix)
 }

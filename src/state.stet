@@ -10,7 +10,7 @@ import server/saved_state
 import server/store
 import ../share/register { Bug, BugId, Library, LibraryId, LibraryName, Link, Title }
 import ../share/version { Version }
-import ../share/workaround { Details, Revision, Workaround, WorkaroundId, tag }
+import ../share/workaround { Details, Reference, Removal, Revision, Workaround, WorkaroundId, tag }
 import ./roles { Role }
 
 pub type UserName = Text
@@ -34,11 +34,14 @@ pub BugIndexes is store.Indexes<BugId, SavedBug> {
   fn add_keys(edit self, _id: BugId, bug: SavedBug) { @library.add(bug.library_id) }
 }
 
+pub data SavedRemoval { remover_id: Text, removed_at: Moment, reference: Reference }
+
 pub data SavedWorkaround {
   details: Details,
   author_id: Text,
   recorded_at: Moment,
   revision: Int = 1,
+  removal: SavedRemoval? = none,
 }
 
 pub data WorkaroundIndexes { bug: store.Index<BugId> }

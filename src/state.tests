@@ -9,6 +9,7 @@ const leak = BugId(2)
 const unused_bug = BugId(9)
 const ready = WorkaroundId(1)
 const blocked = WorkaroundId(2)
+const removed = WorkaroundId(3)
 const unused_id = WorkaroundId(9)
 
 // The team uses react 18.2, which has the fix for the flicker and not the leak. Ann recorded
@@ -22,7 +23,14 @@ fn sample_state() -> State {
   set_bug(edit sample, unused_bug, react, none)
   sample.workarounds.put(ready, workaround_by("ann", [flicker]))
   sample.workarounds.put(blocked, workaround_by("ann", [flicker, leak]))
+  sample.workarounds.put(removed, workaround_by("ann", [flicker]))
+  mark_removed(edit sample, removed, "ann")
   sample
+}
+
+fn mark_removed(edit db: State, id: WorkaroundId, remover_id: Str) {
+  removal = SavedRemoval { remover_id, removed_at: Moment.epoch(), reference: "" }
+  _ = db.workarounds.update(id, saved => { saved.removal = removal })
 }
 
 fn workaround_by(author_id: Str, bug_ids: List<BugId>) -> SavedWorkaround {
@@ -88,4 +96,31 @@ test "a workaround is recorded in its author's name, which never changes" {
 test "only its author or a maintainer can delete a workaround" {
   expect is_allowed(each("ann", "max"), db => db.workarounds.remove(ready))
   expect not is_allowed("bo", db => db.workarounds.remove(ready))
+}
+
+test "a workaround is only removed when every bug behind it is fixed in the version in use" {
+  expect is_allowed("bo", db => mark_removed(edit db, ready, "bo"))
+  expect not is_allowed("max", db => mark_removed(edit db, blocked, "max"))
+  expect not is_allowed("max", db => {
+    set_library(edit db, react, "react", Version.read(each("18.1.9", "18.2-rc.1", "")))
+    mark_removed(edit db, ready, "max")
+  })
+
+  expect not is_allowed("bo", db => {
+    db.workarounds.put(unused_id, workaround_by("bo", [flicker, unused_bug]))
+    mark_removed(edit db, unused_id, "bo")
+  })
+}
+
+test "nobody removes a workaround in someone else's name" {
+  expect not is_allowed("max", db => mark_removed(edit db, ready, "bo"))
+}
+
+test "a removed workaround can only be put back" {
+  expect is_allowed("bo", db => db.workarounds.put(removed, workaround_by("ann", [flicker])))
+  expect not is_allowed("max", db => db.workarounds.remove(removed))
+  expect not is_allowed("max", db => mark_removed(edit db, removed, "max"))
+  expect not is_allowed("max", db => {
+    _ = db.workarounds.update(removed, saved => { saved.details.title = "Something else" })
+  })
 }

@@ -2,8 +2,8 @@
 import calls { Edit, Seen }
 import server/backend { Tx, User }
 import ../share/register { BugId }
-import ../share/workaround { Details, Revision, Workaround, WorkaroundId }
-import ./state { SavedWorkaround, State, Viewer }
+import ../share/workaround { Details, Reference, Revision, Workaround, WorkaroundId, tag }
+import ./state { SavedRemoval, SavedWorkaround, State, Viewer }
 
 // A workaround with the rest of what its own screen shows.
 pub data Record { workaround: Workaround, details: Details, may_delete: Bool }
@@ -33,7 +33,7 @@ export mutation update(
   change: Edit<Details>,
 ) -> Details {
   viewer = Viewer(user)
-  saved = db.saved_workaround(viewer, id)
+  saved = db.workaround_to_edit(viewer, id)
   details = change.over(saved.details)
   check_bugs(db, viewer, details.bug_ids)
   if details != saved.details {
@@ -43,12 +43,43 @@ export mutation update(
   details
 }
 
+// The screen may be old, so this goes by the versions that are in use now. A change of version that
+// leaves every bug fixed doesn't stop it.
+export mutation mark_removed(
+  user: User,
+  edit db: State,
+  edit tx: Tx,
+  seen: Seen<Revision>,
+  reference: Reference,
+) {
+  id = seen.value.id
+  saved = db.workaround_to_remove(Viewer(user), id)
+  check_revision(seen, saved)
+  removal = SavedRemoval { remover_id: user.id, removed_at: tx.now, reference }
+  db.revise_workaround(id, SavedWorkaround { ..saved, removal })
+}
+
+// For one that's needed again, or that was marked as removed by mistake.
+export mutation put_back(user: User, edit db: State, seen: Seen<Revision>) {
+  id = seen.value.id
+  saved = db.saved_workaround(Viewer(user), id)
+  if saved.removal is none { fail calls.invalid("{tag(id)} is already back in the code.") }
+  check_revision(seen, saved)
+  db.revise_workaround(id, SavedWorkaround { ..saved, removal: none })
+}
+
 // For a record that was made by mistake, or whose code has gone for some other reason.
 export mutation delete(user: User, edit db: State, seen: Seen<Revision>) {
   id = seen.value.id
   saved = db.workaround_to_delete(Viewer(user), id)
-  seen.check_unchanged(Revision { id, number: saved.revision })
+  check_revision(seen, saved)
   db.delete_workaround(id)
+}
+
+fn check_revision(seen: Seen<Revision>, saved: SavedWorkaround) {
+  id = seen.value.id
+  message = "Someone has changed {tag(id)} since you saw it. Look at it again first."
+  seen.check_unchanged(Revision { id, number: saved.revision }, message: message)
 }
 
 fn check_bugs(db: State, viewer: Viewer, ids: [BugId]) {

@@ -1,9 +1,10 @@
+import tasks
 import server/scenarios { TestClient, kill, start }
 import ../share/register { Title }
 import ../share/workaround { Standing }
 import ./account { developer, maintainer }
 import ./bugs { add_bug, bug_titled, note_fix }
-import ./libraries { set_version }
+import ./libraries { move_to, set_version }
 import ./main { play }
 
 with scenarios
@@ -19,6 +20,17 @@ pub fn standing_of(client: TestClient, id: WorkaroundId) -> Standing {
 // What a screen that's opened now would send with a decision.
 pub fn as_seen(client: TestClient, id: WorkaroundId) -> Seen<Revision> {
   Seen.of(client.send(Server.workarounds.get(id)).workaround.revision)
+}
+
+pub fn remove(client: TestClient, id: WorkaroundId) {
+  client.send(Server.workarounds.mark_removed(as_seen(client, id), ""))
+}
+
+// The team uses react 18.10, which is the first version to fix this workaround's only bug.
+fn add_ready_workaround(author: TestClient) -> WorkaroundId {
+  id = add_workaround(author, "Shim", [add_bug(author, "react", "Flicker", "18.10")])
+  set_version(maintainer(), "react", "18.10")
+  id
 }
 
 pub fn set_bugs(client: TestClient, id: WorkaroundId, bug_ids: List<BugId>) {
@@ -92,5 +104,92 @@ test "a workaround is recorded once, even if it's sent again after the server is
     start([])
     expect add_workaround(same_call, "Shim", [flicker]) == id
     expect ann.send(Server.workarounds.list()).map(it => (it.title, it.author)) == [("Shim", "ann")]
+  })
+}
+
+// ## Removing
+
+test "a removal from an old screen is checked against the versions in use now" {
+  play(() => {
+    (ann, max) = (developer("ann"), maintainer())
+    id = add_ready_workaround(ann)
+    from_old_screen = Server.workarounds.mark_removed(as_seen(ann, id), "#12")
+    set_version(max, "react", "18.9")
+    expect ann.send(from_old_screen) fails e
+      and e.message
+        == "W-1 is still needed, so keep its code. “Flicker” is fixed in react 18.10, but we use 18.9."
+
+    set_version(max, "react", "19")
+    ann.send(from_old_screen)
+    expect standing_of(ann, id) is :removed
+  })
+}
+
+test "a removal is refused if the fix was taken back, or the workaround has been edited" {
+  play(() => {
+    (ann, bo) = (developer("ann"), developer("bo"))
+    id = add_ready_workaround(ann)
+    from_old_screen = Server.workarounds.mark_removed(as_seen(ann, id), "")
+    note_fix(bo, "Flicker", "")
+    expect ann.send(from_old_screen) fails e
+      and e.message.ends_with("“Flicker” has no fix in react yet.")
+    set_bugs(bo, id, [add_bug(bo, "vite", "Leak", "1")])
+    expect ann.send(from_old_screen) fails e
+      and e.message.ends_with("the version in use isn't recorded.")
+    set_version(maintainer(), "vite", "1")
+    expect ann.send(from_old_screen) fails e and e.code == "changed_elsewhere"
+  })
+}
+
+test "a downgrade raises a removed workaround again, until it's put back or the upgrade returns" {
+  play(() => {
+    (ann, max) = (developer("ann"), maintainer())
+    id = add_ready_workaround(ann)
+    remove(ann, id)
+    set_version(max, "react", "18.9")
+    kill()
+    start([])
+    expect standing_of(ann, id) is :needed_again
+    set_version(max, "react", "18.10.0")
+    expect standing_of(ann, id) is :removed
+    note_fix(ann, "Flicker", "18.11")
+    expect standing_of(ann, id) is :needed_again
+    ann.send(Server.workarounds.put_back(as_seen(ann, id)))
+    expect standing_of(ann, id) is :awaits_upgrade
+  })
+}
+
+test "a removed workaround's record is locked, and a late Put back can't undo a newer removal" {
+  play(() => {
+    (ann, max) = (developer("ann"), maintainer())
+    id = add_ready_workaround(ann)
+    remove(ann, id)
+    expect not max.send(Server.workarounds.get(id)).may_delete
+    expect max.send(Server.workarounds.delete(as_seen(max, id))) fails e
+      and e.message.contains("locked")
+    expect set_bugs(ann, id, [add_bug(ann, "react", "Leak", "1")]) fails e
+      and e.message.contains("locked")
+
+    late = Server.workarounds.put_back(as_seen(max, id))
+    ann.send(Server.workarounds.put_back(as_seen(ann, id)))
+    expect max.send(late) fails e and e.message == "W-1 is already back in the code."
+    remove(ann, id)
+    expect max.send(late) fails e and e.code == "changed_elsewhere"
+  })
+}
+
+test "when two removals race a downgrade, at most one succeeds, and it's raised again" {
+  play(() => {
+    simulate(only: [], () => {
+      (ann, bo, max) = (developer("ann"), developer("bo"), maintainer())
+      id = add_ready_workaround(ann)
+      removing = Server.workarounds.mark_removed(as_seen(ann, id), "")
+      downgrading = Server.libraries.set_versions([move_to(max, "react", "18.9")])
+      racers = [(copy ann, copy removing), (bo, removing), (max, downgrading)]
+      saved = tasks.map_index(3, i => racers[i].0.post_call(racers[i].1).status() == 200)
+      expect saved[2] and not (saved[0] and saved[1])
+      expect standing_of(ann, id)
+        == if saved[0] or saved[1] { :needed_again } else { :awaits_upgrade }
+    })
   })
 }
