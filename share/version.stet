@@ -73,6 +73,10 @@ pub fn Version.is_before(self, other: Version) -> Bool {
   (Int(@stage), @stage_number) < (Int(other.stage), other.stage_number)
 }
 
+pub fn Version.is_same_as(self, other: Version) -> Bool {
+  not @is_before(other) and not other.is_before(self)
+}
+
 spec fn agree_before(a: Version, b: Version, end: Int) -> Bool {
   every index in 0..end { a.part(index) == b.part(index) }
 }

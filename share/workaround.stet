@@ -1,5 +1,5 @@
 // A workaround, and where it stands given the bugs behind it.
-import ./register { Bug, BugId, Title }
+import ./register { Bug, BugId, LibraryId, Title }
 
 pub type WorkaroundId = distinct Int
 
@@ -43,6 +43,10 @@ pub data Workaround {
   removal: Removal?,
 }
 
+pub fn Workaround.is_needed(self) -> Bool { @bugs.any(bug => not bug.is_fixed()) }
+
+pub fn Workaround.depends_on(self, id: LibraryId) -> Bool { @bugs.any(bug => bug.library.id == id) }
+
 // The most pressing comes first.
 pub table Standing | label: Str {
   needed_again     | "Needed again"
@@ -59,11 +63,10 @@ pub fn Workaround.standing(self) -> Standing {
   claim (result is :needed_again) == (@removal is not none and not all_fixed)
   claim (result is :removed) == (@removal is not none and all_fixed)
 
-  is_needed = @bugs.any(bug => not bug.is_fixed())
   if @removal is not none {
-    return if is_needed { :needed_again } else { :removed }
+    return if @is_needed() { :needed_again } else { :removed }
   }
 
-  if not is_needed { return :ready }
+  if not @is_needed() { return :ready }
   if @bugs.any(bug => bug.fixed_in is none) { :awaits_fix } else { :awaits_upgrade }
 }

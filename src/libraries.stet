@@ -47,6 +47,10 @@ export mutation delete(user: User, edit db: State, seen: Seen<Library>) {
 export mutation set_versions(user: User, edit db: State, moves: List<Move>) {
   viewer = Viewer(user)
   viewer.check_manages_libraries()
+  if Set.of(moves.map(move => move.library.id)).size < moves.size {
+    fail calls.invalid("Give each library just one version.")
+  }
+
   for move in moves {
     library = db.library(viewer, move.library.id)
     if library != move.library {

@@ -83,6 +83,15 @@ test "if one library has changed since the maintainer looked, none of their move
   })
 }
 
+test "one change can't give a library two versions" {
+  play(() => {
+    max = maintainer()
+    _ = max.send(Server.libraries.add("react", version("1")))
+    moves: List<Move> = [move_to(max, "react", "1"), move_to(max, "react", "2")]
+    expect max.send(Server.libraries.set_versions(moves)) fails e and e.kind is :invalid
+  })
+}
+
 test "of several moves from the same version at once, one is recorded" {
   play(() => {
     simulate(only: [], () => {

@@ -1,0 +1,89 @@
+// What a change of versions would do to the workarounds. Nothing here saves anything.
+import ./register { Bug, Library, Move }
+import ./version { Version }
+import ./workaround { Standing, Workaround }
+
+// What a change does to one workaround. The worst news comes first.
+pub type Effect = raises | blocks | frees | settles
+
+pub table effect(before: Standing, after: Standing) -> Effect? {
+  :removed                       | :needed_again                  => :raises
+  :ready                         | :awaits_upgrade or :awaits_fix => :blocks
+  :awaits_upgrade or :awaits_fix | :ready                         => :frees
+  :needed_again                  | :removed                       => :settles
+  _                              | _                              => none
+}
+
+fn moved_bug(bug: Bug, moves: [Move]) -> Bug {
+  move = moves.first_where(it => it.library.id == bug.library.id) else return bug
+  Bug { ..bug, library: Library { ..bug.library, in_use: move.to } }
+}
+
+// The workaround as it would be once the moves were recorded.
+pub fn moved(workaround: Workaround, moves: [Move]) -> Workaround {
+  Workaround { ..workaround, bugs: workaround.bugs.map(bug => moved_bug(bug, moves)) }
+}
+
+pub fn effect_of(moves: [Move], workaround: Workaround) -> Effect? {
+  claim (result == some(:frees))
+    == (workaround.removal is none
+      and (any bug in workaround.bugs { not bug.is_fixed() })
+      and (every bug in workaround.bugs { moved_bug(bug, moves).is_fixed() }))
+
+  // Nobody is told to remove a workaround that has a bug with no fix, whatever they upgrade to.
+  claim if result == some(:frees) {
+    every bug in workaround.bugs { bug.fixed_in is not none }
+  }
+
+  effect(workaround.standing(), moved(workaround, moves).standing())
+}
+
+// The workarounds on which the moves would have this effect, as they would be afterward.
+pub fn affected(workarounds: [Workaround], moves: [Move], wanted: Effect) -> List<Workaround> {
+  workarounds.filter(it => effect_of(moves, it) == wanted).map(it => moved(it, moves))
+}
+
+// Those that have a bug in a moved library, and are needed both before and afterward.
+pub fn still_needed(workarounds: [Workaround], moves: [Move]) -> List<Workaround> {
+  workarounds
+    .filter(it => moves.any(move => it.depends_on(move.library.id)) and it.is_needed())
+    .map(it => moved(it, moves))
+    .filter(it => it.is_needed())
+}
+
+// ## Upgrades to suggest
+
+// Every version of the library that fixes a bug, once each and oldest first.
+pub fn fix_versions(library: Library, bugs: [Bug]) -> List<Version> {
+  var versions = List<Version>()
+  for bug in bugs {
+    fix = bug.fixed_in else continue
+    if bug.library.id == library.id and not versions.any(it => it.is_same_as(fix)) {
+      versions.push(fix)
+    }
+  }
+
+  versions.sort_with((a, b) => a.is_before(b))
+  versions
+}
+
+// An upgrade of one library, and how many workarounds it would free by itself.
+pub data Upgrade { move: Move, freed: Size }
+
+// An upgrade to each fix that the team doesn't have yet, nearest first. There are none for a
+// library whose version isn't recorded, since the team may be past them all.
+pub fn upgrades(library: Library, bugs: [Bug], workarounds: [Workaround]) -> List<Upgrade> {
+  in_use = library.in_use else return []
+  own = workarounds.filter(it => it.depends_on(library.id))
+  fix_versions(library, bugs).filter(fix => in_use.is_before(fix)).map(to => {
+    moves = [Move { library, to }]
+    Upgrade { move: moves[0], freed: own.count(it => effect_of(moves, it) == some(:frees)) }
+  })
+}
+
+// The smallest upgrade that frees as much as any would, if any frees something.
+pub fn best_upgrade(library: Library, bugs: [Bug], workarounds: [Workaround]) -> Upgrade? {
+  choices = upgrades(library, bugs, workarounds)
+  most = try choices.map(it => it.freed).max()
+  if most == 0 { none } else { choices.first_where(it => it.freed == most) }
+}
