@@ -76,7 +76,7 @@ pub fn upgrades(library: Library, bugs: [Bug], workarounds: [Workaround]) -> Lis
   in_use = library.in_use else return []
   own = workarounds.filter(it => it.depends_on(library.id))
   fix_versions(library, bugs).filter(fix => in_use.is_before(fix)).map(to => {
-    moves = [Move { library, to }]
+    moves = [Move { library: copy library, to }]
     Upgrade { move: moves[0], freed: own.count(it => effect_of(moves, it) == some(:frees)) }
   })
 }

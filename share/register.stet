@@ -21,6 +21,13 @@ pub data Library { key id: LibraryId, name: LibraryName, in_use: Version? }
 // A change of version. `library` is as the maintainer saw it, with the version that it moves from.
 pub data Move { library: Library, to: Version }
 
+pub type Direction = upgrade | downgrade | neither
+
+pub fn Move.direction(self) -> Direction {
+  from = @library.in_use else return :neither
+  if from.is_before(@to) { :upgrade } else if @to.is_before(from) { :downgrade } else { :neither }
+}
+
 // A bug in an outside library. `fixed_in` is the first version that has its fix, if any has.
 pub data Bug { key id: BugId, library: Library, title: Title, link: Link?, fixed_in: Version? }
 

@@ -164,3 +164,22 @@ pub fn State.workaround_to_delete(self, viewer: Viewer, id: WorkaroundId) -> Sav
 
   saved
 }
+
+// ## History
+
+fn State.shown_entry(self, number: Int, saved: SavedEntry) -> Entry {
+  Entry { number, person: @name_of(saved.user_id), at: saved.at, change: saved.change }
+}
+
+pub fn State.history_page(self, _viewer: Viewer, cursor: Str, size: Int) -> HistoryPage {
+  page =
+    @history.all().reversed().page(cursor, size, (number, saved) => @shown_entry(number, saved))
+  HistoryPage { entries: page.items, next: page.next }
+}
+
+pub fn State.history_of(self, _viewer: Viewer, id: WorkaroundId) -> List<Entry> {
+  @history
+    .all_with_key(it => it.workaround, id)
+    .reversed()
+    .map(row => @shown_entry(row.key(), row.value()))
+}

@@ -11,7 +11,8 @@ test "each route is kept to those who may use it" with scenarios {
   set_time_limit(5m)
   access_test.run(play, set_up_users, [
     :shared("/_calls/reset/*"),
-    :shared("/_calls/bugs/*"), :shared("/_calls/libraries/*"), :shared("/_calls/workarounds/*"),
+    :shared("/_calls/bugs/*"), :shared("/_calls/history/*"), :shared("/_calls/libraries/*"),
+    :shared("/_calls/workarounds/*"),
   ])
 }
 

@@ -1,37 +1,51 @@
 // The bugs in outside libraries, and the versions that fix them.
 import calls { Edit, Seen }
 import unicode
-import server/backend { User }
+import server/backend { Tx, User }
+import ../share/entry { Topic }
 import ../share/register { Bug, BugDetails, BugId }
+import ./history
 import ./libraries
 import ./state { SavedBug, State, Viewer }
 
 // The newest comes first.
 export query list(user: User, db: State) -> List<Bug> { db.all_bugs(Viewer(user)) }
 
-export mutation add(user: User, edit db: State, details: BugDetails) -> BugId {
+export mutation add(user: User, edit db: State, edit tx: Tx, details: BugDetails) -> BugId {
   viewer = Viewer(user)
   bug = to_save(edit db, viewer, details)
   check_is_new(db.bugs_in(viewer, bug.library_id), details)
-  db.add_bug(bug)
+  id = db.add_bug(bug)
+  fix = if details.fixed_in is some(version) { ", fixed in {version}" } else { "" }
+  history.note(edit db, tx, :bug, "recorded {describe(db.bug(viewer, id))}{fix}")
+  id
 }
 
 // This is also how a fix is noted, corrected or taken back.
 export mutation update(
   user: User,
   edit db: State,
+  edit tx: Tx,
   id: BugId,
   change: Edit<BugDetails>,
 ) -> BugDetails {
   viewer = Viewer(user)
-  details = change.over(db.bug(viewer, id).details())
+  (was, workarounds) = (db.bug(viewer, id), db.all_workarounds(viewer))
+  details = change.over(was.details())
   bug = to_save(edit db, viewer, details)
   check_is_new(db.bugs_in(viewer, bug.library_id).filter(other => other.id != id), details)
   db.put_bug(id, bug)
-  db.bug(viewer, id).details()
+
+  saved = db.bug(viewer, id)
+  if saved != was {
+    (topic, text) = describe_edit(was, saved)
+    history.note_with_effects(edit db, tx, viewer, topic, text, workarounds)
+  }
+
+  saved.details()
 }
 
-export mutation delete(user: User, edit db: State, seen: Seen<Bug>) {
+export mutation delete(user: User, edit db: State, edit tx: Tx, seen: Seen<Bug>) {
   viewer = Viewer(user)
   bug = db.bug(viewer, seen.value.id)
   seen.check_unchanged(bug)
@@ -40,6 +54,7 @@ export mutation delete(user: User, edit db: State, seen: Seen<Bug>) {
   }
 
   db.delete_bug(bug.id)
+  history.note(edit db, tx, :bug, "deleted {describe(bug)}")
 }
 
 fn to_save(edit db: State, viewer: Viewer, details: BugDetails) -> SavedBug {
@@ -60,5 +75,17 @@ fn check_is_new(others: [Bug], details: BugDetails) {
     if details.link is not none and other.link == details.link {
       fail calls.invalid("That issue is already recorded, as “{other.title}”.", field: "link")
     }
+  }
+}
+
+fn describe(bug: Bug) -> Text { "the {bug.library.name} bug “{bug.title}”" }
+
+fn describe_edit(was: Bug, bug: Bug) -> (Topic, Text) {
+  name = bug.library.name
+  if bug.library.id != was.library.id { return (:bug, "moved {describe(was)} to {name}") }
+  if bug.fixed_in == was.fixed_in { return (:bug, "edited {describe(bug)}") }
+  match bug.fixed_in {
+    some(version) => (:fix, "noted that {name} {version} fixes “{bug.title}”")
+    none => (:bug, "noted that {name} has no fix for “{bug.title}” after all")
   }
 }

@@ -1,9 +1,10 @@
 // The outside libraries that the team's code depends on.
 import calls { Edit, Seen }
 import unicode
-import server/backend { User }
+import server/backend { Tx, User }
 import ../share/register { Library, LibraryId, LibraryName, Move }
 import ../share/version { Version }
+import ./history
 import ./state { SavedLibrary, State, Viewer }
 
 // They're in the order of their names.
@@ -11,16 +12,26 @@ export query list(user: User, db: State) -> List<Library> { db.all_libraries(Vie
 
 // A developer can list a library by name, so that they needn't wait for a maintainer to record a
 // bug.
-export mutation add(user: User, edit db: State, name: LibraryName, in_use: Version?) -> LibraryId {
+export mutation add(
+  user: User,
+  edit db: State,
+  edit tx: Tx,
+  name: LibraryName,
+  in_use: Version?,
+) -> LibraryId {
   viewer = Viewer(user)
   if in_use is not none { viewer.check_manages_libraries() }
   if db.library_named(viewer, name) is not none { fail name_is_taken() }
-  db.add_library(SavedLibrary { name: tidy(name), in_use })
+  library = SavedLibrary { name: tidy(name), in_use }
+  at_version = if in_use is some(version) { ", at version {version}" } else { "" }
+  history.note(edit db, tx, :library, "listed {library.name}{at_version}")
+  db.add_library(library)
 }
 
 export mutation rename(
   user: User,
   edit db: State,
+  edit tx: Tx,
   id: LibraryId,
   change: Edit<LibraryName>,
 ) -> LibraryName {
@@ -28,11 +39,14 @@ export mutation rename(
   library = db.library_to_change(viewer, id)
   name = tidy(change.over(library.name))
   if db.library_named(viewer, name) is some(other) and other != id { fail name_is_taken() }
+  if name == library.name { return name }
+
   db.put_library(Library { ..library, name })
+  history.note(edit db, tx, :library, "renamed {library.name} to {name}")
   name
 }
 
-export mutation delete(user: User, edit db: State, seen: Seen<Library>) {
+export mutation delete(user: User, edit db: State, edit tx: Tx, seen: Seen<Library>) {
   viewer = Viewer(user)
   library = db.library_to_change(viewer, seen.value.id)
   seen.check_unchanged(library)
@@ -41,12 +55,30 @@ export mutation delete(user: User, edit db: State, seen: Seen<Library>) {
   }
 
   db.delete_library(library.id)
+  history.note(edit db, tx, :library, "deleted the library {library.name}")
 }
 
 // Records all of the moves, or none. A screen that's out of date can't undo a newer change unseen.
-export mutation set_versions(user: User, edit db: State, moves: List<Move>) {
+export mutation set_versions(user: User, edit db: State, edit tx: Tx, moves: List<Move>) {
   viewer = Viewer(user)
   viewer.check_manages_libraries()
+  check_are_current(db, viewer, moves)
+  changes = moves.filter(move => move.library.in_use != move.to)
+  if changes.is_empty() { return }
+
+  workarounds = db.all_workarounds(viewer)
+  for move in changes { db.put_library(Library { ..move.library, in_use: move.to }) }
+  history.note_with_effects(
+    edit db,
+    tx,
+    viewer,
+    :version,
+    changes.map(describe).join(", and "),
+    workarounds,
+  )
+}
+
+fn check_are_current(db: State, viewer: Viewer, moves: [Move]) {
   if Set.of(moves.map(move => move.library.id)).size < moves.size {
     fail calls.invalid("Give each library just one version.")
   }
@@ -58,8 +90,15 @@ export mutation set_versions(user: User, edit db: State, moves: List<Move>) {
         "Someone has just changed {library.name}, so nothing was recorded. Check the preview again."
       )
     }
+  }
+}
 
-    db.put_library(Library { ..library, in_use: move.to })
+fn describe(move: Move) -> Text {
+  name = move.library.name
+  match (move.direction(), move.library.in_use) {
+    (:upgrade, some(from)) => "upgraded {name} from {from} to {move.to}"
+    (:downgrade, some(from)) => "downgraded {name} from {from} to {move.to}"
+    else => "set {name} to {move.to}"
   }
 }
 

@@ -8,7 +8,7 @@ pub State is saved_state.Stored {
   staff_role = Role.maintainer.rank()  // The lowest rank for an export that takes `Staff`.
 
   fn rules(before: State, after: State, edit tx: saved_state.Tx) {
-    State { names, libraries, workarounds, .. } = after
+    State { names, libraries, workarounds, history, .. } = after
     is_maintainer = tx.role >= Role.maintainer.rank()
 
     only_own_name = names.all_changes(before.names, (user_id, _, _) => user_id == tx.user_id)
@@ -73,6 +73,14 @@ pub State is saved_state.Stored {
 
     kept_locks = tx.keeps_rule("a removed workaround can only be put back", only_puts_back)
     proved require kept_locks
+
+    only_adds_own = history.all_changes(before.history, (_, old_row, new_row) => {
+      old_row is none and new_row?.user_id == tx.user_id
+    })
+
+    kept_history =
+      tx.keeps_rule("people can only add to the history, and in their own name", only_adds_own)
+    proved require kept_history
   }
 
   // A release also tests these on the rows that it starts with.

@@ -36,3 +36,12 @@ pub fn State.revise_workaround(edit self, id: WorkaroundId, take saved: SavedWor
 }
 
 pub fn State.delete_workaround(edit self, id: WorkaroundId) { @workarounds.remove(id) }
+
+pub fn State.add_entry(edit self, tx: Tx, take change: Change, take concerns: List<WorkaroundId>) {
+  @history.insert(@history.size() + 1, SavedEntry {
+    user_id: tx.user_id,
+    at: tx.now,
+    change,
+    concerns,
+  })
+}

@@ -4,10 +4,11 @@ part access, rules, saving
 
 import calls
 import unicode
-import server/backend { User }
+import server/backend { Tx, User }
 import server/members
 import server/saved_state
 import server/store
+import ../share/entry { Change, Entry, HistoryPage }
 import ../share/register { Bug, BugId, Library, LibraryId, LibraryName, Link, Title }
 import ../share/version { Version }
 import ../share/workaround { Details, Reference, Removal, Revision, Workaround, WorkaroundId, tag }
@@ -56,12 +57,24 @@ pub WorkaroundIndexes is store.Indexes<WorkaroundId, SavedWorkaround> {
   }
 }
 
+// `concerns` has each workaround whose own history shows this entry.
+data SavedEntry { user_id: Text, at: Moment, change: Change, concerns: List<WorkaroundId> }
+
+data EntryIndexes { workaround: store.Index<WorkaroundId> }
+
+EntryIndexes is store.Indexes<Int, SavedEntry> {
+  fn add_keys(edit self, _number: Int, entry: SavedEntry) {
+    for id in entry.concerns { @workaround.add(id) }
+  }
+}
+
 pub type State {
   pub names: store.Table<Text, UserName> = store.Table(),  // by user id
   libraries: store.Table<LibraryId, SavedLibrary, store.InMemory, LibraryIndexes> = store.Table(),
   bugs: store.Table<BugId, SavedBug, store.InMemory, BugIndexes> = store.Table(),
   workarounds: store.Table<WorkaroundId, SavedWorkaround, store.InMemory, WorkaroundIndexes> =
     store.Table(),
+  history: store.Table<Int, SavedEntry, store.InMemory, EntryIndexes> = store.Table(),  // from 1
 
   // An id is never given out twice, so an old link can't lead to something else.
   last_library_id: Int = 0,

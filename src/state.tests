@@ -25,7 +25,12 @@ fn sample_state() -> State {
   sample.workarounds.put(blocked, workaround_by("ann", [flicker, leak]))
   sample.workarounds.put(removed, workaround_by("ann", [flicker]))
   mark_removed(edit sample, removed, "ann")
+  sample.history.put(1, entry_by("ann", "listed react"))
   sample
+}
+
+fn entry_by(user_id: Str, text: Str) -> SavedEntry {
+  SavedEntry { user_id, at: Moment.epoch(), change: Change { topic: :library, text }, concerns: [] }
 }
 
 fn mark_removed(edit db: State, id: WorkaroundId, remover_id: Str) {
@@ -123,4 +128,11 @@ test "a removed workaround can only be put back" {
   expect not is_allowed("max", db => {
     _ = db.workarounds.update(removed, saved => { saved.details.title = "Something else" })
   })
+}
+
+test "people can only add to the history, and in their own name" {
+  expect is_allowed("bo", db => db.history.put(2, entry_by("bo", "listed vite")))
+  expect not is_allowed("max", db => db.history.put(2, entry_by("bo", "listed vite")))
+  expect not is_allowed("ann", db => db.history.put(1, entry_by("ann", "listed vite")))
+  expect not is_allowed("max", db => db.history.remove(1))
 }

@@ -3,6 +3,7 @@ import calls { Edit, Seen }
 import server/backend { Tx, User }
 import ../share/register { BugId }
 import ../share/workaround { Details, Reference, Revision, Workaround, WorkaroundId, tag }
+import ./history
 import ./state { SavedRemoval, SavedWorkaround, State, Viewer }
 
 // A workaround with the rest of what its own screen shows.
@@ -23,12 +24,15 @@ export query get(user: User, db: State, id: WorkaroundId) -> Record {
 
 export mutation add(user: User, edit db: State, edit tx: Tx, details: Details) -> WorkaroundId {
   check_bugs(db, Viewer(user), details.bug_ids)
-  db.add_workaround(SavedWorkaround { details, author_id: user.id, recorded_at: tx.now })
+  id = db.add_workaround(SavedWorkaround { details, author_id: user.id, recorded_at: tx.now })
+  history.note_about(edit db, tx, :workaround, "recorded", id, details.title)
+  id
 }
 
 export mutation update(
   user: User,
   edit db: State,
+  edit tx: Tx,
   id: WorkaroundId,
   change: Edit<Details>,
 ) -> Details {
@@ -36,10 +40,11 @@ export mutation update(
   saved = db.workaround_to_edit(viewer, id)
   details = change.over(saved.details)
   check_bugs(db, viewer, details.bug_ids)
-  if details != saved.details {
-    db.revise_workaround(id, SavedWorkaround { ..saved, details })
-  }
+  if details == saved.details { return details }
 
+  db.revise_workaround(id, SavedWorkaround { ..saved, details })
+  verb = if details.bug_ids == saved.details.bug_ids { "edited" } else { "changed the bugs behind" }
+  history.note_about(edit db, tx, :workaround, verb, id, details.title)
   details
 }
 
@@ -57,23 +62,26 @@ export mutation mark_removed(
   check_revision(seen, saved)
   removal = SavedRemoval { remover_id: user.id, removed_at: tx.now, reference }
   db.revise_workaround(id, SavedWorkaround { ..saved, removal })
+  history.note_about(edit db, tx, :removal, "removed", id, saved.details.title)
 }
 
 // For one that's needed again, or that was marked as removed by mistake.
-export mutation put_back(user: User, edit db: State, seen: Seen<Revision>) {
+export mutation put_back(user: User, edit db: State, edit tx: Tx, seen: Seen<Revision>) {
   id = seen.value.id
   saved = db.saved_workaround(Viewer(user), id)
   if saved.removal is none { fail calls.invalid("{tag(id)} is already back in the code.") }
   check_revision(seen, saved)
   db.revise_workaround(id, SavedWorkaround { ..saved, removal: none })
+  history.note_about(edit db, tx, :comeback, "put back", id, saved.details.title)
 }
 
 // For a record that was made by mistake, or whose code has gone for some other reason.
-export mutation delete(user: User, edit db: State, seen: Seen<Revision>) {
+export mutation delete(user: User, edit db: State, edit tx: Tx, seen: Seen<Revision>) {
   id = seen.value.id
   saved = db.workaround_to_delete(Viewer(user), id)
   check_revision(seen, saved)
   db.delete_workaround(id)
+  history.note(edit db, tx, :workaround, "deleted the record of {tag(id)} “{saved.details.title}”")
 }
 
 fn check_revision(seen: Seen<Revision>, saved: SavedWorkaround) {

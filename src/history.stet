@@ -1,0 +1,49 @@
+// Who did what to the register, and what that meant for the workarounds.
+import server/backend { Tx, User }
+import ../share/entry { Change, Consequence, Entry, HistoryPage, Topic }
+import ../share/preview
+import ../share/workaround { Workaround, WorkaroundId, tag }
+import ./state { State, Viewer }
+
+const page_size = 40
+
+// Both give the newest first.
+export query page(user: User, db: State, before: Text?) -> HistoryPage {
+  db.history_page(Viewer(user), before else "", page_size)
+}
+
+export query of_workaround(user: User, db: State, id: WorkaroundId) -> List<Entry> {
+  db.history_of(Viewer(user), id)
+}
+
+// For a change that can't affect any workaround.
+pub fn note(edit db: State, tx: Tx, topic: Topic, text: Str) {
+  db.add_entry(tx, Change { topic, text }, [])
+}
+
+// Notes something like "removed W-3 “Debounce resizes”".
+pub fn note_about(edit db: State, tx: Tx, topic: Topic, verb: Str, id: WorkaroundId, title: Str) {
+  db.add_entry(tx, Change { topic, text: "{verb} {tag(id)} “{title}”", subject: id }, [id])
+}
+
+// For a change to a bug or a version. `before` has the workarounds as they were before it.
+pub fn note_with_effects(
+  edit db: State,
+  tx: Tx,
+  viewer: Viewer,
+  topic: Topic,
+  text: Str,
+  before: [Workaround],
+) {
+  var change = Change { topic, text }, concerns = List<WorkaroundId>()
+  for earlier in before {
+    current = db.workaround(viewer, earlier.id)
+    if current.bugs == earlier.bugs { continue }
+
+    concerns.push(current.id)
+    effect = preview.effect(earlier.standing(), current.standing()) else continue
+    change.consequences.push(Consequence { id: current.id, title: current.title, effect })
+  }
+
+  db.add_entry(tx, change, concerns)
+}

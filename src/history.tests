@@ -1,0 +1,62 @@
+import server/scenarios
+import ./account { developer, maintainer }
+import ./bugs { add_bug, note_fix }
+import ./libraries { set_version }
+import ./main { play }
+import ./workarounds { add_workaround, as_seen, remove, set_bugs }
+
+with scenarios
+
+fn lines(entries: [Entry]) -> List<Text> {
+  entries.reversed().map(entry => {
+    effects = entry.change.consequences.map(it => " [{it.effect.name} {tag(it.id)}]")
+    "{entry.person} {entry.change.text}{effects.join("")}"
+  })
+}
+
+test "the history says who did what, and which workarounds that freed or raised" {
+  play(() => {
+    (ann, max) = (developer("ann"), maintainer())
+    (flicker, leak) = (add_bug(ann, "react", "Flicker", ""), add_bug(ann, "vite", "Leak", "5.2"))
+    (shim, patch) =
+      (add_workaround(ann, "Shim", [flicker]), add_workaround(ann, "Patch", [flicker]))
+    set_bugs(ann, patch, [leak])
+    set_version(max, "react", "18.10")
+    note_fix(ann, "Flicker", "18.10")
+    remove(ann, shim)
+    set_version(max, "react", "18.9")
+    set_version(max, "react", "18.9")
+    ann.send(Server.workarounds.put_back(as_seen(ann, shim)))
+    set_version(max, "react", "19")
+    note_fix(ann, "Flicker", "")
+
+    expect lines(ann.send(Server.history.page(none)).entries) == [
+      "ann recorded the react bug “Flicker”",
+      "ann recorded the vite bug “Leak”, fixed in 5.2",
+      "ann recorded W-1 “Shim”",
+      "ann recorded W-2 “Patch”",
+      "ann changed the bugs behind W-2 “Patch”",
+      "Maintainer set react to 18.10",
+      "ann noted that react 18.10 fixes “Flicker” [frees W-1]",
+      "ann removed W-1 “Shim”",
+      "Maintainer downgraded react from 18.10 to 18.9 [raises W-1]",
+      "ann put back W-1 “Shim”",
+      "Maintainer upgraded react from 18.9 to 19 [frees W-1]",
+      "ann noted that react has no fix for “Flicker” after all [blocks W-1]",
+    ]
+    expect ann.send(Server.history.of_workaround(shim)).map(it => it.number)
+      == [12, 11, 10, 9, 8, 7, 6, 3]
+    expect ann.send(Server.history.of_workaround(patch)).map(it => it.number) == [5, 4]
+  })
+}
+
+test "the second page of the history starts where the first one ends" {
+  play(() => {
+    ann = developer("ann")
+    for number in 1..=42 { _ = ann.send(Server.libraries.add("lib{number}", none)) }
+    first = ann.send(Server.history.page(none))
+    second = ann.send(Server.history.page(first.next))
+    expect first.entries.size == 40 and first.entries[39].change.text == "listed lib3"
+    expect lines(second.entries) == ["ann listed lib1", "ann listed lib2"] and second.next is none
+  })
+}
