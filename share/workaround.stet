@@ -47,6 +47,15 @@ pub fn Workaround.is_needed(self) -> Bool { @bugs.any(bug => not bug.is_fixed())
 
 pub fn Workaround.depends_on(self, id: LibraryId) -> Bool { @bugs.any(bug => bug.library.id == id) }
 
+pub fn Workaround.library_names(self) -> List<Text> {
+  var names = List<Text>()
+  for bug in @bugs {
+    if not names.has(bug.library.name) { names.push(bug.library.name) }
+  }
+
+  names
+}
+
 // The most pressing comes first.
 pub table Standing | label: Str {
   needed_again     | "Needed again"

@@ -1,6 +1,8 @@
 // Scenes run the real main on a simulated network, disk and clock.
-import server/scenarios
-import ./account { developer }  // so that stet eval has it
+import server/scenarios { kill, start }
+import ./history
+import ./scenes/team { sample_team }
+import ./workarounds
 
 // Starts the server and runs a scene.
 pub fn play(scene: fn()) {
@@ -13,4 +15,14 @@ pub fn play(scene: fn()) {
   ]
 
   scenarios.run(main, settings: settings, scene)
+}
+
+test "the register and its history are the same after the server is killed" with scenarios {
+  play(() => {
+    ann = sample_team().ann
+    before = (ann.send(Server.workarounds.list()), ann.send(Server.history.page(none)))
+    kill()
+    start([])
+    expect (ann.send(Server.workarounds.list()), ann.send(Server.history.page(none))) == before
+  })
 }

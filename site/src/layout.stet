@@ -31,8 +31,9 @@ pub view Shell(children: view()) in Layout {
 
   <div class="shell side">
     <header>
-      <a class="brand" href="/"><Icon name={icons.bandage}/>"Workarounds"</a>
+      <a class="brand" href="/"><Icon name={icons.scissors}/><span>"Workarounds" <small>"we can remove"</small></span></a>
       <nav>
+        <NavLink section="workarounds"><Icon name={icons.bandage}/>"Workarounds"</NavLink>
         <NavLink section=""><Icon name={icons.package}/>"Libraries"</NavLink>
         if @is_maintainer {
           <NavLink section="people"><Icon name={icons.users}/>"People"</NavLink>
