@@ -47,6 +47,8 @@ pub fn Workaround.is_needed(self) -> Bool { @bugs.any(bug => not bug.is_fixed())
 
 pub fn Workaround.depends_on(self, id: LibraryId) -> Bool { @bugs.any(bug => bug.library.id == id) }
 
+pub fn Workaround.has_bug(self, id: BugId) -> Bool { @bugs.any(bug => bug.id == id) }
+
 pub fn Workaround.library_names(self) -> List<Text> {
   var names = List<Text>()
   for bug in @bugs {

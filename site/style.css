@@ -24,6 +24,12 @@
 .titled small { color: var(--muted-foreground); font-weight: 400 }
 td .titled { padding-block: .3rem }
 
+.titled b { font-weight: 600 }
+.tags { display: flex; flex-wrap: wrap; gap: 0 .4rem }
+a.tag { text-decoration: none }
+.issue { margin-inline-start: .4em; color: var(--muted-foreground) }
+.issue svg { display: inline; width: .95em; height: .95em; vertical-align: -.1em }
+
 .bug-icon { display: inline-flex; flex: none }
 .bug-icon.neutral { color: var(--muted-foreground) }
 

@@ -34,6 +34,7 @@ pub view Shell(children: view()) in Layout {
       <a class="brand" href="/"><Icon name={icons.scissors}/><span>"Workarounds" <small>"we can remove"</small></span></a>
       <nav>
         <NavLink section="workarounds"><Icon name={icons.bandage}/>"Workarounds"</NavLink>
+        <NavLink section="bugs"><Icon name={icons.bug}/>"Bugs"</NavLink>
         <NavLink section=""><Icon name={icons.package}/>"Libraries"</NavLink>
         if @is_maintainer {
           <NavLink section="people"><Icon name={icons.users}/>"People"</NavLink>

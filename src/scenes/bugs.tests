@@ -1,0 +1,78 @@
+import test_tabs { BrowserTab, css }
+import server/scenarios { becomes_true }
+import ../account { developer }
+import ../bugs { bug_titled, note_fix }
+import ../main { play }
+import ./team { sample_team }
+
+with scenarios, test_tabs
+
+fn row_of(tab: BrowserTab, title: Str) -> Text {
+  tab.texts(css("tbody tr", showing: title)).join("\n")
+}
+
+test "each bug is shown with its workarounds, our version and its fix" {
+  play(() => {
+    tab = sample_team().ann.open_tab("/bugs")
+    expect tab.count(css("tbody tr")) == 9
+    expect row_of(tab, "CSS order")
+      == "CSS order differs between dev and build W-3 W-9 vite 5.9.2 5.10.0 Fix released Edit"
+    expect row_of(tab, "parseISO").ends_with("W-5 date-fns 3.6.0 3.6 Fixed for us Edit")
+    expect row_of(tab, "WebKit").ends_with("W-7 playwright 1.44.1 – No fix yet Note fix")
+    expect row_of(tab, "HEIC").ends_with("W-10 sharp not recorded 0.33.2 Fix released Edit")
+    expect tab.attribute("Issue for WebKit ignores setInputFiles", "href")
+      == "https://issues.example/playwright/108"
+  })
+}
+
+test "a developer records a bug, is told of their mistakes, and deletes it" {
+  play(() => {
+    tab = developer("ann").open_tab("/bugs")
+    expect tab.is_visible("No bugs have been recorded yet.")
+    tab.click("Record a bug")
+    tab.type(css("#bug-library"), "react")
+    tab.type("What goes wrong", "Flicker")
+    tab.type("Link to the issue", "javascript:alert(1)")
+    tab.type("Fixed in version", "next")
+    tab.click("Record bug")
+    expect tab.has_text(css("dialog"), "Enter a web address that starts with https://")
+    expect tab.has_text(css("dialog"), "a version number, such as 2.10.1")
+
+    tab.type("Link to the issue", "")
+    tab.type("Fixed in version", "v19")
+    tab.click("Record bug")
+    expect row_of(tab, "Flicker") == "Flicker No workaround react not recorded 19 Fix released Edit"
+
+    tab.click("Edit Flicker")
+    tab.click("Delete bug")
+    tab.click("Delete")
+    expect tab.is_visible("No bugs have been recorded yet.")
+  })
+}
+
+test "a noted fix shows on a teammate's screen" {
+  play(() => {
+    team = sample_team()
+    (ann, bo) = (team.ann.open_tab("/bugs"), team.bo.open_tab("/workarounds"))
+    ann.click("Note the fix for WebKit ignores setInputFiles")
+    expect ann.is_focused("Fixed in version") and not ann.is_visible("Delete bug")
+    ann.type("Fixed in version", "1.44")
+    ann.click("Save")
+    expect row_of(ann, "WebKit").ends_with("1.44.1 1.44 Fixed for us Edit")
+    expect becomes_true(15s, () => row_of(bo, "W-7").contains("Ready to remove"))
+  })
+}
+
+test "when two people note different fixes, the second is asked which to keep" {
+  play(() => {
+    team = sample_team()
+    title = "WebKit ignores setInputFiles"
+    tab = team.ann.open_tab("/bugs")
+    tab.click("Note the fix for {title}")
+    tab.type("Fixed in version", "1.44")
+    note_fix(team.bo, title, "1.45")
+    tab.click("Save")
+    expect tab.has_text(css("dialog"), "This changed to “1.45” while you were editing")
+    expect bug_titled(team.bo, title).status() is :awaits_upgrade
+  })
+}
