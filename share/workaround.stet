@@ -24,6 +24,9 @@ pub data Details {
   code: LongText = "",
 }
 
+// The location without a line number, as "src/app.ts" is for "src/app.ts:40".
+pub fn Details.file(self) -> Str { @location.cut(':').0.trim() }
+
 // Its number goes up whenever the workaround is edited, removed or put back.
 pub data Revision { id: WorkaroundId, number: Int }
 

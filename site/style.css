@@ -33,6 +33,38 @@ a.tag { text-decoration: none }
 .bug-icon { display: inline-flex; flex: none }
 .bug-icon.neutral { color: var(--muted-foreground) }
 
+/* A main column, with a narrower one beside it where there's room */
+.with-aside { display: grid; gap: 2rem 3rem; align-items: start; grid-template-columns: minmax(0, 1fr) }
+.with-aside > .stack { --gap: 2rem }
+.with-aside section { display: grid; gap: .75rem; grid-template-columns: minmax(0, 1fr); border: 0; padding: 0 }
+.with-aside section > button { justify-self: start }
+@media (min-width: 68rem) { .with-aside { grid-template-columns: minmax(0, 1fr) 20rem } }
+
+/* One workaround */
+.verdict { display: flex; flex-wrap: wrap; align-items: center; gap: .75rem 1rem; padding: 1rem 1.25rem; border-radius: var(--radius); background: var(--secondary) }
+.verdict > svg { width: 1.6rem; height: 1.6rem }
+.verdict > .titled { flex: 1 1 14rem }
+.verdict p { color: var(--foreground) }
+.verdict.danger { background: var(--destructive-soft); color: var(--destructive) }
+.verdict.success { background: var(--success-soft); color: var(--success) }
+.verdict.warning { background: var(--warning-soft); color: var(--warning) }
+.notes { white-space: pre-wrap; overflow-wrap: anywhere }
+.particulars { display: grid; grid-template-columns: auto minmax(0, 1fr); gap: .4rem 1rem }
+.particulars dt { color: var(--muted-foreground); font-weight: 400 }
+.particulars dt, .particulars dd { margin: 0 }
+
+/* The history */
+.timeline { display: grid; margin: 0; padding: 0; list-style: none }
+.timeline li { position: relative; display: grid; grid-template-columns: 1.75rem minmax(0, 1fr); gap: .75rem; margin: 0; padding-block-end: 1rem }
+.timeline li:not(:last-child)::before { content: ""; position: absolute; inset: 1.75rem auto 0 .85rem; border-inline-start: 1px solid var(--border) }
+.timeline .dot { display: grid; place-items: center; height: 1.75rem; border-radius: 50%; background: var(--secondary); color: var(--muted-foreground) }
+.timeline .dot svg { width: .9rem; height: .9rem }
+.timeline p { padding-block-start: .2rem; overflow-wrap: anywhere }
+.timeline p a { color: inherit; text-decoration: none }
+.timeline p a:hover { text-decoration: underline }
+.timeline .row { --gap: .4rem; margin-block-start: .15rem; font-size: .9em }
+a.badge { text-decoration: none }
+
 /* Signing in */
 .sign-in { width: 100%; max-width: 24rem; margin-inline: auto }
 .signed-out { visibility: hidden }

@@ -1,0 +1,60 @@
+// A list of entries from the history.
+import icons { Icon }
+import widgets/relative_time { RelativeTime }
+import ../../share/entry { Consequence, Entry, Topic }
+import ../../share/preview { Effect }
+import ../../share/workaround { WorkaroundId, tag }
+
+// With `about`, it leaves out what each change did to the other workarounds.
+pub view Timeline(entries: [Entry], about: WorkaroundId? = none) {
+  <ol class="timeline">
+    for entry in entries {
+      <li>
+        <span class="dot"><TopicIcon topic={entry.change.topic}/></span>
+        <div>
+          <p>
+            <b>{entry.person}</b>
+            " "
+            if entry.change.subject is some(id) and about is none {
+              <a href="/workarounds/{Int(id)}">{entry.change.text}</a>
+            } else {
+              {entry.change.text}
+            }
+          </p>
+          <div class="row">
+            <RelativeTime at={entry.at} is_past={true} class="muted"/>
+            for consequence in entry.change.consequences if about is none or about == consequence.id {
+              <ConsequenceLink consequence={consequence}/>
+            }
+          </div>
+        </div>
+      </li>
+    }
+  </ol>
+}
+
+table wording(effect: Effect) -> (Str, Literal) {
+  :raises  => ("needed again", "danger")
+  :blocks  => ("no longer ready", "warning")
+  :frees   => ("freed", "success")
+  :settles => ("can stay out", "success")
+}
+
+view ConsequenceLink(consequence: Consequence) {
+  (words, tone) = wording(consequence.effect)
+  <a class="badge {tone}" href="/workarounds/{Int(consequence.id)}" title={consequence.title}>
+    "{tag(consequence.id)} {words}"
+  </a>
+}
+
+view TopicIcon(topic: Topic) {
+  match topic {
+    :workaround => <Icon name={icons.bandage}/>
+    :removal => <Icon name={icons.scissors}/>
+    :comeback => <Icon name={icons.undo_2}/>
+    :bug => <Icon name={icons.bug}/>
+    :fix => <Icon name={icons.wrench}/>
+    :library => <Icon name={icons.package}/>
+    :version => <Icon name={icons.arrow_up_down}/>
+  }
+}

@@ -1,0 +1,63 @@
+import test_tabs { css }
+import server/scenarios
+import ../libraries { set_version }
+import ../main { play }
+import ./team { sample_team }
+
+with scenarios, test_tabs
+
+test "a workaround's screen says which of its bugs are fixed, and shows its own history" {
+  play(() => {
+    team = sample_team()
+    set_version(team.max, "react", "18.3")
+    tab = team.bo.open_tab("/workarounds/4")
+    expect tab.texts(css(".verdict"))
+      == ["Needs an upgrade 1 of its 2 bugs isn't fixed for us, but every fix has been released."]
+    expect tab.texts(css(".causes small"))
+      == ["react: fixed in 18.3.0, and we use 18.3", "react: fixed in 19.0.0, but we use 18.3"]
+    expect tab.texts(css(".timeline p")) == [
+      "Max upgraded react from 18.2.0 to 18.3",
+      "Bo recorded W-4 “Restore focus when a modal reopens”",
+    ]
+    expect tab.count(css(".timeline .badge")) == 0
+
+    tab.click("Copy a marker for the code")
+    expect tab.copied() == "WORKAROUND W-4: Restore focus when a modal reopens"
+  })
+}
+
+test "one that's needed again says who removed it, where, and what brought it back" {
+  play(() => {
+    tab = sample_team().ann.open_tab("/workarounds/6")
+    expect tab.texts(css(".verdict"))[0]
+      .starts_with("Needed again Its bug isn't fixed for us any more.")
+    expect tab.texts(css(".particulars"))[0].ends_with("by Bo Removed in PR #482")
+    expect tab.texts(css(".timeline p"))[0] == "Max downgraded pg from 8.12.0 to 8.11.3"
+    expect tab.texts(css(".timeline .badge")) == ["W-6 needed again"]
+  })
+}
+
+test "noting a fix from a workaround's screen can make it ready" {
+  play(() => {
+    tab = sample_team().ann.open_tab("/workarounds/7")
+    expect tab.texts(css(".causes small")) == ["playwright: no fix yet"]
+    tab.click("Note the fix for WebKit ignores setInputFiles")
+    tab.type("Fixed in version", "1.44.1")
+    tab.click("Save")
+    expect tab.texts(css(".verdict b")) == ["Ready to remove"]
+    expect tab.texts(css(".timeline .badge")) == ["W-7 freed"]
+  })
+}
+
+test "only its author is offered Delete, after which its address says that it has gone" {
+  play(() => {
+    team = sample_team()
+    expect not team.bo.open_tab("/workarounds/3").is_visible("Delete record")
+    tab = team.ann.open_tab("/workarounds/3", browser: "ann's")
+    tab.click("Delete record")
+    tab.click("Delete")
+    expect tab.address() == "/workarounds" and tab.count(css("tbody tr")) == 9
+    tab.visit("/workarounds/3")
+    expect tab.is_visible("W-3 isn't in the register.")
+  })
+}
