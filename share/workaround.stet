@@ -9,20 +9,19 @@ pub fn tag(id: WorkaroundId) -> Text { "W-{Int(id)}" }
 pub type Location = Text
   where not it.is_blank() and it.char_count() <= 300, "Say where it is, in up to 300 characters."
 
-pub type LongText = Text where it.char_count() <= 5_000, "Keep this to 5,000 characters."
+pub type Notes = Text where it.char_count() <= 5_000, "Keep the notes to 5,000 characters."
 
-// With no bugs, a workaround would count as ready for removal from the start.
-pub type BugIds = List<BugId>
-  where 1 <= it.size <= 50, "Choose from 1 to 50 bugs that make it necessary."
-
-// What a person types about a workaround.
+// What a person types about a workaround. With no bugs, it would be ready for removal from the
+// start.
 pub data Details {
   title: Title,
   location: Location,
-  bug_ids: BugIds,
-  notes: LongText = "",
-  code: LongText = "",
+  bug_ids: List<BugId>,
+  notes: Notes = "",
+  code: Text = "",
 }
+  where 1 <= bug_ids.size <= 50, "Choose the bugs that make it necessary, up to 50.",
+    code.char_count() <= 5_000, "Keep the code to 5,000 characters."
 
 // The location without a line number, as "src/app.ts" is for "src/app.ts:40".
 pub fn Details.file(self) -> Str { @location.cut(':').0.trim() }

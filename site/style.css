@@ -53,6 +53,13 @@ a.tag { text-decoration: none }
 .particulars dt { color: var(--muted-foreground); font-weight: 400 }
 .particulars dt, .particulars dd { margin: 0 }
 
+/* Forms */
+.long-form { max-width: 44rem; --code-min-height: 6rem }
+.field { display: grid; gap: .375rem; grid-template-columns: minmax(0, 1fr) }
+.field > small:not(.field-error) { color: var(--muted-foreground) }
+.picker { display: flex; align-items: start; gap: .5rem }
+.picker > :first-child { flex: 1; min-width: 0 }
+
 /* The history */
 .timeline { display: grid; margin: 0; padding: 0; list-style: none }
 .timeline li { position: relative; display: grid; grid-template-columns: 1.75rem minmax(0, 1fr); gap: .75rem; margin: 0; padding-block-end: 1rem }

@@ -8,6 +8,7 @@ import ./libraries_screen
 import ./people_screen
 import ./reset_screens
 import ./sign_in { SignInForm }
+import ./workaround_forms
 import ./workaround_screen
 import ./workarounds_screen
 

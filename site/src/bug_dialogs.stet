@@ -10,7 +10,8 @@ import ../../src/libraries
 import ./layout { Field }
 
 pub view NewBugDialog(library: LibraryName? = none, on.add: BugId, on.close) {
-  var draft = Draft<BugDetails>.blank().preset((edit new) => if library is some(name) { new.library.set(name) })
+  var draft = Draft<BugDetails>.blank()
+    .preset((edit new) => if library is some(name) { new.library.set(name) })
 
   <dialog.AlertDialog aria-label="Record a bug" on.close={on.close()}>
     <form
@@ -55,7 +56,11 @@ pub view EditBugDialog(bug: Bug, may_delete: Bool, on.close) {
             type="button"
             class="ghost danger end"
             on.click={
-              if await dialog.confirm("Delete “{bug.title}”?", accept: "Delete", is_destructive: true) {
+              if await dialog.confirm(
+                "Delete “{bug.title}”?",
+                accept: "Delete",
+                is_destructive: true,
+              ) {
                 await Server.bugs.delete(@decision.seen)
               }
             }
@@ -71,7 +76,13 @@ pub view EditBugDialog(bug: Bug, may_delete: Bool, on.close) {
 view BugFields(edit draft: Draft<BugDetails>, starts_at_fix: Bool) {
   <LibraryField name={edit @draft.library}/>
   <Field label="What goes wrong" value={edit @draft.title} required autocomplete="off"/>
-  <Field label="Link to the issue" value={edit @draft.link} inputmode="url" placeholder="https://" hint="Optional."/>
+  <Field
+    label="Link to the issue"
+    value={edit @draft.link}
+    inputmode="url"
+    placeholder="https://"
+    hint="Optional."
+  />
   <Field
     label="Fixed in version"
     value={edit @draft.fixed_in}
@@ -83,9 +94,10 @@ view BugFields(edit draft: Draft<BugDetails>, starts_at_fix: Bool) {
 
 view LibraryField(edit name: Draft<LibraryName>) {
   live listed = Server.libraries.list()
-  live matches = (@listed else []).map(it => Text(it.name)).filter(it => text_search.contains(it, @name.text()))
+  live matches =
+    (@listed else []).map(it => Text(it.name)).filter(it => text_search.contains(it, @name.text()))
 
-  <div>
+  <div class="field">
     <label for="bug-library">"Library"</label>
     <combobox.Combobox
       id="bug-library"

@@ -32,7 +32,8 @@ view BugsScreen() at "/bugs" in Shell {
   live listed = await Server.bugs.list()
   live register = await Server.workarounds.list()
   live rows = @listed.map(bug => Row { bug, library: bug.library.name, status: bug.status() })
-  live table = data_table.table(@rows, row => "{Int(row.bug.id)}", columns(), default_sort: "status,library")
+  live table =
+    data_table.table(@rows, row => "{Int(row.bug.id)}", columns(), default_sort: "status,library")
   var is_adding = false
   var editing_id: BugId? = none
 
@@ -42,7 +43,9 @@ view BugsScreen() at "/bugs" in Shell {
       <h1>"Outside bugs"</h1>
       <p>"When a library ships a fix, note the version that has it."</p>
     </hgroup>
-    <button class="primary" on.click={@is_adding = true}><Icon name={icons.plus}/>"Record a bug"</button>
+    <button class="primary" on.click={@is_adding = true}>
+      <Icon name={icons.plus}/>"Record a bug"
+    </button>
   </header>
   <DataTable table={@table} label="Bugs" empty="No bugs have been recorded yet.">
     view cell(row, field) {
@@ -58,7 +61,11 @@ view BugsScreen() at "/bugs" in Shell {
   </DataTable>
   if @is_adding { <NewBugDialog on.add={} on.close={@is_adding = false}/> }
   if @listed.first_where(it => it.id == @editing_id) is some(bug) {
-    <EditBugDialog bug={bug} may_delete={not @register.any(it => it.has_bug(bug.id))} on.close={@editing_id = none}/>
+    <EditBugDialog
+      bug={bug}
+      may_delete={not @register.any(it => it.has_bug(bug.id))}
+      on.close={@editing_id = none}
+    />
   }
 }
 
@@ -70,7 +77,9 @@ view BugTitle(bug: Bug, register: [Workaround]) {
     <small class="tags">
       if @forced.is_empty() { "No workaround" }
       for workaround in @forced {
-        <a class="tag" href="/workarounds/{Int(workaround.id)}" title={workaround.title}>{tag(workaround.id)}</a>
+        <a class="tag" href="/workarounds/{Int(workaround.id)}" title={workaround.title}>
+          {tag(workaround.id)}
+        </a>
       }
     </small>
   </div>

@@ -1,5 +1,6 @@
 // The frames around the screens.
 import avatar { Avatar }
+import drafts
 import icons { Icon }
 import router
 import widgets/dialog
@@ -31,7 +32,9 @@ pub view Shell(children: view()) in Layout {
 
   <div class="shell side">
     <header>
-      <a class="brand" href="/"><Icon name={icons.scissors}/><span>"Workarounds" <small>"we can remove"</small></span></a>
+      <a class="brand" href="/">
+        <Icon name={icons.scissors}/><span>"Workarounds" <small>"we can remove"</small></span>
+      </a>
       <nav>
         <NavLink section="workarounds"><Icon name={icons.bandage}/>"Workarounds"</NavLink>
         <NavLink section="bugs"><Icon name={icons.bug}/>"Bugs"</NavLink>
@@ -60,7 +63,10 @@ pub view Shell(children: view()) in Layout {
         </button>
       </div>
     </header>
-    <main class="flow">children()</main>
+    <main class="flow">
+      children()
+      <drafts.UnsavedDrafts/>
+    </main>
   </div>
 }
 

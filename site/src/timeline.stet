@@ -23,7 +23,8 @@ pub view Timeline(entries: [Entry], about: WorkaroundId? = none) {
           </p>
           <div class="row">
             <RelativeTime at={entry.at} is_past={true} class="muted"/>
-            for consequence in entry.change.consequences if about is none or about == consequence.id {
+            for consequence in entry.change.consequences
+                if about is none or about == consequence.id {
               <ConsequenceLink consequence={consequence}/>
             }
           </div>
@@ -42,6 +43,7 @@ table wording(effect: Effect) -> (Str, Literal) {
 
 view ConsequenceLink(consequence: Consequence) {
   (words, tone) = wording(consequence.effect)
+
   <a class="badge {tone}" href="/workarounds/{Int(consequence.id)}" title={consequence.title}>
     "{tag(consequence.id)} {words}"
   </a>

@@ -27,7 +27,12 @@ view WorkaroundScreen(id: WorkaroundId) at "/workarounds/{id}" in Shell {
       <h1>{@workaround.title}</h1>
       <p><span class="tag">{tag(id)}</span> " " <span class="path">{@workaround.location}</span></p>
     </hgroup>
-    if @record.may_delete { <DeleteButton workaround={@workaround}/> }
+    <div class="row">
+      if @record.may_delete { <DeleteButton workaround={@workaround}/> }
+      if @workaround.removal is none {
+        <a class="button" href="/workarounds/{Int(id)}/edit"><Icon name={icons.pencil}/>"Edit"</a>
+      }
+    </div>
   </header>
   <Verdict workaround={@workaround}/>
   <div class="with-aside">
@@ -53,11 +58,19 @@ view Verdict(workaround: Workaround) {
 
 fn advice(workaround: Workaround) -> Text {
   (total, left) = (workaround.bugs.size, workaround.bugs.count(bug => not bug.is_fixed()))
-  unfixed = if total == 1 { "Its bug isn't" } else if left == 1 { "1 of its {total} bugs isn't" } else { "{left} of its {total} bugs aren't" }
+  unfixed = if total == 1 {
+    "Its bug isn't"
+  } else if left == 1 {
+    "1 of its {total} bugs isn't"
+  } else {
+    "{left} of its {total} bugs aren't"
+  }
+
   match workaround.standing() {
     :ready => "Every bug behind it is fixed in the version we use. Take it out of the code, and mark it here."
     :removed => "It's out of the code, and will be raised again if a downgrade brings a bug back."
-    :needed_again => "{unfixed} fixed for us any more. Put the code back, or move to a version with the fix."
+    :needed_again =>
+      "{unfixed} fixed for us any more. Put the code back, or move to a version with the fix."
     :awaits_upgrade => "{unfixed} fixed for us, but every fix has been released."
     :awaits_fix => "{unfixed} fixed for us, and no upgrade can free it yet."
   }
@@ -82,7 +95,13 @@ view Description(details: Details) {
     <section><h2>"Notes"</h2> <p class="notes">{details.notes}</p></section>
   }
   if not details.code.is_blank() {
-    <section><h2>"The code"</h2> <code_view.Code text={details.code} title={details.file()} line_numbers={false}/></section>
+    <section>
+      <h2>"The code"</h2> <code_view.Code
+        text={details.code}
+        title={details.file()}
+        line_numbers={false}
+      />
+    </section>
   }
 }
 
@@ -95,7 +114,9 @@ view Particulars(workaround: Workaround) {
       if workaround.removal is some(removal) {
         <dt>"Removed"</dt>
         <dd>"{locale.date_time(removal.removed_at)} by {removal.remover}"</dd>
-        if not removal.reference.is_blank() { <dt>"Removed in"</dt> <dd class="path">{removal.reference}</dd> }
+        if not removal.reference.is_blank() {
+          <dt>"Removed in"</dt> <dd class="path">{removal.reference}</dd>
+        }
       }
     </dl>
     <button
@@ -121,7 +142,12 @@ view DeleteButton(workaround: Workaround) {
   <button
     class="ghost"
     on.click={
-      if await dialog.confirm("Delete the record of {tag(workaround.id)}?", detail: detail, accept: "Delete", is_destructive: true) {
+      if await dialog.confirm(
+        "Delete the record of {tag(workaround.id)}?",
+        detail: detail,
+        accept: "Delete",
+        is_destructive: true,
+      ) {
         await Server.workarounds.delete(@decision.seen)
         router.replace("/workarounds")
       }

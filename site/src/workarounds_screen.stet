@@ -1,5 +1,6 @@
 // The whole register, as a table to search, filter and sort.
 import fields
+import icons { Icon }
 import extra/data_table { DataTable, FilterOption, Query }
 import ../../share/workaround { Standing, Workaround, WorkaroundId, tag }
 import ../../src/workarounds
@@ -72,6 +73,9 @@ view WorkaroundsScreen(
       <h1>"Workarounds"</h1>
       <p>"Every temporary hack on record, with the most pressing first."</p>
     </hgroup>
+    <a class="button primary" href="/workarounds/new">
+      <Icon name={icons.plus}/>"Record a workaround"
+    </a>
   </header>
   <DataTable table={@table} label="Workarounds" empty="No workarounds have been recorded yet.">
     view cell(row, field) {

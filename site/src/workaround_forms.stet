@@ -1,0 +1,153 @@
+// The screens that record a workaround and edit one.
+import drafts
+import editing { Draft }
+import icons { Icon }
+import router
+import text_search
+import extra/code_view
+import widgets/combobox { Option }
+import ../../share/register { Bug, BugId }
+import ../../share/workaround { Details, WorkaroundId, tag }
+import ../../src/bugs
+import ../../src/workarounds
+import ./bug_dialogs { NewBugDialog }
+import ./layout { Field, Shell }
+
+view NewWorkaround() at "/workarounds/new" in Shell {
+  live known_bugs = await Server.bugs.list()
+  var draft = Draft<Details>.blank()
+  var is_adding_bug = false
+
+  <title>"Record a workaround"</title>
+  <h1>"Record a workaround"</h1>
+  <form
+    class="long-form"
+    edits={edit @draft}
+    key={1}
+    on.submit={
+      id = await Server.workarounds.add(form)
+      form.reset()
+      router.push("/workarounds/{Int(id)}")
+    }
+  >
+    <Fields draft={edit @draft} known_bugs={@known_bugs} on.new_bug={@is_adding_bug = true}/>
+    <drafts.Autosave name="new workaround"/>
+    <footer>
+      <button class="primary">"Record workaround"</button>
+      <button
+        type="button"
+        on.click={
+          form.reset()
+          router.push("/workarounds")
+        }
+      >
+        "Cancel"
+      </button>
+    </footer>
+  </form>
+  if @is_adding_bug {
+    <NewBugDialog on.add={@draft.bug_ids.push(Draft.of(value))} on.close={@is_adding_bug = false}/>
+  }
+}
+
+view EditWorkaround(id: WorkaroundId) at "/workarounds/{id}/edit" in Shell {
+  live record = await Server.workarounds.get(id)
+  live known_bugs = await Server.bugs.list()
+  var draft = Draft.of(@record.details)
+  var is_adding_bug = false
+
+  <title>"Edit {tag(id)}"</title>
+  <h1>"Edit {tag(id)}"</h1>
+  <form
+    class="long-form"
+    edits={edit @draft}
+    key={Int(id)}
+    on.submit={
+      await Server.workarounds.update(id, form)
+      router.push("/workarounds/{Int(id)}")
+    }
+  >
+    <Fields draft={edit @draft} known_bugs={@known_bugs} on.new_bug={@is_adding_bug = true}/>
+    <drafts.Autosave name="workaround {Int(id)}"/>
+    <footer>
+      <button class="primary">"Save"</button>
+      <button
+        type="button"
+        on.click={
+          form.reset()
+          router.push("/workarounds/{Int(id)}")
+        }
+      >
+        "Cancel"
+      </button>
+    </footer>
+  </form>
+  if @is_adding_bug {
+    <NewBugDialog on.add={@draft.bug_ids.push(Draft.of(value))} on.close={@is_adding_bug = false}/>
+  }
+}
+
+view Fields(edit draft: Draft<Details>, known_bugs: [Bug], on.new_bug) {
+  <Field
+    label="What it does"
+    value={edit @draft.title}
+    placeholder="Retry the upload once after a reset"
+    required
+    autocomplete="off"
+  />
+  <Field
+    label="Where it is"
+    value={edit @draft.location}
+    placeholder="src/upload/client.ts"
+    class="path"
+    required
+  />
+  <BugPicker chosen={edit @draft.bug_ids} known_bugs={known_bugs} on.new_bug={on.new_bug()}/>
+  <div>
+    <label>
+      "Notes"
+      <textarea aria-label="Notes" rows="3" value={edit @draft.notes}></textarea>
+      <small>"Optional. How to take it out, and what to test afterward."</small>
+    </label>
+  </div>
+  <div class="field">
+    <label for="code">"The code"</label>
+    <code_view.DraftCodeField id="code" value={edit @draft.code} line_numbers={false}/>
+    <small>"Optional. It's handy if the workaround ever has to be put back."</small>
+  </div>
+}
+
+const max_suggestions = 50
+
+view BugPicker(edit chosen: Draft<List<BugId>>, known_bugs: [Bug], on.new_bug) {
+  var search = ""
+  live options = known_bugs.map(bug => option_for(bug.id, known_bugs))
+  live matches =
+    @options.filter(option => @search.words().all(word => text_search.contains(option.label, word)))
+
+  <div class="field">
+    <label for="bugs">"Bugs behind it"</label>
+    <div class="picker">
+      <combobox.MultiSelect
+        id="bugs"
+        placeholder="Search the recorded bugs"
+        chosen={@chosen.filter_map(id => id.value()).map(id => option_for(id, known_bugs))}
+        options={@matches[..min(@matches.size, max_suggestions)]}
+        no_options="No recorded bug matches. Add it with New bug."
+        form-part={edit @chosen}
+        on.search={@search = value}
+        on.change={@chosen.set(
+          value.filter_map(option => option.value.to_int()).map(number => BugId(number))
+        )}
+      />
+      <button type="button" on.click={on.new_bug()}><Icon name={icons.plus}/>"New bug"</button>
+    </div>
+    <small>"It can be removed once all of these are fixed in the versions we use."</small>
+  </div>
+}
+
+fn option_for(id: BugId, known_bugs: [Bug]) -> Option {
+  bug = known_bugs.first_where(it => it.id == id)
+    else return Option { value: "{Int(id)}", label: "A deleted bug" }
+  Option { value: "{Int(id)}", label: "{bug.library.name}: {bug.title}" }
+}
