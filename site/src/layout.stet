@@ -6,6 +6,7 @@ import router
 import widgets/dialog
 import widgets/toasts
 import ../../src/account
+import ./removal { RemovalDialog }
 import ./sign_in { SignInAgain }
 
 // Goes around every screen, including the sign-in form.
@@ -68,6 +69,7 @@ pub view Shell(children: view()) in Layout {
       <drafts.UnsavedDrafts/>
     </main>
   </div>
+  <RemovalDialog/>
 }
 
 // It's marked as current on every screen whose address begins with `section`.

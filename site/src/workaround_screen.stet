@@ -14,6 +14,7 @@ import ./badges { StandingIcon, tone_of }
 import ./bug_dialogs { EditBugDialog }
 import ./bug_parts { BugRow }
 import ./layout { Shell }
+import ./removal { NextStep }
 import ./timeline { Timeline }
 
 view WorkaroundScreen(id: WorkaroundId) at "/workarounds/{id}" in Shell {
@@ -53,6 +54,7 @@ view Verdict(workaround: Workaround) {
   <div class="verdict {tone_of(@standing)}">
     <StandingIcon standing={@standing}/>
     <div class="titled"><b>{@standing.label}</b> <p>{advice(workaround)}</p></div>
+    <NextStep workaround={workaround}/>
   </div>
 }
 
