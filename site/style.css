@@ -60,6 +60,24 @@ a.tag { text-decoration: none }
 .picker { display: flex; align-items: start; gap: .5rem }
 .picker > :first-child { flex: 1; min-width: 0 }
 
+/* A workaround in a list */
+.workaround { flex-wrap: wrap }
+.workaround > .titled { flex: 1 1 14rem }
+.reason { display: flex; align-items: center; gap: .35rem }
+.reason svg { width: 1em; height: 1em }
+
+/* The planner */
+.planner { display: grid; gap: 2rem 2.5rem; align-items: start; grid-template-columns: minmax(0, 1fr) }
+.choice { display: grid; grid-template-columns: minmax(0, 1fr) auto auto 7.5rem; gap: .4rem .6rem }
+.choice > svg { color: var(--muted-foreground) }
+.choice .mistake, .choice .suggestions { grid-column: 1 / -1; --gap: .4rem }
+.outcome h3 { font-size: .95rem }
+.outcome .row { --gap: .4rem }
+@media (min-width: 68rem) {
+  .planner { grid-template-columns: minmax(0, 1fr) minmax(0, 1fr) }
+  .outcome { position: sticky; top: 1rem; max-height: calc(100dvh - 2rem); overflow: auto }
+}
+
 /* The history */
 .timeline { display: grid; margin: 0; padding: 0; list-style: none }
 .timeline li { position: relative; display: grid; grid-template-columns: 1.75rem minmax(0, 1fr); gap: .75rem; margin: 0; padding-block-end: 1rem }

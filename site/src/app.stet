@@ -6,6 +6,7 @@ import ./account_screen
 import ./bugs_screen
 import ./libraries_screen
 import ./people_screen
+import ./planner_screen
 import ./reset_screens
 import ./sign_in { SignInForm }
 import ./workaround_forms

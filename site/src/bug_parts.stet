@@ -15,7 +15,7 @@ pub view BugRow(bug: Bug, on.edit) {
 }
 
 // Says something like "react: fixed in 18.3, but we use 18.2".
-pub view BugVersions(bug: Bug) {
+pub view BugVersions(bug: Bug, is_preview: Bool = false) {
   <a href="/libraries/{Int(bug.library.id)}">{bug.library.name}</a>
   if bug.fixed_in is none {
     ": no fix yet"
@@ -24,7 +24,8 @@ pub view BugVersions(bug: Bug) {
     if bug.library.in_use is none {
       ", but our version isn't recorded"
     } else {
-      if bug.is_fixed() { ", and we use " } else { ", but we use " }
+      if bug.is_fixed() { ", and" } else { ", but" }
+      if is_preview { " we'd have " } else { " we use " }
       <VersionText version={bug.library.in_use}/>
     }
   }

@@ -40,6 +40,7 @@ pub view Shell(children: view()) in Layout {
         <NavLink section="workarounds"><Icon name={icons.bandage}/>"Workarounds"</NavLink>
         <NavLink section="bugs"><Icon name={icons.bug}/>"Bugs"</NavLink>
         <NavLink section=""><Icon name={icons.package}/>"Libraries"</NavLink>
+        <NavLink section="planner"><Icon name={icons.telescope}/>"Planner"</NavLink>
         if @is_maintainer {
           <NavLink section="people"><Icon name={icons.users}/>"People"</NavLink>
         }

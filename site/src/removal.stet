@@ -43,6 +43,7 @@ pub view RemovalDialog() {
     <form
       key={Int(workaround.id)}
       on.submit={
+        // allow(unchecked-edit): The dialog shows a copy, which no refresh changes.
         await Server.workarounds.mark_removed(Seen.of(workaround.revision), form)
         toasts.show("{tag(workaround.id)} is removed. That's one hack fewer.", kind: :success)
         @removing = none
