@@ -5,6 +5,7 @@
 /* The frame */
 .brand span { line-height: 1.1 }
 .brand small { display: block; font-weight: 400; color: var(--muted-foreground) }
+nav .badge.danger { background: var(--destructive-fill); color: var(--destructive-foreground) }
 .me { flex-wrap: nowrap; justify-content: space-between }
 .me a { display: flex; align-items: center; gap: .6rem; min-width: 0; color: inherit; text-decoration: none; line-height: 1.25 }
 .me small { display: block }
@@ -34,11 +35,25 @@ a.tag { text-decoration: none }
 .bug-icon.neutral { color: var(--muted-foreground) }
 
 /* A main column, with a narrower one beside it where there's room */
-.with-aside { display: grid; gap: 2rem 3rem; align-items: start; grid-template-columns: minmax(0, 1fr) }
+.with-aside { display: grid; gap: 2rem 3rem; margin-block-start: 2rem; align-items: start; grid-template-columns: minmax(0, 1fr) }
 .with-aside > .stack { --gap: 2rem }
-.with-aside section { display: grid; gap: .75rem; grid-template-columns: minmax(0, 1fr); border: 0; padding: 0 }
-.with-aside section > button { justify-self: start }
+.with-aside section { border: 0; padding: 0 }
+.with-aside section > * { margin-block: 0 .5rem }
 @media (min-width: 68rem) { .with-aside { grid-template-columns: minmax(0, 1fr) 20rem } }
+
+/* The overview */
+.tally { display: grid; grid-template-columns: repeat(auto-fit, minmax(9.5rem, 1fr)); gap: .75rem; padding: 0; list-style: none }
+.tally li { margin: 0 }
+.tally a { display: grid; gap: .15rem; padding: .8rem 1rem; border: 1px solid var(--border); border-radius: var(--radius); background: var(--card); text-decoration: none }
+.tally a:hover { border-color: currentColor }
+.tally a.neutral { color: var(--muted-foreground) }
+.tally b { font-size: 1.9rem; line-height: 1.1; font-weight: 650 }
+.tally span { display: flex; align-items: center; gap: .35rem; font-weight: 500 }
+.with-aside .raised { padding: 1rem 1.25rem .5rem; border-radius: var(--radius); background: var(--destructive-soft) }
+.first-steps { display: grid; grid-template-columns: repeat(auto-fit, minmax(14rem, 1fr)); gap: 1rem; padding: 0; list-style: none }
+.first-steps li { display: grid; gap: .5rem; align-content: start; margin: 0 }
+.first-steps svg { width: 1.75rem; height: 1.75rem; color: var(--primary-text) }
+.first-steps p { color: var(--muted-foreground) }
 
 /* One workaround */
 .verdict { display: flex; flex-wrap: wrap; align-items: center; gap: .75rem 1rem; padding: 1rem 1.25rem; border-radius: var(--radius); background: var(--secondary) }
@@ -48,8 +63,9 @@ a.tag { text-decoration: none }
 .verdict.danger { background: var(--destructive-soft); color: var(--destructive) }
 .verdict.success { background: var(--success-soft); color: var(--success) }
 .verdict.warning { background: var(--warning-soft); color: var(--warning) }
+.verdict button, .raised button { background: var(--card); box-shadow: 0 0 0 1px var(--border) }
 .notes { white-space: pre-wrap; overflow-wrap: anywhere }
-.particulars { display: grid; grid-template-columns: auto minmax(0, 1fr); gap: .4rem 1rem }
+.particulars { display: grid; grid-template-columns: auto minmax(0, 1fr); gap: .4rem 1rem; align-items: baseline }
 .particulars dt { color: var(--muted-foreground); font-weight: 400 }
 .particulars dt, .particulars dd { margin: 0 }
 
@@ -60,7 +76,9 @@ a.tag { text-decoration: none }
 .picker { display: flex; align-items: start; gap: .5rem }
 .picker > :first-child { flex: 1; min-width: 0 }
 
-/* A workaround in a list */
+/* Lists */
+.list > li { align-items: center }
+.list > li > .badge { align-self: center }
 .workaround { flex-wrap: wrap }
 .workaround > .titled { flex: 1 1 14rem }
 .reason { display: flex; align-items: center; gap: .35rem }
@@ -71,6 +89,9 @@ a.tag { text-decoration: none }
 .choice { display: grid; grid-template-columns: minmax(0, 1fr) auto auto 7.5rem; gap: .4rem .6rem }
 .choice > svg { color: var(--muted-foreground) }
 .choice .mistake, .choice .suggestions { grid-column: 1 / -1; --gap: .4rem }
+.suggestions [aria-pressed=true] { background: var(--selected); box-shadow: inset 0 0 0 1.5px var(--ring) }
+.outcome h2 { font-size: 1.35rem }
+.outcome h3 + .list { margin-block-start: 0 }
 .outcome h3 { font-size: .95rem }
 .outcome .row { --gap: .4rem }
 @media (min-width: 68rem) {
@@ -87,7 +108,7 @@ a.tag { text-decoration: none }
 .timeline p { padding-block-start: .2rem; overflow-wrap: anywhere }
 .timeline p a { color: inherit; text-decoration: none }
 .timeline p a:hover { text-decoration: underline }
-.timeline .row { --gap: .4rem; margin-block-start: .15rem; font-size: .9em }
+.timeline .row { --gap: .4rem; margin-block-start: .1rem; font-size: .9em }
 a.badge { text-decoration: none }
 
 /* Signing in */

@@ -25,7 +25,7 @@ fn versions(client: TestClient) -> List<Text> {
 
 test "a library is listed once, however its name is spelled" with test_tabs {
   play(() => {
-    tab = developer("ann").open_tab("/")
+    tab = developer("ann").open_tab("/libraries")
     for name in ["vite", " React ", "react"] {
       tab.type("Name", name)
       tab.click("Add library")

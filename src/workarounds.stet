@@ -12,6 +12,10 @@ pub data Record { workaround: Workaround, details: Details, may_delete: Bool }
 // The newest comes first.
 export query list(user: User, db: State) -> List<Workaround> { db.all_workarounds(Viewer(user)) }
 
+export query count_needed_again(user: User, db: State) -> Int {
+  db.all_workarounds(Viewer(user)).count(it => it.standing() is :needed_again)
+}
+
 export query get(user: User, db: State, id: WorkaroundId) -> Record {
   viewer = Viewer(user)
   saved = db.saved_workaround(viewer, id)

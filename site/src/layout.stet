@@ -6,6 +6,7 @@ import router
 import widgets/dialog
 import widgets/toasts
 import ../../src/account
+import ../../src/workarounds
 import ./removal { RemovalDialog }
 import ./sign_in { SignInAgain }
 
@@ -27,6 +28,7 @@ pub view Layout(children: view()) {
 pub view Shell(children: view()) in Layout {
   live name = await Server.account.my_name()
   live is_maintainer = await Server.account.is_maintainer()
+  live raised = await Server.workarounds.count_needed_again()
 
   // Shows what the rest of the team has done meanwhile.
   task live { await Server.follow_changes() }
@@ -37,9 +39,16 @@ pub view Shell(children: view()) in Layout {
         <Icon name={icons.scissors}/><span>"Workarounds" <small>"we can remove"</small></span>
       </a>
       <nav>
+        <NavLink section="">
+          <Icon name={icons.scissors}/>
+          "Overview"
+          if @raised > 0 {
+            <span class="badge danger" title="Needed again">"{@raised}"</span>
+          }
+        </NavLink>
         <NavLink section="workarounds"><Icon name={icons.bandage}/>"Workarounds"</NavLink>
         <NavLink section="bugs"><Icon name={icons.bug}/>"Bugs"</NavLink>
-        <NavLink section=""><Icon name={icons.package}/>"Libraries"</NavLink>
+        <NavLink section="libraries"><Icon name={icons.package}/>"Libraries"</NavLink>
         <NavLink section="planner"><Icon name={icons.telescope}/>"Planner"</NavLink>
         if @is_maintainer {
           <NavLink section="people"><Icon name={icons.users}/>"People"</NavLink>

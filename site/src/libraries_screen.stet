@@ -2,7 +2,7 @@
 import ../../src/libraries
 import ./layout { Field, Shell }
 
-view LibrariesScreen() at "/" in Shell {
+view LibrariesScreen() at "/libraries" in Shell {
   live listed = await Server.libraries.list()
 
   <title>"Libraries"</title>

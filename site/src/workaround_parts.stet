@@ -1,4 +1,5 @@
-// A workaround as a row of a list.
+// The pieces that go with a list of workarounds.
+import icons { Icon }
 import ../../share/workaround { Workaround, tag }
 import ./badges { BugIcon }
 import ./bug_parts { BugVersions }
@@ -22,4 +23,10 @@ pub view WorkaroundRow(workaround: Workaround, is_preview: Bool = false, childre
     </div>
     children()
   </li>
+}
+
+pub view RecordLink() {
+  <a class="button primary" href="/workarounds/new">
+    <Icon name={icons.plus}/>"Record a workaround"
+  </a>
 }

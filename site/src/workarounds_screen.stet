@@ -1,11 +1,11 @@
 // The whole register, as a table to search, filter and sort.
 import fields
-import icons { Icon }
 import extra/data_table { DataTable, FilterOption, Query }
 import ../../share/workaround { Standing, Workaround, WorkaroundId, tag }
 import ../../src/workarounds
 import ./badges { StandingBadge }
 import ./layout { Shell }
+import ./workaround_parts { RecordLink }
 
 data Row {
   number: Int,
@@ -73,9 +73,7 @@ view WorkaroundsScreen(
       <h1>"Workarounds"</h1>
       <p>"Every temporary hack on record, with the most pressing first."</p>
     </hgroup>
-    <a class="button primary" href="/workarounds/new">
-      <Icon name={icons.plus}/>"Record a workaround"
-    </a>
+    <RecordLink/>
   </header>
   <DataTable table={@table} label="Workarounds" empty="No workarounds have been recorded yet.">
     view cell(row, field) {
