@@ -73,6 +73,7 @@ a.tag { text-decoration: none }
 .long-form { max-width: 44rem; --code-min-height: 6rem }
 .field { display: grid; gap: .375rem; grid-template-columns: minmax(0, 1fr) }
 .field > small:not(.field-error) { color: var(--muted-foreground) }
+.bare { display: contents }
 .picker { display: flex; align-items: start; gap: .5rem }
 .picker > :first-child { flex: 1; min-width: 0 }
 

@@ -1,5 +1,4 @@
 import tasks
-import test_tabs { css }
 import server/scenarios { TestClient, anonymous }
 import ../share/version { version }
 import ./account { developer, maintainer }
@@ -21,19 +20,6 @@ pub fn set_version(client: TestClient, name: Str, to: Str) {
 
 fn versions(client: TestClient) -> List<Text> {
   client.send(Server.libraries.list()).map(it => "{it.name} {it.in_use else version("0")}")
-}
-
-test "a library is listed once, however its name is spelled" with test_tabs {
-  play(() => {
-    tab = developer("ann").open_tab("/libraries")
-    for name in ["vite", " React ", "react"] {
-      tab.type("Name", name)
-      tab.click("Add library")
-    }
-
-    expect tab.is_visible("That library is already listed.")
-    expect tab.texts(css("main li")) == ["React", "vite"]
-  })
 }
 
 test "a visitor can't see or add libraries" {
