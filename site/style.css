@@ -85,6 +85,19 @@ a.tag { text-decoration: none }
 .reason { display: flex; align-items: center; gap: .35rem }
 .reason svg { width: 1em; height: 1em }
 
+/* A library's fixes, as a line with a stop at each version */
+.ladder { padding: .5rem 0 0; list-style: none }
+.ladder > li { position: relative; margin: 0 0 0 .4rem; padding: 0 0 1rem 1.5rem; border-inline-start: 2px dashed var(--border) }
+.ladder > li:last-child { border-color: transparent }
+.ladder > li::before { content: ""; position: absolute; top: 0; inset-inline-start: calc(-.45rem - 1px); width: .9rem; height: .9rem; border: 2px solid var(--input); border-radius: 50%; background: var(--background) }
+.ladder > .reached { border-inline-start: 2px solid var(--success-mark) }
+.ladder > .reached::before { border-color: var(--success-mark); background: var(--success-mark) }
+.ladder > .here { padding-block-end: 1.5rem }
+.ladder > .here::before { border-color: var(--primary); background: var(--primary); box-shadow: 0 0 0 4px var(--selected) }
+.ladder > li > :first-child { position: relative; top: -.25rem }
+.ladder h3 { font-size: 1rem }
+.ladder .list { margin: 0 }
+
 /* The planner */
 .planner { display: grid; gap: 2rem 2.5rem; align-items: start; grid-template-columns: minmax(0, 1fr) }
 .choice { display: grid; grid-template-columns: minmax(0, 1fr) auto auto 7.5rem; gap: .4rem .6rem }

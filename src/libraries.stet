@@ -10,6 +10,8 @@ import ./state { SavedLibrary, State, Viewer }
 // They're in the order of their names.
 export query list(user: User, db: State) -> List<Library> { db.all_libraries(Viewer(user)) }
 
+export query get(user: User, db: State, id: LibraryId) -> Library { db.library(Viewer(user), id) }
+
 // A developer can list a library by name, so that they needn't wait for a maintainer to record a
 // bug.
 export mutation add(

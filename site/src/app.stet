@@ -5,6 +5,7 @@ import ./layout { Entrance }
 import ./account_screen
 import ./bugs_screen
 import ./libraries_screen
+import ./library_screen
 import ./overview_screen
 import ./people_screen
 import ./planner_screen

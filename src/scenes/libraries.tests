@@ -1,6 +1,8 @@
 import test_tabs { css }
 import server/scenarios
 import ../account { developer, maintainer }
+import ../bugs { add_bug }
+import ../libraries
 import ../main { play }
 import ./team { sample_team }
 
@@ -39,5 +41,61 @@ test "a developer lists a library once, however it's spelled, and only a maintai
     max.type("Version in use", "v1.7")
     max.click("Add library")
     expect max.texts(css("tbody tr")) == ["axios 1.7 0 0 –", "React not recorded 0 0 –"]
+  })
+}
+
+// ## One library
+
+test "a library's fixes are in the order of their versions, with ours marked among them" {
+  play(() => {
+    team = sample_team()
+    _ = (
+      add_bug(team.bo, "vite", "Slow start", "5.10"),
+      add_bug(team.bo, "vite", "Stale cache", ""),
+    )
+    tab = team.ann.open_tab("/libraries/2")
+    expect tab.texts(css(".ladder > li")) == [
+      "5.4.1 Watcher misses renamed folders Edit",
+      "We're here, on 5.9.2",
+      "5.10 Upgrading frees 1 Slow start Edit CSS order differs between dev and build Edit",
+      "No fix yet Stale cache Note fix",
+    ]
+    expect tab.texts(css("[aria-label='Its workarounds'] small"))
+      == ["W-9 Needs an upgrade", "W-3 Needs an upgrade", "W-8 Removed"]
+    expect not tab.is_visible("Rename")
+  })
+}
+
+test "a maintainer records a library's first version from its screen" {
+  play(() => {
+    tab = sample_team().max.open_tab("/libraries/6")
+    expect tab.texts(css(".ladder > li")) == ["0.33.2 HEIC photos lose their rotation Edit"]
+    tab.type("Change the version", "0.33.10")
+    tab.click("Preview it")
+    tab.click("Record as in use")
+    tab.click("Record")
+    expect tab.is_visible("Mark W-10 as removed") and tab.count(css(".alert")) == 0
+  })
+}
+
+test "a maintainer renames a library, and can delete it only while it has no bugs" {
+  play(() => {
+    max = maintainer()
+    _ = max.send(Server.libraries.add("raect", none))
+    tab = max.open_tab("/libraries/1")
+    tab.click("Rename")
+    tab.type("Name", "react")
+    tab.click("Save")
+    tab.click("Record a bug")
+    tab.type("What goes wrong", "Flicker")
+    tab.click("Record bug")
+    expect tab.texts(css("h1")) == ["react"] and not tab.is_visible("Delete library")
+
+    tab.click("Note the fix for Flicker")
+    tab.click("Delete bug")
+    tab.click("Delete")
+    tab.click("Delete library")
+    tab.click("Delete")
+    expect tab.is_visible("No libraries have been listed yet.")
   })
 }

@@ -1,0 +1,170 @@
+// One library: its fixes in the order of their versions, and where the team is among them.
+import calls
+import icons { Icon }
+import router
+import ../../share/preview
+import ../../share/register { Bug, BugId, Library, LibraryId, Move, has_fix }
+import ../../share/version { Version }
+import ../../share/workaround { Workaround, tag }
+import ../../src/account
+import ../../src/bugs
+import ../../src/libraries
+import ../../src/workarounds
+import ./badges { BugIcon, StandingBadge }
+import ./bug_dialogs { EditBugDialog, NewBugDialog }
+import ./bug_parts { EditBugButton, IssueLink }
+import ./layout { Field, Shell }
+import ./library_actions { LibraryActions }
+import ./plan
+
+view LibraryScreen(id: LibraryId) at "/libraries/{id}" in Shell {
+  live library = await Server.libraries.get(id)
+  live known_bugs = await Server.bugs.list()
+  live register = await Server.workarounds.list()
+  live is_maintainer = await Server.account.is_maintainer()
+  live own_bugs = @known_bugs.filter(bug => bug.library.id == id)
+  live forced = @register.filter(it => it.depends_on(id)).sorted_by(it => Int(it.standing()))
+  var is_adding_bug = false
+  var editing_id: BugId? = none
+
+  <title>{@library.name}</title>
+  <header>
+    <hgroup>
+      <h1>{@library.name}</h1>
+      <p>
+        if @library.in_use is some(version) {
+          "We use {version}."
+        } else {
+          "No version is recorded, so none of its bugs counts as fixed."
+        }
+      </p>
+    </hgroup>
+    <div class="row">
+      if @is_maintainer {
+        <LibraryActions library={@library} may_delete={@own_bugs.is_empty()}/>
+      }
+      <button on.click={@is_adding_bug = true}><Icon name={icons.plus}/>"Record a bug"</button>
+    </div>
+  </header>
+  <div class="with-aside">
+    <section>
+      <h2>"Fixes, by version"</h2>
+      if @own_bugs.is_empty() {
+        <p class="empty">"No bugs have been recorded in {@library.name}."</p>
+      } else {
+        <Ladder
+          library={@library}
+          own_bugs={@own_bugs}
+          forced={@forced}
+          on.edit={@editing_id = value}
+        />
+      }
+    </section>
+    <div class="stack">
+      <TryForm library={@library} is_maintainer={@is_maintainer}/>
+      if not @forced.is_empty() { <Forced forced={@forced}/> }
+    </div>
+  </div>
+  if @is_adding_bug {
+    <NewBugDialog library={@library.name} on.add={} on.close={@is_adding_bug = false}/>
+  }
+  if @own_bugs.first_where(it => it.id == @editing_id) is some(bug) {
+    <EditBugDialog
+      bug={bug}
+      may_delete={not @forced.any(it => it.has_bug(bug.id))}
+      on.close={@editing_id = none}
+    />
+  }
+}
+
+view Ladder(library: Library, own_bugs: [Bug], forced: [Workaround], on.edit: BugId) {
+  live fixes = preview.fix_versions(library, own_bugs)
+  live upgrades = preview.upgrades(library, own_bugs, forced)
+  live unfixed = own_bugs.filter(bug => bug.fixed_in is none)
+
+  fn fixed_in(version: Version) -> List<Bug> {
+    own_bugs.filter(bug => bug.fixed_in is some(fix) and fix.is_same_as(version))
+  }
+
+  <ol class="ladder">
+    for fix in @fixes if has_fix(library.in_use, fix) key "{fix}" {
+      <li class="reached">
+        <h3 class="version">"{fix}"</h3>
+        <RungBugs shown={fixed_in(fix)} on.edit={on.edit(value)}/>
+      </li>
+    }
+    if library.in_use is some(version) {
+      <li class="here"><span class="badge primary">"We're here, on {version}"</span></li>
+    }
+    for fix in @fixes if not has_fix(library.in_use, fix) key "{fix}" {
+      <li>
+        <div class="row">
+          <h3 class="version">"{fix}"</h3>
+          if @upgrades.first_where(it => it.move.to == fix) is some(upgrade) {
+            <a
+              class="badge"
+              class.success={upgrade.freed > 0}
+              href="/planner?versions={plan.of_moves([upgrade.move])}"
+            >
+              if upgrade.freed > 0 { "Upgrading frees {upgrade.freed}" } else { "Preview" }
+            </a>
+          }
+        </div>
+        <RungBugs shown={fixed_in(fix)} on.edit={on.edit(value)}/>
+      </li>
+    }
+    if not @unfixed.is_empty() {
+      <li>
+        <h3 class="muted">"No fix yet"</h3> <RungBugs shown={@unfixed} on.edit={on.edit(value)}/>
+      </li>
+    }
+  </ol>
+}
+
+view RungBugs(shown: [Bug], on.edit: BugId) {
+  <ul class="list">
+    for bug in shown {
+      <li>
+        <BugIcon status={bug.status()}/>
+        <div class="titled"><span>{bug.title} <IssueLink bug={bug}/></span></div>
+        <EditBugButton bug={bug} on.click={on.edit(bug.id)}/>
+      </li>
+    }
+  </ul>
+}
+
+view TryForm(library: Library, is_maintainer: Bool) {
+  fn open_preview(to: Version) {
+    router.push("/planner?versions={plan.of_moves([Move { library, to }])}")
+  }
+
+  <form class="card" on.submit={open_preview(form)}>
+    <Field
+      label={if is_maintainer { "Change the version" } else { "Try another version" }}
+      name="to"
+      required
+      autocomplete="off"
+      hint="You'll see what it would do before anything changes."
+    />
+    <button class="primary">"Preview it"</button>
+  </form>
+}
+
+view Forced(forced: [Workaround]) {
+  <section aria-label="Its workarounds">
+    <h2>"Its workarounds"</h2>
+    <ul class="list">
+      for workaround in forced {
+        <li>
+          <div class="titled">
+            <a href="/workarounds/{Int(workaround.id)}">{workaround.title}</a>
+            <small>
+              <span class="tag">{tag(workaround.id)}</span> " "
+              <StandingBadge standing={workaround.standing()}/>
+            </small>
+          </div>
+        </li>
+      }
+    </ul>
+  </section>
+}
