@@ -3,10 +3,16 @@ import ../../src/account
 import ./layout { Field, Shell }
 
 view AccountScreen() at "/account" in Shell {
+  live is_maintainer = await Server.account.is_maintainer()
   var is_changed = false
 
   <title>"Your account"</title>
-  <h1>"Your account"</h1>
+  <header>
+    <h1>"Your account"</h1>
+    if @is_maintainer {
+      <a class="button narrow-only" href="/people">"Manage people"</a>
+    }
+  </header>
   <form
     class="card"
     on.submit={

@@ -4,6 +4,7 @@ import site
 import ./layout { Entrance }
 import ./account_screen
 import ./bugs_screen
+import ./history_screen
 import ./libraries_screen
 import ./library_screen
 import ./overview_screen

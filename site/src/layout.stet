@@ -50,8 +50,11 @@ pub view Shell(children: view()) in Layout {
         <NavLink section="bugs"><Icon name={icons.bug}/>"Bugs"</NavLink>
         <NavLink section="libraries"><Icon name={icons.package}/>"Libraries"</NavLink>
         <NavLink section="planner"><Icon name={icons.telescope}/>"Planner"</NavLink>
+
+        // A phone's bar has room for five. The overview and the account screen link to these two.
+        <NavLink section="history" class="wide-only"><Icon name={icons.history}/>"History"</NavLink>
         if @is_maintainer {
-          <NavLink section="people"><Icon name={icons.users}/>"People"</NavLink>
+          <NavLink section="people" class="wide-only"><Icon name={icons.users}/>"People"</NavLink>
         }
       </nav>
       <div class="row me">

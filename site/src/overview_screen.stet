@@ -44,6 +44,7 @@ view Overview() at "/" in Shell {
       <section>
         <h2>"Lately"</h2>
         <Timeline entries={@latest.entries[..min(@latest.entries.size, recent_entries)]}/>
+        <a href="/history">"All history"</a>
       </section>
     </div>
   }
