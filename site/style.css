@@ -25,6 +25,7 @@ nav .badge.danger { background: var(--destructive-fill); color: var(--destructiv
 .titled small { color: var(--muted-foreground); font-weight: 400 }
 td .titled { padding-block: .3rem }
 
+.titled .row { --gap: .4rem }
 .titled b { font-weight: 600 }
 .tags { display: flex; flex-wrap: wrap; gap: 0 .4rem }
 a.tag { text-decoration: none }
@@ -71,6 +72,7 @@ a.tag { text-decoration: none }
 
 /* Forms */
 .long-form { max-width: 44rem; --code-min-height: 6rem }
+.short-form { max-width: 28rem }
 .field { display: grid; gap: .375rem; grid-template-columns: minmax(0, 1fr) }
 .field > small:not(.field-error) { color: var(--muted-foreground) }
 .bare { display: contents }
@@ -80,8 +82,8 @@ a.tag { text-decoration: none }
 /* Lists */
 .list > li { align-items: center }
 .list > li > .badge { align-self: center }
-.workaround { flex-wrap: wrap }
-.workaround > .titled { flex: 1 1 14rem }
+.wraps { flex-wrap: wrap }
+.wraps > .titled { flex: 1 1 14rem }
 .reason { display: flex; align-items: center; gap: .35rem }
 .reason svg { width: 1em; height: 1em }
 
@@ -126,7 +128,11 @@ a.tag { text-decoration: none }
 a.badge { text-decoration: none }
 
 /* Signing in */
-.sign-in { width: 100%; max-width: 24rem; margin-inline: auto }
+.sign-in { width: 100%; max-width: 26rem; margin-inline: auto; padding: 2rem }
+main > .sign-in { margin-block-start: 8dvh }
+.sign-in h1 { font-size: 1.45rem }
+.mark { display: grid; place-items: center; width: 2.75rem; height: 2.75rem; margin-block-end: 1rem; border-radius: var(--radius); background: var(--primary); color: var(--primary-foreground) }
+.mark svg { width: 1.5rem; height: 1.5rem }
 .signed-out { visibility: hidden }
 .sign-in-again { width: 26rem; border: 0; background: none; box-shadow: none }
 .sign-in-again[open] { display: grid; gap: 1rem }

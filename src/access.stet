@@ -8,7 +8,7 @@ pub check Viewer { pub readonly id: Text, role: Role }
 
 pub fn Viewer.new(user: User) -> Viewer { Viewer { id: user.id, role: roles.with_rank(user.role) } }
 
-pub fn State.name_of(self, user_id: Str) -> Text { @names.get(user_id) else "" }
+pub fn State.name_of(self, user_id: Str) -> UserName { @names.get(user_id) else "Someone" }
 
 // ## Libraries
 

@@ -1,11 +1,18 @@
 // Signing in, and a user's own account.
+import calls { Edit }
 import server/backend { Password, Session, User }
 import ./roles
 import ./state { database, State }
 
 pub type UserName = state.UserName
 
-export query my_name(user: User, db: State) -> Text { db.name_of(user.id) }
+export query my_name(user: User, db: State) -> UserName { db.name_of(user.id) }
+
+export mutation rename(user: User, edit db: State, change: Edit<UserName>) -> UserName {
+  name = change.over(db.name_of(user.id))
+  db.names.put(user.id, name)
+  name
+}
 
 export query is_maintainer(user: User) -> Bool { roles.with_rank(user.role) is :maintainer }
 

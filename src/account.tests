@@ -3,6 +3,7 @@ import test_tabs { BrowserTab, open_tab }
 import server/scenarios {
   Checkpoint, Reply, TestClient, anonymous, as_user, becomes_true, checkpoint, last_as_reply,
 }
+import ./libraries
 import ./main { play }
 import ./people { invited }
 
@@ -41,5 +42,17 @@ test "signing in takes the right password, which its owner can change" with scen
     tab.type("New password", "another-password")
     tab.click("Change password")
     expect tab.is_visible("Your password has been changed.")
+  })
+}
+
+test "a new name shows beside what that person has already done" with scenarios, test_tabs {
+  play(() => {
+    max = maintainer()
+    _ = max.send(Server.libraries.add("react", none))
+    tab = max.open_tab("/account")
+    tab.type("Your name", "Max")
+    tab.click("Change name")
+    tab.click("History")
+    expect tab.is_visible("Max listed react")
   })
 }

@@ -1,4 +1,4 @@
-import test_tabs { open_tab }
+import test_tabs { css }
 import server/scenarios { TestClient, anonymous, checkpoint }
 import ./account { mailed_code, maintainer, signed_in }
 import ./main { play }
@@ -36,6 +36,15 @@ test "a maintainer invites another, demotes them, and disables them" with scenar
     expect ann.send(Server.people.list()) fails e and e.kind is :forbidden
     office.click("Disable ann@example.com")
     expect ann.send(Server.people.list()) fails e and e.kind is :signed_out
+  })
+}
+
+test "a developer has no link to People, and its address tells them why" with scenarios, test_tabs {
+  play(() => {
+    tab = invited("ann").0.open_tab("/")
+    expect not tab.is_visible("People")
+    tab.visit("/people")
+    expect tab.texts(css("h1")) == ["You don't have permission to do that."]
   })
 }
 

@@ -1,10 +1,12 @@
 // A user's own account.
-import ../../src/account
+import editing { Draft }
+import widgets/toasts
+import ../../src/account { UserName }
 import ./layout { Field, Shell }
 
 view AccountScreen() at "/account" in Shell {
+  live name = await Server.account.my_name()
   live is_maintainer = await Server.account.is_maintainer()
-  var is_changed = false
 
   <title>"Your account"</title>
   <header>
@@ -13,13 +15,42 @@ view AccountScreen() at "/account" in Shell {
       <a class="button narrow-only" href="/people">"Manage people"</a>
     }
   </header>
+  <div class="stack short-form">
+    <NameForm name={@name}/>
+    <PasswordForm/>
+  </div>
+}
+
+view NameForm(name: UserName) {
+  var draft = Draft.of(name)
+
+  <form
+    class="card"
+    edits={edit @draft}
+    key={1}
+    on.submit={
+      await Server.account.rename(form)
+      toasts.show("Your name has been changed.", kind: :success)
+    }
+  >
+    <Field
+      label="Your name"
+      value={edit @draft}
+      required
+      autocomplete="name"
+      hint="The team sees it beside what you record and remove."
+    />
+    <button>"Change name"</button>
+  </form>
+}
+
+view PasswordForm() {
   <form
     class="card"
     on.submit={
-      @is_changed = false
       await Server.account.change_password(form)
       form.reset()
-      @is_changed = true
+      toasts.show("Your password has been changed.", kind: :success)
     }
   >
     <Field
@@ -36,9 +67,6 @@ view AccountScreen() at "/account" in Shell {
       required
       autocomplete="new-password"
     />
-    <button class="primary">"Change password"</button>
-    <p role="status">
-      if @is_changed { "Your password has been changed." }
-    </p>
+    <button>"Change password"</button>
   </form>
 }

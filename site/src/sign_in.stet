@@ -1,10 +1,15 @@
 // Signing in, which loads the page afresh at the same address.
+import icons { Icon }
 import ../../src/account
 import ./layout { Field }
 
 pub view SignInForm() {
   <form class="card sign-in" on.submit={await Server.account.sign_in(form)}>
-    <h1>"Welcome"</h1>
+    <hgroup>
+      <span class="mark"><Icon name={icons.scissors}/></span>
+      <h1>"Workarounds we can remove"</h1>
+      <p>"Your team's temporary hacks, the outside bugs that forced them, and which can go."</p>
+    </hgroup>
     <Field label="Email" name="email" type="email" required autocomplete="username"/>
     <Field
       label="Password"

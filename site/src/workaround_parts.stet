@@ -6,7 +6,7 @@ import ./bug_parts { BugVersions }
 
 // It lists the bugs that still make the workaround necessary. `children` go at the row's end.
 pub view WorkaroundRow(workaround: Workaround, is_preview: Bool = false, children: view()) {
-  <li class="workaround">
+  <li class="wraps">
     <div class="titled">
       <a href="/workarounds/{Int(workaround.id)}">{workaround.title}</a>
       <small>
