@@ -50,6 +50,12 @@ a.tag { text-decoration: none }
 .tally a.neutral { color: var(--muted-foreground) }
 .tally b { font-size: 1.9rem; line-height: 1.1; font-weight: 650 }
 .tally span { display: flex; align-items: center; gap: .35rem; font-weight: 500 }
+@media (max-width: 40rem) {
+  .tally { gap: .4rem }
+  .tally a { display: flex; align-items: center; gap: .5rem; padding: .4rem .6rem; font-size: .9em }
+  .tally b { font-size: 1.2rem }
+  .tally svg { display: none }
+}
 .with-aside .raised { padding: 1rem 1.25rem .5rem; border-radius: var(--radius); background: var(--destructive-soft) }
 .first-steps { display: grid; grid-template-columns: repeat(auto-fit, minmax(14rem, 1fr)); gap: 1rem; padding: 0; list-style: none }
 .first-steps li { display: grid; gap: .5rem; align-content: start; margin: 0 }
@@ -67,6 +73,7 @@ a.tag { text-decoration: none }
 .verdict button, .raised button { background: var(--card); box-shadow: 0 0 0 1px var(--border) }
 .notes { white-space: pre-wrap; overflow-wrap: anywhere }
 .particulars { display: grid; grid-template-columns: auto minmax(0, 1fr); gap: .4rem 1rem; align-items: baseline }
+.particulars + button { margin-block-start: .4rem }
 .particulars dt { color: var(--muted-foreground); font-weight: 400 }
 .particulars dt, .particulars dd { margin: 0 }
 
@@ -80,7 +87,7 @@ a.tag { text-decoration: none }
 .picker > :first-child { flex: 1; min-width: 0 }
 
 /* Lists */
-.list > li { align-items: center }
+.list > li { align-items: center; column-gap: .75rem }
 .list > li > .badge { align-self: center }
 .wraps { flex-wrap: wrap }
 .wraps > .titled { flex: 1 1 14rem }
@@ -97,7 +104,7 @@ a.tag { text-decoration: none }
 .ladder > .here { padding-block-end: 1.5rem }
 .ladder > .here::before { border-color: var(--primary); background: var(--primary); box-shadow: 0 0 0 4px var(--selected) }
 .ladder > li > :first-child { position: relative; top: -.25rem }
-.ladder h3 { font-size: 1rem }
+.ladder h3 { margin: 0; font-size: 1rem; line-height: 1.4rem }
 .ladder .list { margin: 0 }
 
 /* The planner */
@@ -105,6 +112,7 @@ a.tag { text-decoration: none }
 .choice { display: grid; grid-template-columns: minmax(0, 1fr) auto auto 7.5rem; gap: .4rem .6rem }
 .choice > svg { color: var(--muted-foreground) }
 .choice .mistake, .choice .suggestions { grid-column: 1 / -1; --gap: .4rem }
+.to-preview { position: sticky; top: .5rem; z-index: 1; margin-block-end: -1rem; box-shadow: 0 0 0 1px var(--border) }
 .suggestions [aria-pressed=true] { background: var(--selected); box-shadow: inset 0 0 0 1.5px var(--ring) }
 .outcome h2 { font-size: 1.35rem }
 .outcome h3 + .list { margin-block-start: 0 }
@@ -129,7 +137,7 @@ a.badge { text-decoration: none }
 
 /* Signing in */
 .sign-in { width: 100%; max-width: 26rem; margin-inline: auto; padding: 2rem }
-main > .sign-in { margin-block-start: 8dvh }
+.sign-in:not(dialog *) { width: calc(100% - 2rem); margin-block: 10dvh 2rem }
 .sign-in h1 { font-size: 1.45rem }
 .mark { display: grid; place-items: center; width: 2.75rem; height: 2.75rem; margin-block-end: 1rem; border-radius: var(--radius); background: var(--primary); color: var(--primary-foreground) }
 .mark svg { width: 1.5rem; height: 1.5rem }

@@ -16,7 +16,7 @@ table heading(effect: Effect) -> (Str, Literal) {
 pub view Outcome(moves: [Move], register: [Workaround], children: view()) {
   live freed = preview.affected(register, moves, :frees).size
 
-  <aside class="card stack outcome" aria-label="Preview">
+  <aside id="preview" class="card stack outcome" aria-label="Preview">
     if moves.is_empty() {
       <div class="empty">
         <Icon name={icons.telescope}/>

@@ -52,6 +52,11 @@ view Planner(edit versions: Text = "") at "/planner" in Shell {
     </p>
   } else {
     <div class="planner">
+      if not @moves.is_empty() {
+        <a class="button narrow-only to-preview" href="#preview">
+          <Icon name={icons.arrow_down}/>"See the preview"
+        </a>
+      }
       <ul class="list">
         for library in @listed {
           <LibraryChoice
