@@ -87,3 +87,19 @@ pub fn best_upgrade(library: Library, bugs: [Bug], workarounds: [Workaround]) ->
   most = try choices.map(it => it.freed).max()
   if most == 0 { none } else { choices.first_where(it => it.freed == most) }
 }
+
+// The smallest moves that would fix all of a workaround's bugs. There are none if one has no fix
+// yet, or is in a library whose version isn't recorded.
+pub fn upgrades_to_free(workaround: Workaround) -> List<Move> {
+  var moves = List<Move>()
+  for bug in workaround.bugs {
+    if moved_bug(bug, moves).is_fixed() { continue }
+    if bug.library.in_use is none { return [] }
+
+    to = bug.fixed_in else return []
+    moves.retain(move => move.library.id != bug.library.id)
+    moves.push(Move { library: copy bug.library, to: copy to })
+  }
+
+  moves
+}

@@ -68,3 +68,15 @@ test "the best upgrade is the smallest that frees the most" {
   expect best_upgrade(vite(), bugs, sample()) is none
   expect upgrades(Library { ..react(), in_use: none }, bugs, sample()).is_empty()
 }
+
+test "freeing a workaround takes the newest fix that it needs in each library" {
+  bugs: List<Bug> = [
+    bug_in(react(), "18.9"), bug_in(vite(), "5.2"), bug_in(react(), "18.11"),
+    bug_in(react(), "18.10"), bug_in(vite(), "5.0"),
+  ]
+
+  expect upgrades_to_free(needing("all", bugs)) == [to(vite(), "5.2"), to(react(), "18.11")]
+  expect upgrades_to_free(needing("unfixed", bugs + [bug_in(vite(), "")])).is_empty()
+  expect upgrades_to_free(needing("unknown", [bug_in(Library { ..vite(), in_use: none }, "6")]))
+    .is_empty()
+}

@@ -70,7 +70,7 @@ a.tag { text-decoration: none }
 .verdict.danger { background: var(--destructive-soft); color: var(--destructive) }
 .verdict.success { background: var(--success-soft); color: var(--success) }
 .verdict.warning { background: var(--warning-soft); color: var(--warning) }
-.verdict button, .raised button { background: var(--card); box-shadow: 0 0 0 1px var(--border) }
+.verdict :is(button, .button), .raised button { background: var(--card); box-shadow: 0 0 0 1px var(--border) }
 .notes { white-space: pre-wrap; overflow-wrap: anywhere }
 .particulars { display: grid; grid-template-columns: auto minmax(0, 1fr); gap: .4rem 1rem; align-items: baseline }
 .particulars + button { margin-block-start: .4rem }

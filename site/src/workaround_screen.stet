@@ -6,6 +6,7 @@ import router
 import extra/code_view
 import widgets/dialog
 import widgets/toasts
+import ../../share/preview
 import ../../share/register { Bug, BugId }
 import ../../share/workaround { Details, Workaround, WorkaroundId, tag }
 import ../../src/history
@@ -14,6 +15,7 @@ import ./badges { StandingIcon, tone_of }
 import ./bug_dialogs { EditBugDialog }
 import ./bug_parts { BugRow }
 import ./layout { Shell }
+import ./plan
 import ./removal { NextStep }
 import ./timeline { Timeline }
 
@@ -50,10 +52,16 @@ view WorkaroundScreen(id: WorkaroundId) at "/workarounds/{id}" in Shell {
 
 view Verdict(workaround: Workaround) {
   live standing = workaround.standing()
+  live upgrades = preview.upgrades_to_free(workaround)
 
   <div class="verdict {tone_of(@standing)}">
     <StandingIcon standing={@standing}/>
     <div class="titled"><b>{@standing.label}</b> <p>{advice(workaround)}</p></div>
+    if not @upgrades.is_empty() {
+      <a class="button" href="/planner?versions={plan.of_moves(@upgrades)}">
+        <Icon name={icons.telescope}/>"Preview the upgrade"
+      </a>
+    }
     <NextStep workaround={workaround}/>
   </div>
 }

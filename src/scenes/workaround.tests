@@ -11,8 +11,9 @@ test "a workaround's screen says which of its bugs are fixed, and shows its own 
     team = sample_team()
     set_version(team.max, "react", "18.3")
     tab = team.bo.open_tab("/workarounds/4")
-    expect tab.texts(css(".verdict"))
-      == ["Needs an upgrade 1 of its 2 bugs isn't fixed for us, but every fix has been released."]
+    expect tab.texts(css(".verdict")) == [
+      "Needs an upgrade 1 of its 2 bugs isn't fixed for us, but every fix has been released. Preview the upgrade",
+    ]
     expect tab.texts(css(".causes small"))
       == ["react: fixed in 18.3.0, and we use 18.3", "react: fixed in 19.0.0, but we use 18.3"]
     expect tab.texts(css(".timeline p")) == [
@@ -34,6 +35,15 @@ test "one that's needed again says who removed it, where, and what brought it ba
     expect tab.texts(css(".particulars"))[0].ends_with("by Bo Removed in PR #482")
     expect tab.texts(css(".timeline p"))[0] == "Max downgraded pg from 8.12.0 to 8.11.3"
     expect tab.texts(css(".timeline .badge")) == ["W-6 needed again"]
+  })
+}
+
+test "a workaround leads to a preview of the upgrades that would free it" {
+  play(() => {
+    tab = sample_team().ann.open_tab("/workarounds/9")
+    tab.click("Preview the upgrade")
+    expect tab.texts(css(".outcome .badge")) == ["react 18.3.0", "vite 5.10.0"]
+    expect tab.is_visible("Frees 3 workarounds")
   })
 }
 
