@@ -2,8 +2,14 @@ import server/access_test { Customer }
 import server/scenarios { anonymous }
 import server/two_worlds
 import ./account { developer, maintainer }
+import ../share/workaround { WorkaroundId }
+import ./bugs { add_bug, note_fix }
+import ./history
+import ./libraries { move_to }
 import ./main { play }
 import ./people { invited }
+import ./scenes/team { sample_team }
+import ./workarounds { as_seen }
 
 // This fails if a developer can use what's only for maintainers, or someone who has left can use
 // anything. It finds each export by itself. The whole team shares the register.
@@ -16,7 +22,29 @@ test "each route is kept to those who may use it" with scenarios {
   ])
 }
 
-// The test above lets a `:shared` route send anything. This one plays a scene twice, changing only
+test "a visitor, and someone whose account is disabled, can't read or change the register"
+    with scenarios {
+  play(() => {
+    (max, (leaver, leaver_id)) = (sample_team().max, invited("cy", :maintainer))
+    max.send(Server.people.set_disabled(leaver_id, true))
+    ready = WorkaroundId(1)
+    for stranger in [anonymous(), leaver] {
+      replies = [
+        stranger.post_call(Server.workarounds.list()),
+        stranger.post_call(Server.workarounds.get(ready)),
+        stranger.post_call(Server.bugs.list()),
+        stranger.post_call(Server.libraries.list()),
+        stranger.post_call(Server.history.page(none)),
+        stranger.post_call(Server.workarounds.mark_removed(as_seen(max, ready), "")),
+        stranger.post_call(Server.libraries.set_versions([move_to(max, "react", "1")])),
+      ]
+
+      expect replies.all(reply => reply.status() == 401)
+    }
+  })
+}
+
+// The first test lets a `:shared` route send anything. This one plays a scene twice, changing only
 // a secret, and fails if any route then sends an outsider something different.
 test "only a maintainer can tell what someone's email address is" with scenarios {
   set_time_limit(5m)
@@ -28,6 +56,10 @@ test "only a maintainer can tell what someone's email address is" with scenarios
       () => admin.post_call(Server.people.invite("Ann", "ann@example.com", :developer)),
       () => admin.post_call(Server.people.invite("Ann", "amy@example.com", :developer)),
     )
+
+    // The test can't make up an edit of a bug by itself.
+    _ = add_bug(bo, "react", "Flicker", "")
+    note_fix(bo, "Flicker", "19")
   })
 }
 

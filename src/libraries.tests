@@ -3,6 +3,7 @@ import server/scenarios { TestClient, anonymous }
 import ../share/version { version }
 import ./account { developer, maintainer }
 import ./main { play }
+import ./people { invited }
 
 with scenarios
 
@@ -89,5 +90,29 @@ test "of several moves from the same version at once, one is recorded" {
       winner = replies.find_where(reply => reply.status() == 200) else never
       expect library_named(max, "react").in_use == moves[winner].to
     })
+  })
+}
+
+test "versions and their history are saved together and once, even if the server or its disk fails" {
+  play(() => {
+    max = maintainer()
+    for name in ["react", "vite"] { _ = max.send(Server.libraries.add(name, version("1"))) }
+    upgrading =
+      Server.libraries.set_versions([move_to(max, "react", "2"), move_to(max, "vite", "3")])
+    same_call = max.with_header("idempotency-key", "upgrade")
+    _ = simulate(() => same_call.post_call(upgrading))
+    same_call.send(upgrading)
+    expect versions(max) == ["react 2", "vite 3"]
+    expect max.send(Server.history.page(none)).entries.size == 3
+  })
+}
+
+test "a maintainer who has been demoted can't record versions from the screen they left open" {
+  play(() => {
+    (max, (ann, ann_id)) = (maintainer(), invited("ann", :maintainer))
+    _ = ann.send(Server.libraries.add("react", version("1")))
+    upgrading = Server.libraries.set_versions([move_to(ann, "react", "2")])
+    max.send(Server.people.set_role(ann_id, :developer))
+    expect ann.send(upgrading) fails e and e.kind is :forbidden
   })
 }
