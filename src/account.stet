@@ -1,5 +1,6 @@
 // Signing in, and a user's own account.
 import calls { Edit }
+import unicode
 import server/backend { Password, Session, User }
 import ./roles
 import ./state { database, State }
@@ -10,6 +11,15 @@ export query my_name(user: User, db: State) -> UserName { db.name_of(user.id) }
 
 export mutation rename(user: User, edit db: State, change: Edit<UserName>) -> UserName {
   name = change.over(db.name_of(user.id))
+
+  // The history goes by names, so nobody may take a teammate's.
+  is_taken = db.names.all()
+    .keys()
+    .any(id => id != user.id and unicode.name_key(db.name_of(id)) == unicode.name_key(name))
+  if is_taken {
+    fail calls.invalid("Someone else on the team has that name.")
+  }
+
   db.names.put(user.id, name)
   name
 }

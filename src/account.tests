@@ -56,3 +56,12 @@ test "a new name shows beside what that person has already done" with scenarios,
     expect tab.is_visible("Max listed react")
   })
 }
+
+test "nobody can take a teammate's name" with scenarios {
+  play(() => {
+    ann = developer("ann")
+    expect ann.send(Server.account.rename(Edit.of("ann", "maintainer "))) fails e
+      and e.kind is :invalid
+    expect ann.send(Server.account.rename(Edit.of("ann", "Ann"))) == "Ann"
+  })
+}
