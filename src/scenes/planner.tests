@@ -63,6 +63,14 @@ test "a maintainer is warned of what a downgrade brings back, and then records i
   })
 }
 
+test "the question counts the removed workarounds that come back, and not the ready ones" {
+  play(() => {
+    tab = sample_team().max.open_tab("/planner?versions=1:17")
+    tab.click("Record as in use")
+    expect tab.is_visible("react 18.2.0 → 17.")
+  })
+}
+
 test "nothing can be recorded while a version is mistyped" {
   play(() => {
     tab = sample_team().max.open_tab("/planner?versions=1:19")

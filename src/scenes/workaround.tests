@@ -1,7 +1,9 @@
 import test_tabs { css }
 import server/scenarios
+import ../../share/workaround { WorkaroundId }
 import ../libraries { set_version }
 import ../main { play }
+import ../workarounds { remove }
 import ./team { sample_team }
 
 with scenarios, test_tabs
@@ -35,6 +37,17 @@ test "one that's needed again says who removed it, where, and what brought it ba
     expect tab.texts(css(".particulars"))[0].ends_with("by Bo Removed in PR #482")
     expect tab.texts(css(".timeline p"))[0] == "Max downgraded pg from 8.12.0 to 8.11.3"
     expect tab.texts(css(".timeline .badge")) == ["W-6 needed again"]
+  })
+}
+
+test "a removed workaround says who recorded it and who removed it, and when" {
+  play(() => {
+    bo = sample_team().bo
+    scenarios.wait(3h)
+    remove(bo, WorkaroundId(1))
+    details = bo.open_tab("/workarounds/1").texts(css(".particulars dd"))
+    expect details[0].contains("9:00") and details[0].ends_with("by Ann")
+    expect details[1].contains("12:00") and details[1].ends_with("by Bo")
   })
 }
 
