@@ -130,6 +130,7 @@ a.tag { text-decoration: none }
 .timeline .dot { display: grid; place-items: center; height: 1.75rem; border-radius: 50%; background: var(--secondary); color: var(--muted-foreground) }
 .timeline .dot svg { width: .9rem; height: .9rem }
 .timeline p { padding-block-start: .2rem; overflow-wrap: anywhere }
+.with-aside .timeline p { display: -webkit-box; overflow: hidden; -webkit-box-orient: vertical; -webkit-line-clamp: 4 }
 .timeline p a { color: inherit; text-decoration: none }
 .timeline p a:hover { text-decoration: underline }
 .timeline .row { --gap: .4rem; margin-block-start: .1rem; font-size: .9em }

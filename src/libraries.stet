@@ -75,7 +75,7 @@ export mutation set_versions(user: User, edit db: State, edit tx: Tx, moves: Lis
     tx,
     viewer,
     :version,
-    changes.map(describe).join(", and "),
+    as_sentence(changes.map(describe)),
     workarounds,
   )
 }
@@ -93,6 +93,13 @@ fn check_are_current(db: State, viewer: Viewer, moves: [Move]) {
       )
     }
   }
+}
+
+fn as_sentence(clauses: [Text]) -> Text {
+  require not clauses.is_empty()
+
+  last = clauses.size - 1
+  if last == 0 { clauses[0] } else { "{clauses[..last].join(", ")}, and {clauses[last]}" }
 }
 
 fn describe(move: Move) -> Text {

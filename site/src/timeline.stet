@@ -23,15 +23,28 @@ pub view Timeline(entries: [Entry], about: WorkaroundId? = none) {
           </p>
           <div class="row">
             <RelativeTime at={entry.at} is_past={true} class="muted"/>
-            for consequence in entry.change.consequences
-                if about is none or about == consequence.id {
-              <ConsequenceLink consequence={consequence}/>
-            }
+            <Consequences
+              all={entry.change.consequences.filter(it => about is none or about == it.id)}
+            />
           </div>
         </div>
       </li>
     }
   </ol>
+}
+
+const few = 6
+
+// A large upgrade can free dozens, so this starts with a few, and with the worst news.
+view Consequences(all: [Consequence]) {
+  var shows_all = false
+
+  for position, consequence in all.sorted_by(it => Int(it.effect)) if @shows_all or position < few {
+    <ConsequenceLink consequence={consequence}/>
+  }
+  if all.size > few and not @shows_all {
+    <button class="link" on.click={@shows_all = true}>"{all.size - few} more"</button>
+  }
 }
 
 table wording(effect: Effect) -> (Str, Literal) {

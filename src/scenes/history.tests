@@ -1,8 +1,10 @@
 import test_tabs { css }
 import server/scenarios { wait }
-import ../account { developer }
+import ../account { developer, maintainer }
+import ../bugs { add_bug }
 import ../libraries { move_to }
 import ../main { play }
+import ../workarounds { add_workaround }
 import ./team { sample_team }
 
 with scenarios, test_tabs
@@ -19,9 +21,22 @@ test "the history shows a change of several versions, with each workaround that 
     tab = max.open_tab("/")
     tab.click("All history")
     expect tab.texts(css(".timeline li"))[0]
-      == "Max upgraded pg from 8.11.3 to 8.12, and downgraded react from 18.2.0 to 18.0, and upgraded vite from 5.9.2 to 6 2 hours ago W-6 can stay out W-3 freed W-1 no longer ready"
+      == "Max upgraded pg from 8.11.3 to 8.12, downgraded react from 18.2.0 to 18.0, and upgraded vite from 5.9.2 to 6 2 hours ago W-1 no longer ready W-3 freed W-6 can stay out"
     tab.click("W-3 freed")
     expect tab.address() == "/workarounds/3"
+  })
+}
+
+test "an entry that affects many workarounds shows six, and the rest when asked" {
+  play(() => {
+    max = maintainer()
+    flicker = add_bug(max, "react", "Flicker", "19")
+    for _ in 0..8 { _ = add_workaround(max, "Shim", [flicker]) }
+    max.send(Server.libraries.set_versions([move_to(max, "react", "19")]))
+    tab = max.open_tab("/history")
+    expect tab.count(css(".timeline .badge")) == 6
+    tab.click("2 more")
+    expect tab.count(css(".timeline .badge")) == 8
   })
 }
 
