@@ -91,7 +91,7 @@ a.tag { text-decoration: none }
 .list > li > .badge { align-self: center }
 .wraps { flex-wrap: wrap }
 .wraps > .titled { flex: 1 1 14rem }
-.reason { display: flex; align-items: center; gap: .35rem }
+.reason { display: flex; justify-self: start; align-items: center; gap: .35rem }
 .reason svg { width: 1em; height: 1em }
 
 /* A library's fixes, as a line with a stop at each version */

@@ -40,7 +40,7 @@ pub view IssueLink(bug: Bug) {
     target="_blank"
     rel="noreferrer"
     aria-label="Issue for {bug.title}"
-    title="Open the issue"
+    data-tip="Open the issue"
   >
     <Icon name={icons.external_link}/>
   </a>

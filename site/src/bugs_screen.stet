@@ -77,7 +77,7 @@ view BugTitle(bug: Bug, register: [Workaround]) {
     <small class="tags">
       if @forced.is_empty() { "No workaround" }
       for workaround in @forced {
-        <a class="tag" href="/workarounds/{Int(workaround.id)}" title={workaround.title}>
+        <a class="tag" href="/workarounds/{Int(workaround.id)}" data-tip={workaround.title}>
           {tag(workaround.id)}
         </a>
       }

@@ -5,6 +5,7 @@ import icons { Icon }
 import router
 import widgets/dialog
 import widgets/toasts
+import widgets/tooltips
 import ../../src/account
 import ../../src/workarounds
 import ./removal { RemovalDialog }
@@ -19,6 +20,7 @@ pub view Layout(children: view()) {
   <div class.signed-out={Server.session_ended}>children()</div>
   <dialog.ConfirmDialog/>
   <toasts.ToastList/>
+  <tooltips.Tooltips/>
 
   // The last title wins, and the screen's may be private.
   if Server.session_ended { <title>"Sign in again"</title> }
@@ -43,7 +45,7 @@ pub view Shell(children: view()) in Layout {
           <Icon name={icons.scissors}/>
           "Overview"
           if @raised > 0 {
-            <span class="badge danger" title="Needed again">"{@raised}"</span>
+            <span class="badge danger" data-tip="Needed again">"{@raised}"</span>
           }
         </NavLink>
         <NavLink section="workarounds"><Icon name={icons.bandage}/>"Workarounds"</NavLink>
@@ -70,7 +72,7 @@ pub view Shell(children: view()) in Layout {
         <button
           class="ghost icon"
           aria-label="Sign out"
-          title="Sign out"
+          data-tip="Sign out"
           on.click={Server.sign_out("/")}
         >
           <Icon name={icons.log_out}/>

@@ -57,7 +57,7 @@ table wording(effect: Effect) -> (Str, Literal) {
 view ConsequenceLink(consequence: Consequence) {
   (words, tone) = wording(consequence.effect)
 
-  <a class="badge {tone}" href="/workarounds/{Int(consequence.id)}" title={consequence.title}>
+  <a class="badge {tone}" href="/workarounds/{Int(consequence.id)}" data-tip={consequence.title}>
     "{tag(consequence.id)} {words}"
   </a>
 }

@@ -14,7 +14,7 @@ pub view WorkaroundRow(workaround: Workaround, is_preview: Bool = false, childre
         <span class="path">{workaround.location}</span>
       </small>
       for bug in workaround.bugs if not bug.is_fixed() {
-        <small class="reason" title={bug.title}>
+        <small class="reason" data-tip={bug.title}>
           <BugIcon status={bug.status()}/> <span>
             <BugVersions bug={bug} is_preview={is_preview}/>
           </span>

@@ -76,3 +76,11 @@ test "when two people note different fixes, the second is asked which to keep" {
     expect bug_titled(team.bo, title).status() is :awaits_upgrade
   })
 }
+
+test "resting the pointer on a workaround's tag shows its title" {
+  play(() => {
+    tab = sample_team().ann.open_tab("/bugs")
+    tab.hover("W-7")
+    expect becomes_true(2s, () => tab.is_visible("Skip the upload test on WebKit"))
+  })
+}
