@@ -112,6 +112,7 @@ a.tag { text-decoration: none }
 .choice { display: grid; grid-template-columns: minmax(0, 1fr) auto auto 7.5rem; gap: .4rem .6rem }
 .choice > svg { color: var(--muted-foreground) }
 .choice .mistake, .choice .suggestions { grid-column: 1 / -1; --gap: .4rem }
+.choice .mistake { color: var(--destructive) }
 .to-preview { position: sticky; top: .5rem; z-index: 1; margin-block-end: -1rem; box-shadow: 0 0 0 1px var(--border) }
 .suggestions [aria-pressed=true] { background: var(--selected); box-shadow: inset 0 0 0 1.5px var(--ring) }
 .outcome h2 { font-size: 1.35rem }

@@ -99,7 +99,7 @@ view LibraryChoice(library: Library, upgrades: [Upgrade], edit versions: Text) {
       on.input={choose(value)}
     />
     if @is_mistyped {
-      <small class="mistake danger">"Enter a version number, such as 2.10.1 or 3.0.0-rc.1."</small>
+      <small class="mistake">"Enter a version number, such as 2.10.1 or 3.0.0-rc.1."</small>
     }
     if not upgrades.is_empty() {
       <div class="row suggestions">
