@@ -28,3 +28,25 @@ The register:
 7. Only its author or a maintainer can delete a workaround's record.
 8. Nobody records or removes a workaround in someone else's name, and nobody rewrites the history.
 9. A preview changes nothing, and shows just what recording those versions would do.
+
+## Other rules that a user would notice
+- A version is one to six numbers with dots between, and may have a "v" in front. It may end in
+  alpha, beta or rc, with a number, which come before the release in that order. Any other label,
+  such as "-jre", is refused, since its order would be a guess.
+- Until a library's version is recorded, none of its bugs counts as fixed, and no upgrade of it is
+  suggested.
+- Recording a bug in a library that isn't listed lists it. Library names ignore case.
+- A library can't have two bugs with the same summary or the same link.
+- Anyone can correct or take back a fix, or move a bug to another library. That can raise a removed
+  workaround, just as a downgrade can.
+- A raised workaround goes back to being removed if the fix returns before anyone puts it back.
+- A removal from an old screen is accepted if the versions have changed but every bug is still
+  fixed. It's refused if the workaround itself has been changed.
+- Several versions are recorded together or not at all, and not if one of those libraries has
+  changed since the maintainer pressed the button.
+- A bug can only be deleted when no workaround has it, even a removed one, and a library when it has
+  no bugs.
+- A suggested upgrade is the smallest of one library that frees as many as any would.
+- A workaround's number, such as W-12, is never used again.
+- People can change their name, but not to a teammate's.
+- A workaround has up to 50 bugs, and up to 5,000 characters each of notes and of code.

@@ -1,25 +1,48 @@
 # Workarounds We Can Remove
 
-A register of a team's temporary hacks and the outside bugs that forced them, written in Stet. Its tests and `stet run --watch` need Node 22.15 or later.
+A register of a team's temporary hacks and the outside bugs that forced them, written in Stet.
 
-    stet run --watch    # serves it at http://127.0.0.1:8081, and shows each change that you save
-    stet test           # checks the code and runs its tests
-    stet accept         # records the stored types, before the first release and after they change
-    stet release        # writes a release of the server, with the page in it, to out/
+Developers record each workaround with the bugs behind it, and note the version that fixes each bug. A maintainer records the versions that the team uses. The overview lists what's ready to remove, and raises a removed workaround again if a downgrade brings its bug back. The planner previews what any set of versions would free, and has an address that can be sent to a teammate. NOTES.md has the rules.
 
-- src/ is the server. Its routes are in src/routes.stet, and its stored data is in src/state.stet. src/access.stet says who may do what.
-- site/ is the page, which starts in site/src/app.stet.
-- The .tests files are the tests. `stet test --scripts` also starts the built server, and opens its page in Chromium.
-- Maintainers invite everyone by mail, and can demote or disable each other. `stet run` prints the mail.
-- package.stet limits what the server and the page can access.
-- AGENTS.md has instructions for coding agents, and names the guides to read.
+## Starting it
+    ADMIN_EMAIL=you@example.com ADMIN_PASSWORD=a-long-password stet run --watch
+
+Open http://127.0.0.1:8081 and sign in with those, as the first maintainer. Invite the others from People. Until mail is set up, each invitation's link is printed in the terminal. The server also starts with no settings, but nobody can sign in until it has been given those two.
+
+`stet test` runs the tests. They need Node 22.15 or later, as `--watch` does, and some need Chromium.
+
+## What's proved, and what's tested
+`stet prove` proves these. Those about changes hold for every mutation, including any that's added later.
+- A workaround is only marked as removed when every bug behind it is fixed in the version in use at that moment. The check of its bugs refuses no other that's still in the code. That the removal is then saved is only tested.
+- A workaround's status is "Ready to remove" exactly when it's in the code and all of its bugs are fixed, and "Needed again" exactly when it was removed and one isn't. Drawing that status is only tested.
+- Versions are ordered by the first part that differs, and no upgrade loses a fix. Reading the parts from what was typed is only tested.
+- Only a maintainer sets a version in use, or renames or deletes a library.
+- A removed workaround's record can only be put back. Only its author or a maintainer deletes any other.
+- No bug loses its library, and no workaround's bug is deleted.
+- A workaround, a removal and an entry in the history are saved under the account that made them, and no entry is ever changed. What the entries say is only tested.
+- A preview never counts a workaround as freed if it has a bug with no fix. The lists on the planner are only tested.
+
+The rest is only tested:
+- That a preview matches what recording the versions then does, and that the server agrees with a plain model of the brief, on generated steps.
+- That visitors and disabled accounts get nothing, and that only maintainers see email addresses or manage people.
+- Old screens, people acting at once, lost replies, crashes and restarts.
+- The figures and lists on each screen, against answers worked out by hand.
+
+The app takes people's word for it that code was removed, and for which versions are in use. It doesn't read a repository or a lock file.
+
+## Finding your way
+- share/ has what both sides use: versions, where a workaround stands, and previews.
+- src/ is the server. Start at state.stet, with rules.stet and access.stet. The register's tables are private to that module, and reading one takes a signed-in viewer. Rows have no `Private` owner, since the whole team sees them all.
+- site/ is the page, and src/scenes/ has its tests. package.stet limits what the server and the page can access.
+
+The page uses Stet's look, data table, code view, combobox, dialogs, toasts and tooltips. It leaves out tabs and menus, since each screen has an address and few enough buttons to show them all, and shortcuts, since no action is repeated often enough to need a key. The planner and People are lists and not data tables, since their rows are controls, with nothing to sort or filter by.
 
 ## Putting it online
-Stet's pages are experimental, and `stet doc KNOWN.pages` lists their known bugs.
+Stet's pages are experimental. After changing a saved type, run `stet accept`.
 
 For a hosting service, run `stet release --verify --target x86_64-linux-gnu` and then `stet deploy docker`, which adds a Dockerfile and out/backup. Ship everything in out/, and give it these settings. `stet doc DEPLOY BACKUPS` has the rest.
 - HOST=0.0.0.0 serves other machines, and PORT is 8080 by default. HOSTS lists the names that people call it by, separated by commas, such as notes.example.com or a router's nas.lan or nas.fritz.box. The server refuses any other, apart from an address or a local name such as localhost.
 - STET_BEHIND_PROXY=https says that a proxy in front of it handles TLS. With no proxy, as on a local network, set it to `none`. Passwords and cookies then travel unencrypted.
 - DATA is the folder that it saves in, which has to be on a disk that lasts. After the first start, set DATA_THERE=1, so that it won't start empty if that disk is missing. Back it up with `out/backup --from FOLDER --to NEW_FOLDER`, and never with cp.
-- ADMIN_EMAIL and ADMIN_PASSWORD add an admin. Use an address that's yours, since its mail can reset the password. If no admin can sign in, a new address adds another.
+- ADMIN_EMAIL and ADMIN_PASSWORD add a maintainer. Use an address that's yours, since its mail can reset the password. If no maintainer can sign in, a new address adds another. Any maintainer can demote or disable the others.
 - SMTP is the mail relay's HOST:PORT, and SMTP_LOGIN is user:password@HOST if it needs a login. MAIL_FROM is the sender's address, and SITE_URL is where a mail's links lead.
