@@ -48,5 +48,8 @@ The register:
   no bugs.
 - A suggested upgrade is the smallest of one library that frees as many as any would.
 - A workaround's number, such as W-12, is never used again.
-- People can change their name, but not to a teammate's.
+- People can change their name, but nobody is invited under a teammate's or changes to one, whatever
+  its case and spacing, and even if that teammate is disabled. Two who already share a name keep it
+  until one of them changes it.
+- A maintainer whom ADMIN_EMAIL adds is called "Maintainer", or "Maintainer 2" if that's taken.
 - A workaround has up to 50 bugs, and up to 5,000 characters each of notes and of code.

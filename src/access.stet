@@ -8,7 +8,16 @@ pub check Viewer { pub readonly id: Text, role: Role }
 
 pub fn Viewer.new(user: User) -> Viewer { Viewer { id: user.id, role: roles.with_rank(user.role) } }
 
+// ## Names
+
 pub fn State.name_of(self, user_id: Str) -> UserName { @names.get(user_id) else "Someone" }
+
+// The history goes by names, so nobody may take a teammate's. Anyone may respell their own.
+pub fn State.may_have_name(self, user_id: Str, name: Str) -> Bool {
+  key = name_key(name)
+  (@names.get(user_id) is some(own) and name_key(own) == key)
+    or @names.count_by(it => it.name, key) == 0
+}
 
 // ## Libraries
 

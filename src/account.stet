@@ -1,6 +1,5 @@
 // Signing in, and a user's own account.
 import calls { Edit }
-import unicode
 import server/backend { Password, Session, User }
 import ./roles
 import ./state { database, State }
@@ -11,17 +10,17 @@ export query my_name(user: User, db: State) -> UserName { db.name_of(user.id) }
 
 export mutation rename(user: User, edit db: State, change: Edit<UserName>) -> UserName {
   name = change.over(db.name_of(user.id))
+  set_name(edit db, user.id, name)
+  name
+}
 
-  // The history goes by names, so nobody may take a teammate's.
-  is_taken = db.names.all()
-    .keys()
-    .any(id => id != user.id and unicode.name_key(db.name_of(id)) == unicode.name_key(name))
-  if is_taken {
-    fail calls.invalid("Someone else on the team has that name.")
+// `field` is where a form with several fields shows the refusal.
+pub fn set_name(edit db: State, user_id: Str, name: UserName, field: Str? = none) {
+  if not db.may_have_name(user_id, name) {
+    fail calls.invalid("Someone else on the team has that name.", field: field)
   }
 
-  db.names.put(user.id, name)
-  name
+  db.names.put(user_id, name)
 }
 
 export query is_maintainer(user: User) -> Bool { roles.with_rank(user.role) is :maintainer }

@@ -65,3 +65,12 @@ test "nobody can take a teammate's name" with scenarios {
     expect ann.send(Server.account.rename(Edit.of("ann", "Ann"))) == "Ann"
   })
 }
+
+test "the form for a new name says that it's taken" with scenarios, test_tabs {
+  play(() => {
+    tab = developer("ann").open_tab("/account")
+    tab.type("Your name", "Maintainer")
+    tab.click("Change name")
+    expect tab.is_visible("Someone else on the team has that name.")
+  })
+}

@@ -20,8 +20,24 @@ pub fn add_first_maintainer() {
     "ADMIN_PASSWORD",
     database,
     Role.maintainer.rank(),
-    (draft, first) => { draft.state.names.insert(first.id, "Maintainer") },
+    (draft, first) => {
+      draft.state.names.insert(first.id, spare_name(draft.state, first.id))
+    },
   )
+}
+
+// The settings give no name, so it's the first of "Maintainer", "Maintainer 2" and so on that's
+// free.
+fn spare_name(db: State, user_id: Str) -> UserName {
+  claim db.may_have_name(user_id, result)
+
+  var name: UserName = "Maintainer", number = 1
+  while not db.may_have_name(user_id, name) {
+    number += 1
+    name = UserName.of("Maintainer {number}") else never
+  }
+
+  name
 }
 
 pub data Person {
@@ -60,7 +76,7 @@ Invitation is backend.Change {
   fn save(self, staff: Staff, edit db: State, edit tx: Tx) {
     member = password_reset.invite(edit tx, @email, members.as_staff(staff), database)
     members.set_role(edit tx, member.id, @role.rank(), members.as_staff(staff), database)
-    db.names.put(member.id, @name)
+    account.set_name(edit db, member.id, @name, field: "name")
   }
 }
 

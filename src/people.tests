@@ -1,5 +1,7 @@
+import calls { Edit }
+import tasks
 import test_tabs { css }
-import server/scenarios { TestClient, anonymous, checkpoint }
+import server/scenarios { TestClient, anonymous, checkpoint, start }
 import ./account { mailed_code, maintainer, signed_in }
 import ./main { play }
 import ./people
@@ -67,5 +69,74 @@ test "a maintainer can disable another, even the first, but not themselves" with
     ann.send(Server.people.set_disabled(id_of(ann, "admin"), true))
     expect first.send(Server.people.list()) fails e and e.kind is :signed_out
     expect ann.send(Server.people.set_disabled(ann_id, true)) fails e and e.kind is :forbidden
+  })
+}
+
+// ## Names
+
+fn names(staff: TestClient) -> List<Text> {
+  staff.send(Server.people.list()).map(it => Text(it.name)).sorted()
+}
+
+test "nobody is invited under a teammate's name, even one who has left" with scenarios {
+  play(() => {
+    (max, (_, ann_id)) = (maintainer(), invited("ann"))
+    max.send(Server.people.invite("Zoë Lee", "zoe@example.com", :developer))
+    max.send(Server.people.set_disabled(ann_id, each(false, true)))
+    for name in ["ann", " ANN ", "maintainer", "Zoe\u{308}  lee"] {
+      expect max.send(Server.people.invite(name, "other@example.com", :developer)) fails e
+        and e.field == "name"
+    }
+
+    expect names(max) == ["Maintainer", "Zoë Lee", "ann"]
+  })
+}
+
+test "an invitation can be sent again, and withdrawing it frees the name" with scenarios {
+  play(() => {
+    max = maintainer()
+    for name in ["cy", "cy", "Cy"] {
+      max.send(Server.people.invite(name, "cy@example.com", :developer))
+    }
+
+    expect max.send(Server.people.invite("Maintainer", "cy@example.com", :developer)) fails e
+      and e.field == "name"
+    expect names(max) == ["Cy", "Maintainer"]
+    max.send(Server.people.withdraw(id_of(max, "cy")))
+    max.send(Server.people.invite("cy", "cyrus@example.com", :developer))
+    expect names(max) == ["Maintainer", "cy"]
+  })
+}
+
+test "the invitation form says that a name is taken" with scenarios, test_tabs {
+  play(() => {
+    (_, tab) = (invited("ann"), maintainer().open_tab("/people"))
+    tab.type("Their name", "Ann")
+    tab.type("Their email", "other@example.com")
+    tab.click("Invite")
+    expect tab.is_visible("Someone else on the team has that name.")
+  })
+}
+
+test "each maintainer that the settings add has a name of their own" with scenarios {
+  play(() => {
+    start(["ADMIN_EMAIL=second@example.com"])
+    start(["ADMIN_EMAIL=third@example.com"])
+    expect names(signed_in("third")) == ["Maintainer", "Maintainer 2", "Maintainer 3"]
+  })
+}
+
+test "of two invitations and a change of name at once, just one gets the name" with scenarios {
+  play(() => {
+    (max, (ann, _)) = (maintainer(), invited("ann"))
+    simulate(only: [], () => {
+      replies = tasks.map_index(3, i => match i {
+        0 => ann.post_call(Server.account.rename(Edit.of("ann", "Cy")))
+        else => max.post_call(Server.people.invite("Cy", "cy{i}@example.com", :developer))
+      })
+
+      expect replies.count(reply => reply.status() < 300) == 1
+      expect names(max).count(name => name == "Cy") == 1
+    })
   })
 }

@@ -14,6 +14,14 @@ pub State is saved_state.Stored {
     only_own_name = names.all_changes(before.names, (user_id, _, _) => user_id == tx.user_id)
     tx.guard_rule("only a maintainer can set someone else's name", only_own_name or is_maintainer)
 
+    has_own_name = names.all_new_values(
+      before.names,
+      name => name_key(name),
+      key => names.count_by(it => it.name, key) <= 1,
+    )
+    kept_names = tx.keeps_rule("nobody is given a teammate's name", has_own_name)
+    proved require kept_names
+
     only_lists_names = libraries.all_changes(before.libraries, (_, old_row, new_row) => {
       old_row is none and new_row?.in_use is none
     })

@@ -17,6 +17,17 @@ import ./roles { Role }
 pub type UserName = Text
   where not it.is_blank() and it.char_count() <= 100, "Enter a name of up to 100 characters."
 
+// Names that differ only in case or spacing read as the same name in the history.
+fn name_key(name: Str) -> Text { unicode.name_key(name).words().list().join(" ") }
+
+pub data NameIndexes { name: store.Index<Text> }
+
+// The key isn't unique, since an earlier release let two people share a name, and a server that has
+// such a pair still has to start. rules.stet lets no more be made.
+pub NameIndexes is store.Indexes<Text, UserName> {
+  fn add_keys(edit self, _user_id: Text, name: UserName) { @name.add(name_key(name)) }
+}
+
 pub data SavedLibrary { name: LibraryName, in_use: Version? }
 
 pub data LibraryIndexes { name: store.Index<Text> }
@@ -69,7 +80,8 @@ EntryIndexes is store.Indexes<Int, SavedEntry> {
 }
 
 pub type State {
-  pub names: store.Table<Text, UserName> = store.Table(),  // by user id
+  // by user id
+  pub names: store.Table<Text, UserName, store.InMemory, NameIndexes> = store.Table(),
   libraries: store.Table<LibraryId, SavedLibrary, store.InMemory, LibraryIndexes> = store.Table(),
   bugs: store.Table<BugId, SavedBug, store.InMemory, BugIndexes> = store.Table(),
   workarounds: store.Table<WorkaroundId, SavedWorkaround, store.InMemory, WorkaroundIndexes> =

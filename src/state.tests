@@ -13,7 +13,7 @@ const removed = WorkaroundId(3)
 const unused_id = WorkaroundId(9)
 
 // The team uses react 18.2, which has the fix for the flicker and not the leak. Ann recorded
-// each workaround.
+// each workaround. Bo has shared his name since an earlier release.
 fn sample_state() -> State {
   var sample = State {}
   set_library(edit sample, react, "react", version("18.2"))
@@ -25,6 +25,10 @@ fn sample_state() -> State {
   sample.workarounds.put(blocked, workaround_by("ann", [flicker, leak]))
   sample.workarounds.put(removed, workaround_by("ann", [flicker]))
   mark_removed(edit sample, removed, "ann")
+  for (user_id, name) in [("ann", "Ann Lee"), ("bo", "Bo"), ("twin", "bo")] {
+    sample.names.put(user_id, UserName.of(name) else never)
+  }
+
   sample.history.put(1, entry_by("ann", "listed react"))
   sample
 }
@@ -64,6 +68,22 @@ fn is_allowed(user_id: Str, make_edit: fn(edit State)) -> Bool {
 test "only a maintainer can set someone else's name" {
   expect is_allowed(each("ann", "max"), db => db.names.put("ann", "Ann"))
   expect not is_allowed("bo", db => db.names.put("ann", "Ann"))
+}
+
+test "nobody is given a teammate's name" {
+  expect is_allowed("max", db => db.names.put("cy", "Ann"))
+  expect not is_allowed("max", db => db.names.put(each("bo", "cy"), each("Ann Lee", " ann  LEE")))
+  expect not is_allowed("max", db => {
+    db.names.put("cy", "Cy")
+    db.names.put("di", "cy")
+  })
+}
+
+test "someone who already shares a name can respell it or change it, but nobody can join them" {
+  name: UserName = each("BO", "Bob")
+  expect sample_state().may_have_name("bo", name)
+  expect is_allowed("bo", db => db.names.put("bo", name))
+  expect not sample_state().may_have_name(each("ann", "cy"), "Bo")
 }
 
 test "only a maintainer can set a version, or rename or delete a library" {
