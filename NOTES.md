@@ -28,6 +28,7 @@ The register:
 7. Only its author or a maintainer can delete a workaround's record.
 8. Nobody records or removes a workaround in someone else's name, and nobody rewrites the history.
 9. A preview changes nothing, and shows just what recording those versions would do.
+10. A workaround's number, such as W-12, is never used again, and nor is a bug's or a library's.
 
 ## Other rules that a user would notice
 - A version is one to six numbers with dots between, and may have a "v" in front. It may end in
@@ -47,7 +48,6 @@ The register:
 - A bug can only be deleted when no workaround has it, even a removed one, and a library when it has
   no bugs.
 - A suggested upgrade is the smallest of one library that frees as many as any would.
-- A workaround's number, such as W-12, is never used again.
 - People can change their name, but nobody is invited under a teammate's or changes to one, whatever
   its case and spacing, and even if that teammate is disabled. Two who already share a name keep it
   until one of them changes it.

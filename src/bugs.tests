@@ -22,6 +22,12 @@ pub fn note_fix(client: TestClient, title: Str, fixed_in: Str) {
   _ = client.send(Server.bugs.update(bug.id, Edit.of(bug.details(), noted)))
 }
 
+pub fn move_bug(client: TestClient, title: Str, library: LibraryName) {
+  bug = bug_titled(client, title)
+  moved = BugDetails { ..bug.details(), library }
+  _ = client.send(Server.bugs.update(bug.id, Edit.of(bug.details(), moved)))
+}
+
 test "a bug is fixed for us once its fix is noted and the version in use has it" {
   play(() => {
     (ann, max) = (developer("ann"), maintainer())

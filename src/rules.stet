@@ -82,6 +82,17 @@ pub State is saved_state.Stored {
     kept_locks = tx.keeps_rule("a removed workaround can only be put back", only_puts_back)
     proved require kept_locks
 
+    // An old screen sends the revision that it showed, and is refused if that's no longer current.
+    has_new_revision = workarounds.all_changes(before.workarounds, (_, old_row, new_row) => {
+      previous = old_row else return true
+      saved = new_row else return true
+      saved.revision > previous.revision
+    })
+
+    kept_revisions =
+      tx.keeps_rule("a workaround's revision goes up whenever it changes", has_new_revision)
+    proved require kept_revisions
+
     only_adds_own = history.all_changes(before.history, (_, old_row, new_row) => {
       old_row is none and new_row?.user_id == tx.user_id
     })
@@ -119,6 +130,29 @@ pub State is saved_state.Stored {
       bugs_exist and no_workarounds_left,
     )
     proved require kept_bugs
+
+    // No counter goes back, and a new row takes a number that its counter has only just passed. So
+    // a deleted row's number stays behind the counter for good.
+    counters_advance = before.last_library_id <= after.last_library_id
+      and before.last_bug_id <= after.last_bug_id
+      and before.last_workaround_id <= after.last_workaround_id
+    fresh_libraries = libraries.all_changes(before.libraries, (id, old_row, _) => {
+      old_row is not none or before.last_library_id < Int(id) <= after.last_library_id
+    })
+
+    fresh_bugs = bugs.all_changes(before.bugs, (id, old_row, _) => {
+      old_row is not none or before.last_bug_id < Int(id) <= after.last_bug_id
+    })
+
+    fresh_workarounds = workarounds.all_changes(before.workarounds, (id, old_row, _) => {
+      old_row is not none or before.last_workaround_id < Int(id) <= after.last_workaround_id
+    })
+
+    kept_numbers = checks.keeps_rule(
+      "a number is never given out twice",
+      counters_advance and fresh_libraries and fresh_bugs and fresh_workarounds,
+    )
+    proved require kept_numbers
   }
 }
 

@@ -10,20 +10,22 @@ const unused_bug = BugId(9)
 const ready = WorkaroundId(1)
 const blocked = WorkaroundId(2)
 const removed = WorkaroundId(3)
-const unused_id = WorkaroundId(9)
+const deleted = WorkaroundId(4)
+const unused_id = WorkaroundId(10)
 
 // The team uses react 18.2, which has the fix for the flicker and not the leak. Ann recorded
-// each workaround. Bo has shared his name since an earlier release.
+// each workaround. The gaps in the numbers are deleted rows. Bo has shared his name since an
+// earlier release.
 fn sample_state() -> State {
-  var sample = State {}
+  var sample = State { last_workaround_id: 9 }
   set_library(edit sample, react, "react", version("18.2"))
   set_library(edit sample, lodash, "lodash", none)
   set_bug(edit sample, flicker, react, version("18.2.0"))
   set_bug(edit sample, leak, react, version("18.10"))
   set_bug(edit sample, unused_bug, react, none)
-  sample.workarounds.put(ready, workaround_by("ann", [flicker]))
-  sample.workarounds.put(blocked, workaround_by("ann", [flicker, leak]))
-  sample.workarounds.put(removed, workaround_by("ann", [flicker]))
+  record(edit sample, ready, "ann", [flicker])
+  record(edit sample, blocked, "ann", [flicker, leak])
+  record(edit sample, removed, "ann", [flicker])
   mark_removed(edit sample, removed, "ann")
   for (user_id, name) in [("ann", "Ann Lee"), ("bo", "Bo"), ("twin", "bo")] {
     sample.names.put(user_id, UserName.of(name) else never)
@@ -39,7 +41,7 @@ fn entry_by(user_id: Str, text: Str) -> SavedEntry {
 
 fn mark_removed(edit db: State, id: WorkaroundId, remover_id: Str) {
   removal = SavedRemoval { remover_id, removed_at: Moment.epoch(), reference: "" }
-  _ = db.workarounds.update(id, saved => { saved.removal = removal })
+  set_workaround(edit db, id, SavedWorkaround { ..(db.workarounds.get(id) else never), removal })
 }
 
 fn workaround_by(author_id: Str, bug_ids: List<BugId>) -> SavedWorkaround {
@@ -47,11 +49,24 @@ fn workaround_by(author_id: Str, bug_ids: List<BugId>) -> SavedWorkaround {
   SavedWorkaround { details, author_id, recorded_at: Moment.epoch() }
 }
 
+fn record(edit db: State, id: WorkaroundId, author_id: Str, bug_ids: List<BugId>) {
+  set_workaround(edit db, id, workaround_by(author_id, bug_ids))
+}
+
+// These three keep the counters and the revision in step, so that a test breaks just one rule.
+fn set_workaround(edit db: State, id: WorkaroundId, saved: SavedWorkaround) {
+  db.last_workaround_id = max(db.last_workaround_id, Int(id))
+  revision = (db.workarounds.get(id)?.revision else 0) + 1
+  db.workarounds.put(id, SavedWorkaround { ..saved, revision })
+}
+
 fn set_bug(edit db: State, id: BugId, library_id: LibraryId, fixed_in: Version?) {
+  db.last_bug_id = max(db.last_bug_id, Int(id))
   db.bugs.put(id, SavedBug { library_id, title: "A bug", link: none, fixed_in })
 }
 
 fn set_library(edit db: State, id: LibraryId, name: LibraryName, in_use: Version?) {
+  db.last_library_id = max(db.last_library_id, Int(id))
   db.libraries.put(id, SavedLibrary { name, in_use })
 }
 
@@ -89,8 +104,8 @@ test "someone who already shares a name can respell it or change it, but nobody 
 test "only a maintainer can set a version, or rename or delete a library" {
   user = each("ann", "max")
   may = user == "max"
-  expect is_allowed(user, db => set_library(edit db, LibraryId(2), "vite", none))
-  expect is_allowed(user, db => set_library(edit db, LibraryId(2), "vite", version("5"))) == may
+  expect is_allowed(user, db => set_library(edit db, LibraryId(10), "vite", none))
+  expect is_allowed(user, db => set_library(edit db, LibraryId(10), "vite", version("5"))) == may
   expect is_allowed(user, db => set_library(edit db, react, "react", version("19"))) == may
   expect is_allowed(user, db => set_library(edit db, react, "react", none)) == may
   expect is_allowed(user, db => set_library(edit db, react, "vue", version("18.2"))) == may
@@ -98,24 +113,24 @@ test "only a maintainer can set a version, or rename or delete a library" {
 }
 
 test "every bug is in a listed library" {
-  expect is_allowed("ann", db => set_bug(edit db, each(leak, BugId(3)), lodash, none))
-  expect not is_allowed("ann", db => set_bug(edit db, each(leak, BugId(3)), LibraryId(2), none))
+  expect is_allowed("ann", db => set_bug(edit db, each(leak, BugId(10)), lodash, none))
+  expect not is_allowed("ann", db => set_bug(edit db, each(leak, BugId(10)), LibraryId(2), none))
   expect not is_allowed("max", db => db.libraries.remove(react))
 }
 
 test "every bug behind a workaround is in the register" {
   id = each(ready, unused_id)
-  expect is_allowed("ann", db => db.workarounds.put(id, workaround_by("ann", [leak, unused_bug])))
-  expect not is_allowed("ann", db => db.workarounds.put(id, workaround_by("ann", [leak, BugId(3)])))
+  expect is_allowed("ann", db => record(edit db, id, "ann", [leak, unused_bug]))
+  expect not is_allowed("ann", db => record(edit db, id, "ann", [leak, BugId(3)]))
   expect is_allowed("ann", db => db.bugs.remove(unused_bug))
   expect not is_allowed("ann", db => db.bugs.remove(leak))
 }
 
 test "a workaround is recorded in its author's name, which never changes" {
-  expect is_allowed("bo", db => db.workarounds.put(unused_id, workaround_by("bo", [leak])))
-  expect is_allowed("bo", db => db.workarounds.put(ready, workaround_by("ann", [leak])))
-  expect not is_allowed("max", db => db.workarounds.put(unused_id, workaround_by("bo", [leak])))
-  expect not is_allowed("bo", db => db.workarounds.put(ready, workaround_by("bo", [leak])))
+  expect is_allowed("bo", db => record(edit db, unused_id, "bo", [leak]))
+  expect is_allowed("bo", db => record(edit db, ready, "ann", [leak]))
+  expect not is_allowed("max", db => record(edit db, unused_id, "bo", [leak]))
+  expect not is_allowed("bo", db => record(edit db, ready, "bo", [leak]))
 }
 
 test "only its author or a maintainer can delete a workaround" {
@@ -132,7 +147,7 @@ test "a workaround is only removed when every bug behind it is fixed in the vers
   })
 
   expect not is_allowed("bo", db => {
-    db.workarounds.put(unused_id, workaround_by("bo", [flicker, unused_bug]))
+    record(edit db, unused_id, "bo", [flicker, unused_bug])
     mark_removed(edit db, unused_id, "bo")
   })
 }
@@ -142,11 +157,42 @@ test "nobody removes a workaround in someone else's name" {
 }
 
 test "a removed workaround can only be put back" {
-  expect is_allowed("bo", db => db.workarounds.put(removed, workaround_by("ann", [flicker])))
+  expect is_allowed("bo", db => record(edit db, removed, "ann", [flicker]))
   expect not is_allowed("max", db => db.workarounds.remove(removed))
   expect not is_allowed("max", db => mark_removed(edit db, removed, "max"))
   expect not is_allowed("max", db => {
-    _ = db.workarounds.update(removed, saved => { saved.details.title = "Something else" })
+    _ = db.workarounds.update(removed, saved => {
+      saved.details.title = "Something else"
+      saved.revision += 1
+    })
+  })
+}
+
+test "a workaround's revision goes up whenever it changes" {
+  step = each(-1, 0, 1)
+  is_saved = is_allowed("bo", db => {
+    _ = db.workarounds.update(ready, saved => {
+      saved.details.bug_ids = [leak]
+      saved.revision += step
+    })
+  })
+
+  expect is_saved == (step == 1)
+}
+
+test "a number is never given out twice" {
+  expect not is_allowed("max", db => record(edit db, deleted, "max", [leak]))
+  expect not is_allowed("max", db => set_bug(edit db, BugId(3), react, none))
+  expect not is_allowed("max", db => set_library(edit db, LibraryId(2), "vite", none))
+  expect not is_allowed("max", db => { db.last_workaround_id -= 1 })
+  expect not is_allowed("max", db => { db.last_bug_id -= 1 })
+  expect not is_allowed("max", db => { db.last_library_id -= 1 })
+
+  // A row that got ahead of its counter would have its number given out again.
+  expect not is_allowed("max", db => db.workarounds.put(unused_id, workaround_by("max", [leak])))
+  expect not is_allowed("max", db => db.bugs.put(BugId(10), db.bugs.get(leak) else never))
+  expect not is_allowed("max", db => {
+    db.libraries.put(LibraryId(10), SavedLibrary { name: "vite", in_use: none })
   })
 }
 

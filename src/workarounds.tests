@@ -1,9 +1,10 @@
 import tasks
 import server/scenarios { TestClient, kill, start }
-import ../share/register { Title }
+import ../share/register { LibraryName, Title }
+import ../share/version { version }
 import ../share/workaround { Standing }
 import ./account { developer, maintainer }
-import ./bugs { add_bug, bug_titled, note_fix }
+import ./bugs { add_bug, bug_titled, move_bug, note_fix }
 import ./libraries { move_to, set_version }
 import ./main { play }
 
@@ -107,6 +108,20 @@ test "a workaround is recorded once, even if it's sent again after the server is
   })
 }
 
+test "a deleted workaround's number isn't used again, even after a restart" {
+  play(() => {
+    ann = developer("ann")
+    flicker = add_bug(ann, "react", "Flicker", "")
+    first = add_workaround(ann, "Shim", [flicker])
+    from_old_screen = Server.workarounds.delete(as_seen(ann, first))
+    ann.send(from_old_screen)
+    kill()
+    start([])
+    expect tag(add_workaround(ann, "Patch", [flicker])) == "W-2"
+    expect ann.send(from_old_screen) fails e and e.kind is :not_found
+  })
+}
+
 // ## Removing
 
 test "a removal from an old screen is checked against the versions in use now" {
@@ -156,6 +171,29 @@ test "a downgrade raises a removed workaround again, until it's put back or the 
     expect standing_of(ann, id) is :needed_again
     ann.send(Server.workarounds.put_back(as_seen(ann, id)))
     expect standing_of(ann, id) is :awaits_upgrade
+  })
+}
+
+test "moving a bug to a library that lacks its fix raises a removed workaround" {
+  play(() => {
+    (ann, max) = (developer("ann"), maintainer())
+    id = add_ready_workaround(ann)
+    remove(ann, id)
+    _ = max.send(Server.libraries.add("preact", version("10.2")))
+
+    // One has an older version, and the other isn't listed, so it has none.
+    library: LibraryName = each("preact", "solid")
+    move_bug(ann, "Flicker", library)
+    expect standing_of(ann, id) is :needed_again
+    expect ann.send(Server.workarounds.count_needed_again()) == 1
+    latest = copy ann.send(Server.history.of_workaround(id))[0].change
+    expect latest.text == "moved the react bug “Flicker” to {library}"
+    expect latest.consequences.map(it => (it.id, it.effect)) == [(id, :raises)]
+
+    set_version(max, "react", "19")
+    expect standing_of(ann, id) is :needed_again
+    set_version(max, library, "18.10")
+    expect standing_of(ann, id) is :removed
   })
 }
 
