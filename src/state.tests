@@ -70,25 +70,36 @@ fn set_library(edit db: State, id: LibraryId, name: LibraryName, in_use: Version
   db.libraries.put(id, SavedLibrary { name, in_use })
 }
 
-// Returns whether the rules let this person make this edit. Max is the only maintainer.
-fn is_allowed(user_id: Str, make_edit: fn(edit State)) -> Bool {
+// Returns the name of the rule that stops this person's edit. Max is the only maintainer.
+fn refusal(user_id: Str, make_edit: fn(edit State)) -> Text? {
   role: Role = if user_id == "max" { :maintainer } else { :developer }
   before = sample_state()
   var after = copy before, tx = saved_state.fake_tx(user_id, Moment.epoch(), role.rank())
   make_edit(edit after)
   saved_state.run_rules(before, after, edit tx)
-  tx.broken_rule is none
+  tx.broken_rule.map(it => "{it.text()}")
+}
+
+fn is_allowed(user_id: Str, make_edit: fn(edit State)) -> Bool {
+  refusal(user_id, make_edit) is none
+}
+
+// An edit that some other rule refused would say nothing about this one.
+fn breaks(rule: Str, user_id: Str, make_edit: fn(edit State)) -> Bool {
+  refusal(user_id, make_edit) == rule
 }
 
 test "only a maintainer can set someone else's name" {
+  rule = "only a maintainer can set someone else's name"
   expect is_allowed(each("ann", "max"), db => db.names.put("ann", "Ann"))
-  expect not is_allowed("bo", db => db.names.put("ann", "Ann"))
+  expect breaks(rule, "bo", db => db.names.put("ann", "Ann"))
 }
 
 test "nobody is given a teammate's name" {
+  rule = "nobody is given a teammate's name"
   expect is_allowed("max", db => db.names.put("cy", "Ann"))
-  expect not is_allowed("max", db => db.names.put(each("bo", "cy"), each("Ann Lee", " ann  LEE")))
-  expect not is_allowed("max", db => {
+  expect breaks(rule, "max", db => db.names.put(each("bo", "cy"), each("Ann Lee", " ann  LEE")))
+  expect breaks(rule, "max", db => {
     db.names.put("cy", "Cy")
     db.names.put("di", "cy")
   })
@@ -103,64 +114,76 @@ test "someone who already shares a name can respell it or change it, but nobody 
 
 test "only a maintainer can set a version, or rename or delete a library" {
   user = each("ann", "max")
-  may = user == "max"
+  expected: Text? = if user == "max" {
+    none
+  } else {
+    "only a maintainer can set a version, or rename or delete a library"
+  }
+
   expect is_allowed(user, db => set_library(edit db, LibraryId(10), "vite", none))
-  expect is_allowed(user, db => set_library(edit db, LibraryId(10), "vite", version("5"))) == may
-  expect is_allowed(user, db => set_library(edit db, react, "react", version("19"))) == may
-  expect is_allowed(user, db => set_library(edit db, react, "react", none)) == may
-  expect is_allowed(user, db => set_library(edit db, react, "vue", version("18.2"))) == may
-  expect is_allowed(user, db => db.libraries.remove(lodash)) == may
+  expect refusal(user, db => set_library(edit db, LibraryId(10), "vite", version("5"))) == expected
+  expect refusal(user, db => set_library(edit db, react, "react", version("19"))) == expected
+  expect refusal(user, db => set_library(edit db, react, "react", none)) == expected
+  expect refusal(user, db => set_library(edit db, react, "vue", version("18.2"))) == expected
+  expect refusal(user, db => db.libraries.remove(lodash)) == expected
 }
 
 test "every bug is in a listed library" {
+  rule = "every bug is in a listed library"
   expect is_allowed("ann", db => set_bug(edit db, each(leak, BugId(10)), lodash, none))
-  expect not is_allowed("ann", db => set_bug(edit db, each(leak, BugId(10)), LibraryId(2), none))
-  expect not is_allowed("max", db => db.libraries.remove(react))
+  expect breaks(rule, "ann", db => set_bug(edit db, each(leak, BugId(10)), LibraryId(2), none))
+  expect breaks(rule, "max", db => db.libraries.remove(react))
 }
 
 test "every bug behind a workaround is in the register" {
+  rule = "every bug behind a workaround is in the register"
   id = each(ready, unused_id)
   expect is_allowed("ann", db => record(edit db, id, "ann", [leak, unused_bug]))
-  expect not is_allowed("ann", db => record(edit db, id, "ann", [leak, BugId(3)]))
+  expect breaks(rule, "ann", db => record(edit db, id, "ann", [leak, BugId(3)]))
   expect is_allowed("ann", db => db.bugs.remove(unused_bug))
-  expect not is_allowed("ann", db => db.bugs.remove(leak))
+  expect breaks(rule, "ann", db => db.bugs.remove(leak))
 }
 
 test "a workaround is recorded in its author's name, which never changes" {
+  rule = "a workaround is recorded in its author's name, which never changes"
   expect is_allowed("bo", db => record(edit db, unused_id, "bo", [leak]))
   expect is_allowed("bo", db => record(edit db, ready, "ann", [leak]))
-  expect not is_allowed("max", db => record(edit db, unused_id, "bo", [leak]))
-  expect not is_allowed("bo", db => record(edit db, ready, "bo", [leak]))
+  expect breaks(rule, "max", db => record(edit db, unused_id, "bo", [leak]))
+  expect breaks(rule, "bo", db => record(edit db, ready, "bo", [leak]))
 }
 
 test "only its author or a maintainer can delete a workaround" {
+  rule = "only its author or a maintainer can delete a workaround"
   expect is_allowed(each("ann", "max"), db => db.workarounds.remove(ready))
-  expect not is_allowed("bo", db => db.workarounds.remove(ready))
+  expect breaks(rule, "bo", db => db.workarounds.remove(ready))
 }
 
 test "a workaround is only removed when every bug behind it is fixed in the version in use" {
+  rule = "a workaround is only removed when every bug behind it is fixed in the version in use"
   expect is_allowed("bo", db => mark_removed(edit db, ready, "bo"))
-  expect not is_allowed("max", db => mark_removed(edit db, blocked, "max"))
-  expect not is_allowed("max", db => {
+  expect breaks(rule, "max", db => mark_removed(edit db, blocked, "max"))
+  expect breaks(rule, "max", db => {
     set_library(edit db, react, "react", Version.read(each("18.1.9", "18.2-rc.1", "")))
     mark_removed(edit db, ready, "max")
   })
 
-  expect not is_allowed("bo", db => {
+  expect breaks(rule, "bo", db => {
     record(edit db, unused_id, "bo", [flicker, unused_bug])
     mark_removed(edit db, unused_id, "bo")
   })
 }
 
 test "nobody removes a workaround in someone else's name" {
-  expect not is_allowed("max", db => mark_removed(edit db, ready, "bo"))
+  rule = "nobody removes a workaround in someone else's name"
+  expect breaks(rule, "max", db => mark_removed(edit db, ready, "bo"))
 }
 
 test "a removed workaround can only be put back" {
+  rule = "a removed workaround can only be put back"
   expect is_allowed("bo", db => record(edit db, removed, "ann", [flicker]))
-  expect not is_allowed("max", db => db.workarounds.remove(removed))
-  expect not is_allowed("max", db => mark_removed(edit db, removed, "max"))
-  expect not is_allowed("max", db => {
+  expect breaks(rule, "max", db => db.workarounds.remove(removed))
+  expect breaks(rule, "max", db => mark_removed(edit db, removed, "max"))
+  expect breaks(rule, "max", db => {
     _ = db.workarounds.update(removed, saved => {
       saved.details.title = "Something else"
       saved.revision += 1
@@ -169,36 +192,39 @@ test "a removed workaround can only be put back" {
 }
 
 test "a workaround's revision goes up whenever it changes" {
-  step = each(-1, 0, 1)
-  is_saved = is_allowed("bo", db => {
-    _ = db.workarounds.update(ready, saved => {
-      saved.details.bug_ids = [leak]
-      saved.revision += step
-    })
-  })
+  rule = "a workaround's revision goes up whenever it changes"
+  expect is_allowed("bo", db => change_bugs(edit db, revision_step: 1))
+  expect breaks(rule, "bo", db => change_bugs(edit db, revision_step: each(-1, 0)))
+}
 
-  expect is_saved == (step == 1)
+fn change_bugs(edit db: State, revision_step: Int = 1) {
+  _ = db.workarounds.update(ready, saved => {
+    saved.details.bug_ids = [leak]
+    saved.revision += revision_step
+  })
 }
 
 test "a number is never given out twice" {
-  expect not is_allowed("max", db => record(edit db, deleted, "max", [leak]))
-  expect not is_allowed("max", db => set_bug(edit db, BugId(3), react, none))
-  expect not is_allowed("max", db => set_library(edit db, LibraryId(2), "vite", none))
-  expect not is_allowed("max", db => { db.last_workaround_id -= 1 })
-  expect not is_allowed("max", db => { db.last_bug_id -= 1 })
-  expect not is_allowed("max", db => { db.last_library_id -= 1 })
+  rule = "a number is never given out twice"
+  expect breaks(rule, "max", db => record(edit db, deleted, "max", [leak]))
+  expect breaks(rule, "max", db => set_bug(edit db, BugId(3), react, none))
+  expect breaks(rule, "max", db => set_library(edit db, LibraryId(2), "vite", none))
+  expect breaks(rule, "max", db => { db.last_workaround_id -= 1 })
+  expect breaks(rule, "max", db => { db.last_bug_id -= 1 })
+  expect breaks(rule, "max", db => { db.last_library_id -= 1 })
 
   // A row that got ahead of its counter would have its number given out again.
-  expect not is_allowed("max", db => db.workarounds.put(unused_id, workaround_by("max", [leak])))
-  expect not is_allowed("max", db => db.bugs.put(BugId(10), db.bugs.get(leak) else never))
-  expect not is_allowed("max", db => {
+  expect breaks(rule, "max", db => db.workarounds.put(unused_id, workaround_by("max", [leak])))
+  expect breaks(rule, "max", db => db.bugs.put(BugId(10), db.bugs.get(leak) else never))
+  expect breaks(rule, "max", db => {
     db.libraries.put(LibraryId(10), SavedLibrary { name: "vite", in_use: none })
   })
 }
 
 test "people can only add to the history, and in their own name" {
+  rule = "people can only add to the history, and in their own name"
   expect is_allowed("bo", db => db.history.put(2, entry_by("bo", "listed vite")))
-  expect not is_allowed("max", db => db.history.put(2, entry_by("bo", "listed vite")))
-  expect not is_allowed("ann", db => db.history.put(1, entry_by("ann", "listed vite")))
-  expect not is_allowed("max", db => db.history.remove(1))
+  expect breaks(rule, "max", db => db.history.put(2, entry_by("bo", "listed vite")))
+  expect breaks(rule, "ann", db => db.history.put(1, entry_by("ann", "listed vite")))
+  expect breaks(rule, "max", db => db.history.remove(1))
 }

@@ -75,6 +75,21 @@ test "a workaround's bugs have to exist, and can't be deleted while it has them"
   })
 }
 
+// With no bugs, it would be ready at once. The page won't send this, so the request is hand-made.
+test "the server refuses a workaround that has no bugs, or more than 50" {
+  play(() => {
+    ann = developer("ann")
+    ids = List.filled_by(51, number => "{Int(add_bug(ann, "react", "Bug {number}", ""))}")
+    for (count, status) in [(0, 400), (1, 200), (50, 200), (51, 400)] {
+      body = `{"details":{"title":"Shim","location":"app.ts","bug_ids":[IDS]}}`
+      reply = ann.post("/_calls/workarounds/add", body.replace("IDS", ids[..count].join(",")))
+      expect reply.status() == status
+    }
+
+    expect ann.send(Server.workarounds.list()).map(it => it.bugs.size) == [50, 1]
+  })
+}
+
 test "anyone can edit a workaround, but only its author or a maintainer can delete it" {
   play(() => {
     (ann, bo) = (developer("ann"), developer("bo"))
