@@ -15,8 +15,23 @@ pub table effect(before: Standing, after: Standing) -> Effect? {
 }
 
 fn moved_bug(bug: Bug, moves: [Move]) -> Bug {
+  // It gets the version that its library moves to, and nothing else about it changes.
+  spec in_use = result.library.in_use
+  claim identical(result, Bug { ..bug, library: Library { ..bug.library, in_use } })
+  claim if moves_library_of(bug, moves) {
+    any move in moves {
+      move.library.id == bug.library.id and identical(in_use, some(move.to))
+    }
+  } else {
+    identical(result, bug)
+  }
+
   move = moves.first_where(it => it.library.id == bug.library.id) else return bug
   Bug { ..bug, library: Library { ..bug.library, in_use: move.to } }
+}
+
+spec fn moves_library_of(bug: Bug, moves: [Move]) -> Bool {
+  any move in moves { move.library.id == bug.library.id }
 }
 
 // The workaround as it would be once the moves were recorded.
@@ -25,10 +40,19 @@ pub fn moved(workaround: Workaround, moves: [Move]) -> Workaround {
 }
 
 pub fn effect_of(moves: [Move], workaround: Workaround) -> Effect? {
-  claim (result == some(:frees))
-    == (workaround.removal is none
-      and (any bug in workaround.bugs { not bug.is_fixed() })
-      and (every bug in workaround.bugs { moved_bug(bug, moves).is_fixed() }))
+  spec is_removed = workaround.removal is not none
+  spec fixed_now = every bug in workaround.bugs { bug.is_fixed() }
+  spec fixed_then = every bug in workaround.bugs { moved_bug(bug, moves).is_fixed() }
+  claim (result == some(:raises)) == (is_removed and fixed_now and not fixed_then)
+  claim (result == some(:blocks)) == (not is_removed and fixed_now and not fixed_then)
+  claim (result == some(:frees)) == (not is_removed and not fixed_now and fixed_then)
+  claim (result == some(:settles)) == (is_removed and not fixed_now and fixed_then)
+
+  // Nobody takes a library back past a fix that a removal relied on without being warned.
+  claim if workaround.standing() is :removed
+      and (any bug in workaround.bugs { loses_fix(bug, moves) }) {
+    result == some(:raises)
+  }
 
   // Nobody is told to remove a workaround that has a bug with no fix, whatever they upgrade to.
   claim if result == some(:frees) {
@@ -38,8 +62,26 @@ pub fn effect_of(moves: [Move], workaround: Workaround) -> Effect? {
   effect(workaround.standing(), moved(workaround, moves).standing())
 }
 
+// The server refuses two moves of one library, but this doesn't rely on that.
+spec fn loses_fix(bug: Bug, moves: [Move]) -> Bool {
+  bug.fixed_in is some(fix) and moves_library_of(bug, moves) and every move in moves {
+    if move.library.id == bug.library.id { move.to.is_before(fix) }
+  }
+}
+
 // The workarounds on which the moves would have this effect, as they would be afterward.
 pub fn affected(workarounds: [Workaround], moves: [Move], wanted: Effect) -> List<Workaround> {
+  claim result.size == workarounds.count(it => effect_of(moves, it) == wanted)
+  claim every it in workarounds {
+    if effect_of(moves, it) == wanted { result.has(moved(it, moves)) }
+  }
+
+  claim every shown in result {
+    any it in workarounds {
+      effect_of(moves, it) == wanted and identical(shown, moved(it, moves))
+    }
+  }
+
   workarounds.filter(it => effect_of(moves, it) == wanted).map(it => moved(it, moves))
 }
 

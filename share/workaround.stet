@@ -75,6 +75,7 @@ pub fn Workaround.standing(self) -> Standing {
   claim (result is :ready) == (@removal is none and all_fixed)
   claim (result is :needed_again) == (@removal is not none and not all_fixed)
   claim (result is :removed) == (@removal is not none and all_fixed)
+  claim (result is :awaits_fix) == (@removal is none and any bug in @bugs { bug.fixed_in is none })
 
   if @removal is not none {
     return if @is_needed() { :needed_again } else { :removed }
