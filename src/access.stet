@@ -84,6 +84,7 @@ pub fn State.has_bug(self, _viewer: Viewer, id: BugId) -> Bool { @bugs.has(id) }
 
 fn State.bug_behind(self, id: BugId) -> Bug {
   claim result.is_fixed() == @is_fixed(id)
+  claim @shows_bug(id, result)
 
   @shown_bug(id, @bugs.get(id) else panic("a workaround's bug is never deleted"))
 }
@@ -93,6 +94,8 @@ fn State.shown_workaround(self, id: WorkaroundId, saved: SavedWorkaround) -> Wor
   spec all_fixed = every bug_id in saved.details.bug_ids { @is_fixed(bug_id) }
   claim (result.standing() is :ready) == (saved.removal is none and all_fixed)
   claim (result.standing() is :needed_again) == (saved.removal is not none and not all_fixed)
+  claim result.id == id
+  claim if @workarounds.row(id) == saved { @shows(result) }
 
   Workaround {
     id,
@@ -111,6 +114,8 @@ fn State.shown_workaround(self, id: WorkaroundId, saved: SavedWorkaround) -> Wor
 }
 
 pub fn State.all_workarounds(self, _viewer: Viewer) -> List<Workaround> {
+  claim @lists(result)
+
   @workarounds.all().reversed().map(row => @shown_workaround(row.key(), row.value()))
 }
 

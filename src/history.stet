@@ -35,6 +35,9 @@ pub fn note_with_effects(
   text: Str,
   before: [Workaround],
 ) {
+  claim db.has_same_register(old db)
+  claim if (every earlier in before { (old db).has_workaround(earlier.id) }) { succeeds }
+
   var change = Change { topic, text }, concerns = List<WorkaroundId>()
   for earlier in before {
     current = db.workaround(viewer, earlier.id)

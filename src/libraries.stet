@@ -5,6 +5,7 @@ import server/backend { Tx, User }
 import ../share/register { Library, LibraryId, LibraryName, Move }
 import ../share/version { Version }
 import ./history
+import ./roles
 import ./state { SavedLibrary, State, Viewer }
 
 // They're in the order of their names.
@@ -62,6 +63,9 @@ export mutation delete(user: User, edit db: State, edit tx: Tx, seen: Seen<Libra
 
 // Records all of the moves, or none. A screen that's out of date can't undo a newer change unseen.
 export mutation set_versions(user: User, edit db: State, edit tx: Tx, moves: List<Move>) {
+  claim succeeds == (roles.with_rank(user.role) is :maintainer and (old db).are_current(moves))
+  claim if succeeds { db.has_recorded(moves, old db) }
+
   viewer = Viewer(user)
   viewer.check_manages_libraries()
   check_are_current(db, viewer, moves)
@@ -69,7 +73,7 @@ export mutation set_versions(user: User, edit db: State, edit tx: Tx, moves: Lis
   if changes.is_empty() { return }
 
   workarounds = db.all_workarounds(viewer)
-  for move in changes { db.put_library(Library { ..move.library, in_use: move.to }) }
+  db.put_versions(changes)
   history.note_with_effects(
     edit db,
     tx,
@@ -81,6 +85,8 @@ export mutation set_versions(user: User, edit db: State, edit tx: Tx, moves: Lis
 }
 
 fn check_are_current(db: State, viewer: Viewer, moves: [Move]) {
+  claim succeeds == db.are_current(moves)
+
   if Set.of(moves.map(move => move.library.id)).size < moves.size {
     fail calls.invalid("Give each library just one version.")
   }

@@ -12,6 +12,16 @@ pub fn State.put_library(edit self, library: Library) {
   @libraries.put(library.id, SavedLibrary { name: library.name, in_use: library.in_use })
 }
 
+pub fn State.put_versions(edit self, moves: [Move]) {
+  claim if are_distinct(moves) { @has_recorded(moves, old self) }
+
+  for done, move in moves {
+    invariant if are_distinct(moves) { @has_recorded(moves[..done], old self) }
+
+    @put_library(Library { ..move.library, in_use: move.to })
+  }
+}
+
 pub fn State.delete_library(edit self, id: LibraryId) { @libraries.remove(id) }
 
 pub fn State.add_bug(edit self, take bug: SavedBug) -> BugId {

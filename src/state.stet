@@ -1,6 +1,7 @@
 // What the server saves. The tables are private to this module, whose parts say who may read them
-// (access.stet), how they're changed (saving.stet) and what every change has to obey (rules.stet).
-part access, rules, saving
+// (access.stet), how they're changed (saving.stet), what every change has to obey (rules.stet) and
+// how claims speak of them (promises.stet).
+part access, promises, rules, saving
 
 import calls
 import unicode
@@ -9,7 +10,8 @@ import server/members
 import server/saved_state
 import server/store
 import ../share/entry { Change, Entry, HistoryPage }
-import ../share/register { Bug, BugId, Library, LibraryId, LibraryName, Link, Title }
+import ../share/preview
+import ../share/register { Bug, BugId, Library, LibraryId, LibraryName, Link, Move, Title }
 import ../share/version { Version }
 import ../share/workaround { Details, Reference, Removal, Revision, Workaround, WorkaroundId, tag }
 import ./roles { Role }

@@ -1,0 +1,93 @@
+// The words in which queries and mutations make claims about the tables. None of this is built, and
+// it reads the rows by itself, so that it doesn't share a mistake with access.stet.
+part of state
+
+pub spec fn State.has_workaround(self, id: WorkaroundId) -> Bool {
+  @workarounds.row(id) is not none
+}
+
+// Only the history may differ.
+pub spec fn State.has_same_register(self, before: State) -> Bool {
+  identical(self, State { ..before, history: @history })
+}
+
+// ## Recording versions
+
+spec fn are_distinct(moves: [Move]) -> Bool {
+  every i in 0..moves.size {
+    every j in 0..i { moves[i].library.id != moves[j].library.id }
+  }
+}
+
+// Each move is of a different library, which is just as the maintainer saw it.
+pub spec fn State.are_current(self, moves: [Move]) -> Bool {
+  are_distinct(moves) and every move in moves {
+    @libraries.row(move.library.id)
+      == SavedLibrary { name: move.library.name, in_use: move.library.in_use }
+  }
+}
+
+// Each moved library has its new version, and nothing else in the register has changed.
+pub spec fn State.has_recorded(self, moves: [Move], before: State) -> Bool {
+  identical(self, State { ..before, libraries: @libraries, history: @history })
+    and (every move in moves {
+      @libraries.row(move.library.id) == SavedLibrary { name: move.library.name, in_use: move.to }
+    })
+    and every id: LibraryId {
+      (any move in moves { move.library.id == id })
+        or @libraries.row(id) == before.libraries.row(id)
+    }
+}
+
+// ## What's shown
+
+// Whether all that's shown of a workaround is what's saved.
+pub spec fn State.shows(self, shown: Workaround) -> Bool {
+  row = @workarounds.row(shown.id) else return false
+  ids = row.details.bug_ids
+  shown.revision == Revision { id: shown.id, number: row.revision }
+    and shown.title == row.details.title
+    and shown.location == row.details.location
+    and shown.author == @name_of(row.author_id)
+    and shown.recorded_at == row.recorded_at
+    and @shows_removal(row.removal, shown.removal)
+    and shown.bugs.size == ids.size
+    and every i in 0..ids.size { @shows_bug(ids[i], shown.bugs[i]) }
+}
+
+spec fn State.shows_removal(self, saved: SavedRemoval?, shown: Removal?) -> Bool {
+  row = saved else return shown is none
+  shown is some(removal)
+    and removal.remover == @name_of(row.remover_id)
+    and removal.removed_at == row.removed_at
+    and removal.reference == row.reference
+}
+
+spec fn State.shows_bug(self, id: BugId, shown: Bug) -> Bool {
+  Bug { id: shown_id, library, title, link, fixed_in } = shown
+  shown_id == id
+    and @bugs.row(id) == SavedBug { library_id: library.id, title, link, fixed_in }
+    and @libraries.row(library.id) == SavedLibrary { name: library.name, in_use: library.in_use }
+}
+
+// The list has each saved workaround once, and nothing else.
+pub spec fn State.lists(self, list: [Workaround]) -> Bool {
+  list.size == @workarounds.entries().size
+    and (every shown in list { @shows(shown) })
+    and every id: WorkaroundId {
+      @has_workaround(id) == (any shown in list { shown.id == id })
+    }
+}
+
+// The lemma behind preview_proof.stet.
+pub proof fn is_shown_as_previewed(
+  before: State,
+  after: State,
+  moves: [Move],
+  was: Workaround,
+  now: Workaround,
+) {
+  require before.are_current(moves), after.has_recorded(moves, before)
+  require before.shows(was), after.shows(now), was.id == now.id
+  claim now == preview.moved(was, moves)
+}
