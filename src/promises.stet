@@ -91,3 +91,17 @@ pub proof fn is_shown_as_previewed(
   require before.shows(was), after.shows(now), was.id == now.id
   claim now == preview.moved(was, moves)
 }
+
+// ## Removing and putting back
+
+pub spec fn State.is_at(self, revision: Revision) -> Bool {
+  @workarounds.row(revision.id)?.revision == revision.number
+}
+
+pub spec fn State.is_removed(self, id: WorkaroundId) -> Bool {
+  @workarounds.row(id) is some(row) and row.removal is not none
+}
+
+pub spec fn State.has_every_fix(self, id: WorkaroundId) -> Bool {
+  @workarounds.row(id) is some(row) and every bug_id in row.details.bug_ids { @is_fixed(bug_id) }
+}

@@ -10,9 +10,23 @@ import ./state { SavedRemoval, SavedWorkaround, State, Viewer }
 pub data Record { workaround: Workaround, details: Details, may_delete: Bool }
 
 // The newest comes first.
-export query list(user: User, db: State) -> List<Workaround> { db.all_workarounds(Viewer(user)) }
+export query list(user: User, db: State) -> List<Workaround> {
+  claim succeeds and db.lists(result)
+
+  // No removed workaround whose bug is back goes unseen.
+  claim every id: WorkaroundId {
+    if succeeds and db.is_removed(id) and not db.has_every_fix(id) {
+      any shown in result { shown.id == id and shown.standing() is :needed_again }
+    }
+  }
+
+  db.all_workarounds(Viewer(user))
+}
 
 export query count_needed_again(user: User, db: State) -> Int {
+  claim succeeds
+    and (result > 0) == any id: WorkaroundId { db.is_removed(id) and not db.has_every_fix(id) }
+
   db.all_workarounds(Viewer(user)).count(it => it.standing() is :needed_again)
 }
 
@@ -61,6 +75,12 @@ export mutation mark_removed(
   seen: Seen<Revision>,
   reference: Reference,
 ) {
+  claim succeeds
+    == old (db.is_at(seen.value)
+      and not db.is_removed(seen.value.id)
+      and db.has_every_fix(seen.value.id))
+  claim if succeeds { db.is_removed(seen.value.id) }
+
   id = seen.value.id
   saved = db.workaround_to_remove(Viewer(user), id)
   check_revision(seen, saved)
@@ -71,6 +91,11 @@ export mutation mark_removed(
 
 // For one that's needed again, or that was marked as removed by mistake.
 export mutation put_back(user: User, edit db: State, edit tx: Tx, seen: Seen<Revision>) {
+  claim succeeds == old (db.is_at(seen.value) and db.is_removed(seen.value.id))
+  claim if succeeds {
+    db.has_workaround(seen.value.id) and not db.is_removed(seen.value.id)
+  }
+
   id = seen.value.id
   saved = db.saved_workaround(Viewer(user), id)
   if saved.removal is none { fail calls.invalid("{tag(id)} is already back in the code.") }

@@ -63,6 +63,16 @@ test "a maintainer is warned of what a downgrade brings back, and then records i
   })
 }
 
+test "nothing is recorded if the maintainer says no to the question" {
+  play(() => {
+    max = sample_team().max
+    tab = max.open_tab("/planner?versions=1:19")
+    tab.click("Record as in use")
+    tab.click("Cancel")
+    expect library_named(max, "react").in_use == version("18.2.0")
+  })
+}
+
 test "the question counts the removed workarounds that come back, and not the ready ones" {
   play(() => {
     tab = sample_team().max.open_tab("/planner?versions=1:17")
