@@ -1,0 +1,150 @@
+// A plain model of SPEC.md and NOTES.md, for model.tests. It shares no logic with the server, so
+// keep it that way: it only borrows the names of the standings and the effects.
+import ../share/preview { Effect }
+import ../share/workaround { Standing }
+
+// Max is the maintainer.
+pub type Person = max | ann | bo
+pub type Name = react | vite | pg
+
+// A version is a position in this list, oldest first. As text, they would sort in another order.
+pub const versions: List<Text> = ["1.9", "1.10-rc.1", "1.10", "1.10.2", "10.0"]
+pub type Rank = Int where 0 <= it <= 4
+
+pub data PlainLibrary { name: Name, in_use: Rank? = none }
+pub data PlainBug { library: Int, fix: Rank? }
+pub data PlainWorkaround { bugs: List<Int>, author: Person, remover: Person? = none, revision: Int = 1 }
+
+// Each Int is the number of a row that the person's screen shows.
+pub type Action =
+  | use_versions(List<(Int, Rank)>)
+  | add_library(Name, Rank?)
+  | rename_library(Int, Name)
+  | delete_library(Int)
+  | add_bug(Name, Rank?)
+  | edit_bug(Int, Name, Rank?)
+  | delete_bug(Int)
+  | add_workaround(List<Int>)
+  | set_bugs(Int, List<Int>)
+  | delete_workaround(Int)
+  | take_out(Int)
+  | put_back(Int)
+
+pub data Model {
+  libraries: Map<Int, PlainLibrary> = Map(),
+  bugs: Map<Int, PlainBug> = Map(),
+  workarounds: Map<Int, PlainWorkaround> = Map(),
+  libraries_made: Int = 0,
+  bugs_made: Int = 0,
+  workarounds_made: Int = 0,
+}
+
+pub fn Model.library(self, id: Int) -> PlainLibrary { @libraries.get(id) else never }
+pub fn Model.bug(self, id: Int) -> PlainBug { @bugs.get(id) else never }
+pub fn Model.workaround(self, id: Int) -> PlainWorkaround { @workarounds.get(id) else never }
+
+pub fn Model.standing(self, id: Int) -> Standing {
+  var can_go = true, has_every_fix = true
+  for bug in @workaround(id).bugs.map(it => @bug(it)) {
+    if bug.fix is none { has_every_fix = false }
+    if (@library(bug.library).in_use.map(it => Int(it)) else -1) < (bug.fix.map(it => Int(it)) else 99) { can_go = false }
+  }
+
+  match (@workaround(id).remover is not none, can_go) {
+    (true, true) => :removed
+    (true, false) => :needed_again
+    (false, true) => :ready
+    (false, false) => if has_every_fix { :awaits_upgrade } else { :awaits_fix }
+  }
+}
+
+// What a change of versions or of a bug has done to the workarounds since `earlier`, newest first.
+pub fn Model.effects_since(self, earlier: Model) -> List<(Int, Effect)> {
+  var effects = List<(Int, Effect)>()
+  for id in @workarounds.keys().reversed() {
+    (was, now) = (earlier.standing(id), @standing(id))
+    if was == now { continue }
+    if now is :needed_again { effects.push((id, :raises)) }
+    if now is :removed { effects.push((id, :settles)) }
+    if now is :ready { effects.push((id, :frees)) }
+    if was is :ready { effects.push((id, :blocks)) }
+  }
+
+  effects
+}
+
+// Returns false, and changes nothing, if the action is refused.
+pub fn Model.play(edit self, who: Person, action: Action) -> Bool {
+  if not @allows(who, action) { return false }
+
+  match action {
+    :use_versions(moves) => for (id, to) in moves {
+      @libraries[id] = PlainLibrary { ..@library(id), in_use: to }
+    }
+    :add_library(name, in_use) => { _ = @add_library(PlainLibrary { name, in_use }) }
+    :rename_library(id, name) => @libraries[id] = PlainLibrary { ..@library(id), name }
+    :delete_library(id) => @libraries.retain((other, _) => other != id)
+    :add_bug(name, fix) => {
+      library = @find_or_add(name)
+      @bugs_made += 1
+      @bugs[@bugs_made] = PlainBug { library, fix }
+    }
+    :edit_bug(id, name, fix) => {
+      library = @find_or_add(name)
+      @bugs[id] = PlainBug { library, fix }
+    }
+    :delete_bug(id) => @bugs.retain((other, _) => other != id)
+    :add_workaround(bugs) => {
+      @workarounds_made += 1
+      @workarounds[@workarounds_made] = PlainWorkaround { bugs, author: who }
+    }
+    :set_bugs(id, bugs) => @revise(id, PlainWorkaround { ..@workaround(id), bugs })
+    :delete_workaround(id) => @workarounds.retain((other, _) => other != id)
+    :take_out(id) => @revise(id, PlainWorkaround { ..@workaround(id), remover: who })
+    :put_back(id) => @revise(id, PlainWorkaround { ..@workaround(id), remover: none })
+  }
+
+  true
+}
+
+fn Model.allows(self, who: Person, action: Action) -> Bool {
+  match action {
+    :use_versions(moves) => who is :max and has_no_repeats(moves.map(it => it.0))
+    :add_library(name, in_use) => (who is :max or in_use is none) and @named(name) is none
+    :rename_library(id, name) => who is :max and (@named(name) else id) == id
+    :delete_library(id) => who is :max and not @bugs.any((_, bug) => bug.library == id)
+    :add_bug(_, _) | :edit_bug(_, _, _) => true
+    :delete_bug(id) => not @workarounds.any((_, workaround) => workaround.bugs.has(id))
+    :add_workaround(bugs) => has_no_repeats(bugs)
+    :set_bugs(id, bugs) => @workaround(id).remover is none and has_no_repeats(bugs)
+    :delete_workaround(id) =>
+      @workaround(id).remover is none and (who is :max or who == @workaround(id).author)
+    :take_out(id) => @standing(id) is :ready
+    :put_back(id) => @workaround(id).remover is not none
+  }
+}
+
+fn has_no_repeats(ids: [Int]) -> Bool { ids.all(id => ids.count(other => other == id) == 1) }
+
+fn Model.named(self, name: Name) -> Int? {
+  for id, library in @libraries {
+    if library.name == name { return id }
+  }
+
+  none
+}
+
+fn Model.find_or_add(edit self, name: Name) -> Int {
+  @named(name) else @add_library(PlainLibrary { name })
+}
+
+fn Model.add_library(edit self, library: PlainLibrary) -> Int {
+  @libraries_made += 1
+  @libraries[@libraries_made] = library
+  @libraries_made
+}
+
+fn Model.revise(edit self, id: Int, workaround: PlainWorkaround) {
+  if workaround == @workaround(id) { return }
+  @workarounds[id] = PlainWorkaround { ..workaround, revision: workaround.revision + 1 }
+}
