@@ -1,7 +1,7 @@
 // Plays generated steps against the real server and against plain_model.tests, and compares them
 // after each step.
 import calls { Edit, Seen }
-import server/scenarios { Reply, TestClient }
+import server/scenarios { Reply, TestClient, kill, start }
 import ../share/preview { Effect }
 import ../share/register { Bug, BugDetails, BugId, Library, LibraryId, LibraryName, Move, Title }
 import ../share/version { Version, version }
@@ -35,7 +35,9 @@ type Choice =
   | take_out(Pick)
   | put_back(Pick)
 
-data Step { who: Person, choice: Choice }
+// How many changes the person's screen has missed.
+type Age = Int where 0 <= it <= 4
+type Step = act(who: Person, age: Age, choice: Choice) | crash
 
 type Steps = List<Step> where it.size <= 40
 
@@ -45,7 +47,7 @@ fn action_for(screen: Model, choice: Choice) -> Action? {
     :use_versions(first, second, third) => {
       var moves = List<(Int, Rank)>()
       for position, id in screen.libraries.keys() {
-        if [first, second, third][position] is some(to) { moves.push((id, to)) }
+        if [first, second, third][position % 3] is some(to) { moves.push((id, to)) }
       }
 
       :use_versions(moves)
@@ -117,7 +119,7 @@ fn moves_of(model: Model, moves: [(Int, Rank)]) -> List<Move> {
 // ## Playing them
 
 // Sends what the page would, if it showed `screen`.
-fn send(client: TestClient, screen: Model, action: Action) -> Reply {
+fn send(client: TestClient, screen: Model, action: Action, next_bug: Int) -> Reply {
   match action {
     :use_versions(moves) => client.post_call(Server.libraries.set_versions(moves_of(screen, moves)))
     :add_library(name, in_use) =>
@@ -128,8 +130,7 @@ fn send(client: TestClient, screen: Model, action: Action) -> Reply {
     }
     :delete_library(id) =>
       client.post_call(Server.libraries.delete(Seen.of(library_of(screen, id))))
-    :add_bug(name, fix) =>
-      client.post_call(Server.bugs.add(bug_details(screen.bugs_made + 1, name, fix)))
+    :add_bug(name, fix) => client.post_call(Server.bugs.add(bug_details(next_bug, name, fix)))
     :edit_bug(id, name, fix) => {
       change = Edit.of(bug_of(screen, id).details(), bug_details(id, name, fix))
       client.post_call(Server.bugs.update(BugId(id), change))
@@ -148,20 +149,37 @@ fn send(client: TestClient, screen: Model, action: Action) -> Reply {
   }
 }
 
-fn take_step(edit model: Model, clients: [TestClient], who: Person, action: Action) {
-  (client, before) = (clients[Int(who)], copy model)
+// `past` has the register as it began, and after each change.
+data Game { clients: List<TestClient>, past: List<Model> }
+
+fn Game.screen(self, age: Int) -> Model { @past[max(@past.size - 1 - age, 0)] }
+
+fn Game.act(edit self, who: Person, age: Int, action: Action) {
+  (client, screen, before) = (copy @clients[Int(who)], @screen(age), @screen(0))
   shown = client.send(Server.workarounds.list())
-  is_allowed = model.play(who, action)
+  var model = copy before
+  is_allowed = model.play(who, screen, action)
 
   // A 500 would mean that only the store's rules had stopped it.
-  status = send(client, before, action).status()
+  status = send(client, screen, action, before.bugs_made + 1).status()
   expect if is_allowed { status is 200 | 204 } else { status is 400..=499 }
 
   if is_allowed and action is :use_versions(moves) {
-    expect_preview(client, shown, moves_of(before, moves), model.effects_since(before))
+    expect_preview(client, shown, moves_of(screen, moves), model.effects_since(before))
   }
 
   expect_register(client, model)
+
+  // The history has one entry for each change, and none for anything else.
+  if model != before { @past.push(model) }
+  latest = copy client.send(Server.history.page(none)).entries[0]
+  expect latest.number == @past.size - 1
+  if model != before {
+    has_effects = action is :use_versions(_) | :edit_bug(_, _, _)
+    expect latest.person == who.name
+    expect latest.change.consequences.map(it => (Int(it.id), it.effect))
+      == if has_effects { model.effects_since(before) } else { [] }
+  }
 }
 
 fn expect_preview(
@@ -211,15 +229,60 @@ const opening: List<(Person, Action)> = [
   (:bo, :take_out(1)),
 ]
 
+fn new_game() -> Game {
+  clients = [invited("max", :maintainer).0, invited("ann").0, invited("bo").0]
+  var game = Game { clients, past: [Model {}] }
+  for (who, action) in opening { game.act(who, 0, action) }
+  game
+}
+
 test "the server agrees with the model, and each preview with what then happens" (steps: Steps)
     with scenarios {
   set_time_limit(3m)
   play(() => {
-    clients = [invited("max", :maintainer).0, invited("ann").0, invited("bo").0]
-    var model = Model {}
-    for (who, action) in opening { take_step(edit model, clients, who, action) }
+    var game = new_game()
     for step in steps {
-      take_step(edit model, clients, step.who, action_for(model, step.choice) else continue)
+      match step {
+        :act(who, age, choice) =>
+          game.act(who, age, action_for(game.screen(age), choice) else continue)
+        :crash => {
+          kill()
+          start([])
+          expect_register(game.clients[0], game.screen(0))
+        }
+      }
     }
+  })
+}
+
+// Generated steps seldom name the same row twice running, so these are chosen to overlap.
+const rivals: List<Action> = [
+  :use_versions([(1, 0)]),
+  :use_versions([(1, 1), (2, 1)]),
+  :use_versions([(1, 4), (3, 4)]),
+  :rename_library(1, :vue),
+  :rename_library(3, :vue),
+  :delete_library(3),
+  :edit_bug(1, :pg, 1),
+  :edit_bug(1, :react, 0),
+  :edit_bug(2, :react, none),
+  :edit_bug(4, :vite, 0),
+  :delete_bug(4),
+  :add_workaround([4]),
+  :set_bugs(2, [1]),
+  :set_bugs(2, [1, 4]),
+  :delete_workaround(2),
+  :take_out(2),
+  :put_back(1),
+]
+
+test "the server agrees with the model when a screen has missed one change" with scenarios {
+  set_time_limit(3m)
+  (missed, late) = (rivals[each(0..rivals.size)], rivals[each(0..rivals.size)])
+  play(() => {
+    var game = new_game()
+    game.act(:max, 0, missed)
+    expect game.past.size == opening.size + 2
+    game.act(:max, 1, late)
   })
 }

@@ -5,7 +5,7 @@ import ../share/workaround { Standing }
 
 // Max is the maintainer.
 pub type Person = max | ann | bo
-pub type Name = react | vite | pg
+pub type Name = react | vite | pg | vue
 
 // A version is a position in this list, oldest first. As text, they would sort in another order.
 pub const versions: List<Text> = ["1.9", "1.10-rc.1", "1.10", "1.10.2", "10.0"]
@@ -73,9 +73,10 @@ pub fn Model.effects_since(self, earlier: Model) -> List<(Int, Effect)> {
   effects
 }
 
-// Returns false, and changes nothing, if the action is refused.
-pub fn Model.play(edit self, who: Person, action: Action) -> Bool {
-  if not @allows(who, action) { return false }
+// Returns false, and changes nothing, if the action is refused. `screen` is the register as the
+// person last saw it.
+pub fn Model.play(edit self, who: Person, screen: Model, action: Action) -> Bool {
+  if not @is_as_seen(screen, action) or not @allows(who, action) { return false }
 
   match action {
     :use_versions(moves) => for (id, to) in moves {
@@ -106,6 +107,30 @@ pub fn Model.play(edit self, who: Person, action: Action) -> Bool {
 
   true
 }
+
+// Whether the rows that the action names are still there, and what it would overwrite or decide on
+// hasn't changed. Nothing else on an old screen matters.
+fn Model.is_as_seen(self, screen: Model, action: Action) -> Bool {
+  match action {
+    :use_versions(moves) => moves.all(((id, _)) => @libraries.get(id) == screen.library(id))
+    :add_library(_, _) | :add_bug(_, _) => true
+    :rename_library(id, _) => @libraries.get(id)?.name == screen.library(id).name
+    :delete_library(id) => @libraries.get(id) == screen.library(id)
+    :edit_bug(id, _, _) => @bugs.has(id) and @bug_form(id) == screen.bug_form(id)
+    :delete_bug(id) => {
+      seen = screen.bug(id)
+      @bugs.get(id) == seen and @library(seen.library) == screen.library(seen.library)
+    }
+    :add_workaround(bugs) => bugs.all(bug => @bugs.has(bug))
+    :set_bugs(id, bugs) =>
+      @workarounds.get(id)?.bugs == screen.workaround(id).bugs and bugs.all(bug => @bugs.has(bug))
+    :delete_workaround(id) | :take_out(id) | :put_back(id) =>
+      @workarounds.get(id)?.revision == screen.workaround(id).revision
+  }
+}
+
+// What the form for editing a bug starts with.
+fn Model.bug_form(self, id: Int) -> (Name, Rank?) { (@library(@bug(id).library).name, @bug(id).fix) }
 
 fn Model.allows(self, who: Person, action: Action) -> Bool {
   match action {
