@@ -80,3 +80,62 @@ test "freeing a workaround takes the newest fix that it needs in each library" {
   expect upgrades_to_free(needing("unknown", [bug_in(Library { ..vite(), in_use: none }, "6")]))
     .is_empty()
 }
+
+// ## Suggestions, against trying every version
+
+// Version 1.N of react or of vite. Both are at 1.9, so that text would sort them wrongly.
+type Minor = Int where 7 <= it <= 12
+data Cause { is_in_vite: Bool, fix: Minor? }
+data Hack { first: Cause, others: List<Cause>, is_removed: Bool } where others.size <= 3
+
+const minor_in_use = 9
+
+fn Hack.causes(self) -> List<Cause> { [@first] + @others }
+
+fn Hack.is_needed_at(self, react_minor: Int, vite_minor: Int) -> Bool {
+  @causes().any(
+    it => (it.fix.map(fix => Int(fix)) else 99)
+      > if it.is_in_vite { vite_minor } else { react_minor }
+  )
+}
+
+fn Hack.workaround(self) -> Workaround {
+  bugs = @causes().map(it => bug_in(at_1_9(it.is_in_vite), it.fix.map(fix => "1.{fix}") else ""))
+  needing("hack", bugs, is_removed: @is_removed)
+}
+
+fn at_1_9(is_vite: Bool) -> Library {
+  Library { ..if is_vite { vite() } else { react() }, in_use: version("1.{minor_in_use}") }
+}
+
+test "no upgrade frees more than the best one, and no smaller one frees as many" (
+  hacks: List<Hack>,
+) {
+  waiting = hacks.filter(it => not it.is_removed and it.is_needed_at(minor_in_use, minor_in_use))
+  var best: (Text, Int)? = none
+  for minor in minor_in_use..=13 {
+    freed = waiting.count(it => not it.is_needed_at(minor, minor_in_use))
+    if freed > (best?.1 else 0) { best = ("1.{minor}", freed) }
+  }
+
+  register = hacks.map(it => it.workaround())
+  found = best_upgrade(at_1_9(false), register.flat_map(it => it.bugs), register)
+  expect found.map(it => ("{it.move.to}", Int(it.freed))) == best
+}
+
+test "the moves that free a workaround are the smallest that do, and never go back" (hack: Hack) {
+  var expected = List<Move>()
+  if not hack.is_needed_at(12, 12) {
+    for minor in minor_in_use + 1..=12 {
+      if hack.is_needed_at(minor - 1, 12) and not hack.is_needed_at(minor, 12) {
+        expected.insert(0, to(at_1_9(false), "1.{minor}"))
+      }
+
+      if hack.is_needed_at(12, minor - 1) and not hack.is_needed_at(12, minor) {
+        expected.push(to(at_1_9(true), "1.{minor}"))
+      }
+    }
+  }
+
+  expect upgrades_to_free(hack.workaround()).sorted_by(it => Int(it.library.id)) == expected
+}

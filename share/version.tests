@@ -53,6 +53,36 @@ test "typed numbers compare as tuples of them do" (a: (u8, u8, u16), b: (u8, u8,
   expect version("{a.0}.{a.1}.{a.2}").is_before(version("{b.0}.{b.1}.{b.2}")) == (a < b)
 }
 
+// There are few numbers, so that two versions often differ only in a late part or in their labels.
+type Number = zero | nine | ten
+
+data Typed { first: Number, rest: List<Number>, stage: Stage, stage_number: Number }
+  where rest.size <= 5
+
+fn Number.value(self) -> Int { [0, 9, 10][Int(self)] }
+
+fn Typed.text(self) -> Text {
+  numbers = ([@first] + @rest).map(it => "{it.value()}").join(".")
+  if @stage is :release { numbers } else { "{numbers}-{@stage.name}.{@stage_number.value()}" }
+}
+
+fn Typed.sort_key(self) -> List<Int> {
+  var key = ([@first] + @rest).map(it => it.value())
+  key.grow_by(6 - key.size, 0)
+  key + match @stage {
+    :alpha => [1, @stage_number.value()]
+    :beta => [2, @stage_number.value()]
+    :rc => [3, @stage_number.value()]
+    :release => [4, 0]
+  }
+}
+
+test "typed versions of any length and label compare as lists of numbers do" (a: Typed, b: Typed) {
+  for other in [copy b, Typed { ..b, first: a.first, rest: a.rest }] {
+    expect version(a.text()).is_before(version(other.text())) == (a.sort_key() < other.sort_key())
+  }
+}
+
 test "whatever is read, reads back the same" (start: u8, rest: Text) {
   found = Version.read("{start}{rest}") else return
   expect Version.read("{found}") == found
