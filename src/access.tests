@@ -1,15 +1,17 @@
+import calls { Edit, Seen }
 import server/access_test { Customer }
-import server/scenarios { anonymous }
+import server/scenarios { Reply, anonymous }
 import server/two_worlds
+import ../share/version { version }
 import ./account { developer, maintainer }
 import ../share/workaround { WorkaroundId }
-import ./bugs { add_bug, note_fix }
+import ./bugs { add_bug, bug_titled, note_fix }
 import ./history
 import ./libraries { move_to }
 import ./main { play }
-import ./people { invited }
+import ./people { invited, invited_at }
 import ./scenes/team { sample_team }
-import ./workarounds { as_seen }
+import ./workarounds { add_workaround, as_seen }
 
 // This fails if a developer can use what's only for maintainers, or someone who has left can use
 // anything. It finds each export by itself. The whole team shares the register.
@@ -61,6 +63,47 @@ test "only a maintainer can tell what someone's email address is" with scenarios
     _ = add_bug(bo, "react", "Flicker", "")
     note_fix(bo, "Flicker", "19")
   })
+}
+
+// Her name is on rows and in the history, which are where her address could turn up by mistake.
+// Signing in is left to the test above, since here an outsider is handed her password to try.
+test "nothing that someone does, or that's refused because of it, gives away their address"
+    with scenarios {
+  set_time_limit(5m)
+  two_worlds.run(
+    play,
+    worlds => {
+      (admin, (bo, _)) = (maintainer(), invited("bo"))
+      _ = admin.send(Server.libraries.add("react", version("19")))
+      _ = worlds.secretly_either(
+        owner: admin,
+        outsiders: [copy bo, anonymous()],
+        () => work_as_ann("ann"),
+        () => work_as_ann("amy"),
+      )
+
+      (gone, in_code) = (as_seen(bo, WorkaroundId(1)), as_seen(bo, WorkaroundId(2)))
+      refusals = [
+        bo.post_call(Server.workarounds.mark_removed(gone, "")),
+        bo.post_call(Server.workarounds.delete(in_code)),
+        bo.post_call(Server.account.rename(Edit.of("bo", "Ann"))),
+        bo.post_call(Server.bugs.delete(Seen.of(bug_titled(bo, "Flicker")))),
+        bo.post_call(Server.libraries.set_versions([move_to(bo, "react", "17")])),
+      ]
+
+      expect refusals.map(it => it.status()) == [400, 403, 400, 400, 403]
+      note_fix(bo, "Flicker", "18.1")
+    },
+    except: ["POST /_calls/account/sign_in"],
+  )
+}
+
+// Ann joins with this address, records two workarounds and removes the first.
+fn work_as_ann(login: Str) -> Reply {
+  (ann, _) = invited_at(login, "Ann", :developer)
+  flicker = add_bug(ann, "react", "Flicker", "18")
+  (first, _) = (add_workaround(ann, "Shim", [flicker]), add_workaround(ann, "Patch", [flicker]))
+  ann.post_call(Server.workarounds.mark_removed(as_seen(ann, first), ""))
 }
 
 // This is called for each of two users, on one server. If the test can't make an export work, it

@@ -10,10 +10,14 @@ import ./roles { Role }
 
 // Returns someone whom the first maintainer has invited, and their account's id.
 pub fn invited(name: Str, role: Role = :developer) -> (TestClient, Text) {
+  invited_at(name.lower_ascii(), name, role)
+}
+
+// Their address is `login` at example.com.
+pub fn invited_at(login: Str, name: Str, role: Role) -> (TestClient, Text) {
   (admin, since) = (maintainer(), checkpoint())
-  login = name.lower_ascii()
   admin.send(Server.people.invite(name, "{login}@example.com", role))
-  anonymous().send(Server.reset.set_password(mailed_code(name, since), "a-password"))
+  anonymous().send(Server.reset.set_password(mailed_code(login, since), "a-password"))
   (signed_in(login), id_of(admin, login))
 }
 
