@@ -93,16 +93,17 @@ test "nothing that someone does, or that's refused because of it, gives away the
 
       expect refusals.map(it => it.status()) == [400, 403, 400, 400, 403]
       note_fix(bo, "Flicker", "18.1")
+      bo.send(Server.bugs.delete(Seen.of(bug_titled(bo, "Leak"))))
     },
     except: ["POST /_calls/account/sign_in"],
   )
 }
 
-// Ann joins with this address, records two workarounds and removes the first.
+// Ann joins with this address, records two bugs and two workarounds, and removes the first.
 fn work_as_ann(login: Str) -> Reply {
   (ann, _) = invited_at(login, "Ann", :developer)
-  flicker = add_bug(ann, "react", "Flicker", "18")
-  (first, _) = (add_workaround(ann, "Shim", [flicker]), add_workaround(ann, "Patch", [flicker]))
+  (cause, _) = (add_bug(ann, "react", "Flicker", "18"), add_bug(ann, "react", "Leak", ""))
+  (first, _) = (add_workaround(ann, "Shim", [cause]), add_workaround(ann, "Patch", [cause]))
   ann.post_call(Server.workarounds.mark_removed(as_seen(ann, first), ""))
 }
 
