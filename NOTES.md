@@ -8,6 +8,12 @@
   Maintainers also invite people, and can demote or disable each other.
 - **May a developer preview an upgrade?** The brief only says that the maintainer can. A preview
   changes nothing, and shows nothing that a developer can't see, so anyone on the team may.
+- **Should versions be refused if their preview has just changed?** They're refused if one of those
+  libraries has changed. If a teammate removes a workaround or notes a fix while the question is
+  open, they're still recorded, since the team does use them. Anything that's raised then shows on
+  the overview, though the question didn't count it.
+- **Should lookalike names be refused?** Case and spacing are ignored, but a name that differs from
+  a teammate's by an invisible character, or a letter of another alphabet, is accepted.
 
 ## Rules that always hold
 Who may see and do what:
@@ -29,6 +35,7 @@ The register:
 8. Nobody records or removes a workaround in someone else's name, and nobody rewrites the history.
 9. A preview changes nothing, and shows just what recording those versions would do.
 10. A workaround's number, such as W-12, is never used again, and nor is a bug's or a library's.
+11. Nobody is invited under a teammate's name or changes to one, even if that teammate is disabled.
 
 ## Other rules that a user would notice
 - A version is one to six numbers with dots between, and may have a "v" in front. It may end in
@@ -48,8 +55,7 @@ The register:
 - A bug can only be deleted when no workaround has it, even a removed one, and a library when it has
   no bugs.
 - A suggested upgrade is the smallest of one library that frees as many as any would.
-- People can change their name, but nobody is invited under a teammate's or changes to one, whatever
-  its case and spacing, and even if that teammate is disabled. Two who already share a name keep it
-  until one of them changes it.
+- People can change their name. Two who already share one keep it until one of them changes it, and
+  either can respell it.
 - A maintainer whom ADMIN_EMAIL adds is called "Maintainer", or "Maintainer 2" if that's taken.
 - A workaround has up to 50 bugs, and up to 5,000 characters each of notes and of code.

@@ -12,27 +12,42 @@ Open http://127.0.0.1:8081 and sign in with those, as the first maintainer. Invi
 `stet test` runs the tests. They need Node 22.15 or later, as `--watch` does, and some need Chromium.
 
 ## What's proved, and what's tested
-`stet prove` proves these. Those about changes hold for every mutation, including any that's added later.
-- A workaround is only marked as removed when every bug behind it is fixed in the version in use at that moment. The check of its bugs refuses no other that's still in the code. That the removal is then saved is only tested.
-- A workaround's status is "Ready to remove" exactly when it's in the code and all of its bugs are fixed, and "Needed again" exactly when it was removed and one isn't. Drawing that status is only tested.
-- Versions are ordered by the first part that differs, and no upgrade loses a fix. Reading the parts from what was typed is only tested.
+`stet prove` proves what's in the first two lists. The proofs take Stet's word for its store and for who is signed in, and say nothing of a call that panics or isn't saved. They stop at the server's replies and the functions in share/, so all that the page draws is only tested.
+
+**For every mutation,** including any that's added later:
+- A workaround is only marked as removed when every bug behind it is fixed in the version in use at that moment.
 - Only a maintainer sets a version in use, or renames or deletes a library.
 - A removed workaround's record can only be put back. Only its author or a maintainer deletes any other.
 - No bug loses its library, and no workaround's bug is deleted.
-- A workaround, a removal and an entry in the history are saved under the account that made them, and no entry is ever changed. What the entries say is only tested.
-- A preview never counts a workaround as freed if it has a bug with no fix. The lists on the planner are only tested.
+- The number of a deleted workaround, bug or library is never given to another.
+- Each change to a workaround raises its revision, which is how an old screen is noticed.
+- A workaround, a removal and an entry in the history are saved under the account that made them, and no entry is ever changed. That each change gets an entry, and what it says, are only tested.
+- Nobody is given a name that a teammate has. Which spellings count as one name, and that a free name is accepted, are only tested. A pair who shared a name under an earlier release aren't separated.
 
-The rest is only tested:
-- That a preview matches what recording the versions then does, and that the server agrees with a plain model of the brief, on generated steps.
-- That visitors and disabled accounts get nothing, and that only maintainers see email addresses or manage people.
-- Old screens, people acting at once, lost replies, crashes and restarts.
+**For today's queries and mutations:**
+- The list has every workaround once, with its bugs and their versions as they're saved. Its order is only tested.
+- A status is "Ready to remove" exactly when the workaround is in the code and all of its bugs are fixed, and "Needed again" exactly when it was removed and one isn't, whatever made it so. The count of those needed again is above zero exactly when there is one. Its exact value is only tested.
+- A removal is accepted exactly when the workaround is in the code, has every fix, and is at the revision that the person saw. Putting one back is accepted exactly when it's removed and at that revision. Each then takes effect.
+- Versions are accepted exactly when a maintainer sends them, one for each library, and those libraries are as the maintainer saw them. All are then recorded, and no other library, bug or workaround changes.
+- After versions are recorded, for any number of libraries, every workaround is listed just as the preview showed it. That's for a preview of the register as it was just before, and not one that has missed a teammate's change.
+- A preview reports a workaround as raised, no longer ready, freed or able to stay removed exactly when it would be, and each of those four lists has just those workarounds. So a downgrade past a fix that a removal still relies on is always warned of, and a workaround that has a bug with no fix is never freed.
+- Versions are ordered by the first part that differs, and no upgrade loses a fix. Reading the parts from what was typed is only tested.
+
+**Checked as the server runs,** and tested: a workaround has from 1 to 50 bugs, and only a maintainer sets someone else's name.
+
+**Only tested:**
+- That the server agrees with a plain model of the brief. Three people add, edit, move and delete rows in generated steps, from fresh screens and old ones, with crashes between. Each pair of 17 overlapping changes is also tried, the second from a screen that missed the first.
+- Suggested upgrades, against trying every version, and the planner's list of what would still be needed.
+- That visitors and disabled accounts get nothing, and that only maintainers manage people.
+- That only maintainers learn email addresses. Scenes are played twice with one address changed, and nobody else may get a different reply.
+- People acting at once, lost replies, crashes and restarts.
 - The figures and lists on each screen, against answers worked out by hand.
 
 The app takes people's word for it that code was removed, and for which versions are in use. It doesn't read a repository or a lock file.
 
 ## Finding your way
 - share/ has what both sides use: versions, where a workaround stands, and previews.
-- src/ is the server. Start at state.stet, with rules.stet and access.stet. The register's tables are private to that module, and reading one takes a signed-in viewer. Rows have no `Private` owner, since the whole team sees them all.
+- src/ is the server. Start at state.stet, with rules.stet and access.stet. promises.stet and preview_proof.stet are only for proofs, and model.tests plays the server against plain_model.tests. The register's tables are private to that module, and reading one takes a signed-in viewer. Rows have no `Private` owner, since the whole team sees them all.
 - site/ is the page, and src/scenes/ has its tests. package.stet limits what the server and the page can access.
 
 The page uses Stet's look, data table, code view, combobox, dialogs, toasts and tooltips. It leaves out tabs and menus, since each screen has an address and few enough buttons to show them all, and shortcuts, since no action is repeated often enough to need a key. The planner and People are lists and not data tables, since their rows are controls, with nothing to sort or filter by.
