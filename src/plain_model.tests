@@ -13,7 +13,13 @@ pub type Rank = Int where 0 <= it <= 4
 
 pub data PlainLibrary { name: Name, in_use: Rank? = none }
 pub data PlainBug { library: Int, fix: Rank? }
-pub data PlainWorkaround { bugs: List<Int>, author: Person, remover: Person? = none, revision: Int = 1 }
+
+pub data PlainWorkaround {
+  bugs: List<Int>,
+  author: Person,
+  remover: Person? = none,
+  revision: Int = 1,
+}
 
 // Each Int is the number of a row that the person's screen shows.
 pub type Action =
@@ -47,7 +53,10 @@ pub fn Model.standing(self, id: Int) -> Standing {
   var can_go = true, has_every_fix = true
   for bug in @workaround(id).bugs.map(it => @bug(it)) {
     if bug.fix is none { has_every_fix = false }
-    if (@library(bug.library).in_use.map(it => Int(it)) else -1) < (bug.fix.map(it => Int(it)) else 99) { can_go = false }
+    if (@library(bug.library).in_use.map(it => Int(it)) else -1)
+        < (bug.fix.map(it => Int(it)) else 99) {
+      can_go = false
+    }
   }
 
   match (@workaround(id).remover is not none, can_go) {
@@ -130,7 +139,9 @@ fn Model.is_as_seen(self, screen: Model, action: Action) -> Bool {
 }
 
 // What the form for editing a bug starts with.
-fn Model.bug_form(self, id: Int) -> (Name, Rank?) { (@library(@bug(id).library).name, @bug(id).fix) }
+fn Model.bug_form(self, id: Int) -> (Name, Rank?) {
+  (@library(@bug(id).library).name, @bug(id).fix)
+}
 
 fn Model.allows(self, who: Person, action: Action) -> Bool {
   match action {
