@@ -73,6 +73,20 @@ test "a library can't have the same bug twice, though another library can" {
   })
 }
 
+test "a stray space doesn't make a bug's summary or its link a new one" {
+  play(() => {
+    ann = developer("ann")
+    leak = BugDetails { library: "pg", title: "Pool leaks", link: "https://bugs.example/1" }
+    _ = ann.send(Server.bugs.add(leak))
+    again = each(
+      BugDetails { library: "pg", title: "Pool  leaks" },
+      BugDetails { library: "pg", title: "Clients leak", link: "https://bugs.example/1 " },
+    )
+
+    expect ann.send(Server.bugs.add(again)) fails e and e.kind is :invalid
+  })
+}
+
 test "an old screen can't overwrite or delete a fix that someone has just noted" {
   play(() => {
     (ann, bo) = (developer("ann"), developer("bo"))

@@ -96,6 +96,15 @@ test "nobody is invited under a teammate's name, even one who has left" with sce
   })
 }
 
+test "a no-break space or an invisible character doesn't make a teammate's name a new one"
+    with scenarios {
+  play(() => {
+    (_, (bo, _)) = (invited_at("ann", "Ann Lee", :developer), invited("bo"))
+    name: UserName = each("Ann\u{a0}Lee", "Ann Lee\u{200b}")
+    expect bo.send(Server.account.rename(Edit.of("bo", name))) fails e and e.kind is :invalid
+  })
+}
+
 test "an invitation can be sent again, and withdrawing it frees the name" with scenarios {
   play(() => {
     max = maintainer()

@@ -189,6 +189,17 @@ test "a downgrade raises a removed workaround again, until it's put back or the 
   })
 }
 
+test "a bug follows its library's versions, even if the name was pasted with an invisible character" {
+  play(() => {
+    (ann, max) = (developer("ann"), maintainer())
+    _ = max.send(Server.libraries.add("react", version("19")))
+    id = add_workaround(ann, "Shim", [add_bug(ann, "react\u{200b}", "Flicker", "19")])
+    remove(ann, id)
+    set_version(max, "react", "18")
+    expect standing_of(ann, id) is :needed_again
+  })
+}
+
 test "moving a bug to a library that lacks its fix raises a removed workaround" {
   play(() => {
     (ann, max) = (developer("ann"), maintainer())
