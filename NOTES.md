@@ -12,8 +12,10 @@
   libraries has changed. If a teammate removes a workaround or notes a fix while the question is
   open, they're still recorded, since the team does use them. Anything that's raised then shows on
   the overview, though the question didn't count it.
-- **Should lookalike names be refused?** Case and spacing are ignored, but a name that differs from
-  a teammate's by an invisible character, or a letter of another alphabet, is accepted.
+- **Should a name that's disguised on purpose be refused?** A developer can still pass for "Ann" with
+  a Cyrillic "А", or by typing it backward after a right-to-left override, and can take a name that
+  is wholly invisible. People shows a maintainer the address behind each name. No test of letters
+  would stop "Ann L." either, so the alternative is that only maintainers give names.
 
 ## Rules that always hold
 Who may see and do what:
@@ -43,8 +45,11 @@ The register:
   such as "-jre", is refused, since its order would be a guess.
 - Until a library's version is recorded, none of its bugs counts as fixed, and no upgrade of it is
   suggested.
-- Recording a bug in a library that isn't listed lists it. Library names ignore case.
-- A library can't have two bugs with the same summary or the same link.
+- Recording a bug in a library that isn't listed lists it.
+- People's names, libraries' names and bugs' summaries are compared as they read, ignoring case,
+  invisible characters, and the kind and number of spaces. So are links, except that case counts.
+- No two libraries have the same name, and a library can't have two bugs with the same summary or
+  the same link. A pair that an earlier release let in stays, and can still be worked on.
 - Anyone can correct or take back a fix, or move a bug to another library. That can raise a removed
   workaround, just as a downgrade can.
 - A raised workaround goes back to being removed if the fix returns before anyone puts it back.

@@ -22,7 +22,7 @@ Open http://127.0.0.1:8081 and sign in with those, as the first maintainer. Invi
 - The number of a deleted workaround, bug or library is never given to another.
 - Each change to a workaround raises its revision, which is how an old screen is noticed.
 - A workaround, a removal and an entry in the history are saved under the account that made them, and no entry is ever changed. That each change gets an entry, and what it says, are only tested.
-- Nobody is given a name that a teammate has. Which spellings count as one name, and that a free name is accepted, are only tested. A pair who shared a name under an earlier release aren't separated.
+- Nobody is given a name that a teammate has, and no library is given another's. Which spellings count as one name, and that a free name is accepted, are only tested. A pair who shared a name under an earlier release aren't separated.
 
 **For today's queries and mutations:**
 - The list has every workaround once, with its bugs and their versions as they're saved. Its order is only tested.

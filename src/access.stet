@@ -47,9 +47,17 @@ pub fn State.library_to_change(self, viewer: Viewer, id: LibraryId) -> Library {
   @library(viewer, id)
 }
 
+// Two libraries from an earlier release may read the same. Then the exact spelling decides, so that
+// editing a bug leaves it in the one that it's in.
 pub fn State.library_named(self, _viewer: Viewer, name: Str) -> LibraryId? {
-  (id, _) = try @libraries.find(it => it.name, unicode.name_key(name))
-  id
+  ids = @libraries.all_with_key(it => it.name, name_key(name)).keys()
+  ids.first_where(id => @libraries.get(id)?.name == name) else try ids.first()
+}
+
+pub fn State.is_library_name_free(self, _viewer: Viewer, name: Str, own: LibraryId?) -> Bool {
+  key = name_key(name)
+  is_own = own is some(id) and @libraries.get(id) is some(saved) and name_key(saved.name) == key
+  @libraries.count_by(it => it.name, key) == if is_own { 1 } else { 0 }
 }
 
 // ## Bugs

@@ -1,11 +1,11 @@
 // The bugs in outside libraries, and the versions that fix them.
 import calls { Edit, Seen }
-import unicode
 import server/backend { Tx, User }
 import ../share/entry { Topic }
 import ../share/register { Bug, BugDetails, BugId }
 import ./history
 import ./libraries
+import ./spelling { as_read, name_key }
 import ./state { SavedBug, State, Viewer }
 
 // The newest comes first.
@@ -14,7 +14,7 @@ export query list(user: User, db: State) -> List<Bug> { db.all_bugs(Viewer(user)
 export mutation add(user: User, edit db: State, edit tx: Tx, details: BugDetails) -> BugId {
   viewer = Viewer(user)
   bug = to_save(edit db, viewer, details)
-  check_is_new(db.bugs_in(viewer, bug.library_id), details)
+  check_is_new(db.bugs_in(viewer, bug.library_id), details, none)
   id = db.add_bug(bug)
   fix = if details.fixed_in is some(version) { ", fixed in {version}" } else { "" }
   history.note(edit db, tx, :bug, "recorded {describe(db.bug(viewer, id))}{fix}")
@@ -33,7 +33,7 @@ export mutation update(
   (was, workarounds) = (db.bug(viewer, id), db.all_workarounds(viewer))
   details = change.over(was.details())
   bug = to_save(edit db, viewer, details)
-  check_is_new(db.bugs_in(viewer, bug.library_id).filter(other => other.id != id), details)
+  check_is_new(db.bugs_in(viewer, bug.library_id), details, id)
   db.put_bug(id, bug)
 
   saved = db.bug(viewer, id)
@@ -62,19 +62,19 @@ fn to_save(edit db: State, viewer: Viewer, details: BugDetails) -> SavedBug {
   SavedBug { library_id: libraries.find_or_add(edit db, viewer, library), title, link, fixed_in }
 }
 
-// If a bug were recorded twice, its fix might be noted on only one of them.
-fn check_is_new(others: [Bug], details: BugDetails) {
-  for other in others {
-    if unicode.name_key(other.title) == unicode.name_key(details.title) {
-      fail calls.invalid(
-        "{other.library.name} already has a bug with that summary.",
-        field: "title",
-      )
-    }
+// If a bug were recorded twice, its fix might be noted on only one of them. An edit may keep the
+// summary and the link that the bug has in this library, since an earlier release let some pairs
+// in.
+fn check_is_new(in_library: [Bug], details: BugDetails, edited: BugId?) {
+  same_title = in_library.filter(bug => name_key(bug.title) == name_key(details.title))
+  if same_title.first() is some(other) and not same_title.any(bug => bug.id == edited) {
+    fail calls.invalid("{other.library.name} already has a bug with that summary.", field: "title")
+  }
 
-    if details.link is not none and other.link == details.link {
-      fail calls.invalid("That issue is already recorded, as “{other.title}”.", field: "link")
-    }
+  link = as_read(details.link else return)
+  same_link = in_library.filter(bug => bug.link is some(other) and as_read(other) == link)
+  if same_link.first() is some(other) and not same_link.any(bug => bug.id == edited) {
+    fail calls.invalid("That issue is already recorded, as “{other.title}”.", field: "link")
   }
 }
 

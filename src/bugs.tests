@@ -1,5 +1,5 @@
 import server/scenarios { TestClient }
-import ../share/register { LibraryName, Title }
+import ../share/register { Library, LibraryId, LibraryName, Title }
 import ../share/version { Version, version }
 import ./account { developer, maintainer }
 import ./libraries { library_named, set_version }
@@ -85,6 +85,26 @@ test "a stray space doesn't make a bug's summary or its link a new one" {
 
     expect ann.send(Server.bugs.add(again)) fails e and e.kind is :invalid
   })
+}
+
+test "two bugs that an earlier release let in as a pair can be edited, but no third joins them" {
+  library = Library { id: LibraryId(1), name: "pg", in_use: none }
+  first = Bug {
+    id: BugId(1),
+    library,
+    title: "Pool leaks",
+    link: "https://a.example",
+    fixed_in: none,
+  }
+
+  second = Bug { ..first, id: BugId(2), title: "Pool  leaks", link: "https://a.example " }
+  third = Bug { ..first, id: BugId(3), title: "Flicker", link: none }
+  saved: List<Bug> = [first, second, third]
+  for bug in saved { check_is_new(saved, bug.details(), bug.id) }
+  expect check_is_new(saved, BugDetails { ..third.details(), title: first.title }, third.id) fails e
+    and e.field == "title"
+  expect check_is_new(saved, BugDetails { ..third.details(), link: first.link }, third.id) fails e
+    and e.field == "link"
 }
 
 test "an old screen can't overwrite or delete a fix that someone has just noted" {

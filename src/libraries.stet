@@ -24,8 +24,8 @@ export mutation add(
 ) -> LibraryId {
   viewer = Viewer(user)
   if in_use is not none { viewer.check_manages_libraries() }
-  if db.library_named(viewer, name) is not none { fail name_is_taken() }
   library = SavedLibrary { name: tidy(name), in_use }
+  if not db.is_library_name_free(viewer, library.name, none) { fail name_is_taken() }
   at_version = if in_use is some(version) { ", at version {version}" } else { "" }
   history.note(edit db, tx, :library, "listed {library.name}{at_version}")
   db.add_library(library)
@@ -41,8 +41,8 @@ export mutation rename(
   viewer = Viewer(user)
   library = db.library_to_change(viewer, id)
   name = tidy(change.over(library.name))
-  if db.library_named(viewer, name) is some(other) and other != id { fail name_is_taken() }
   if name == library.name { return name }
+  if not db.is_library_name_free(viewer, name, id) { fail name_is_taken() }
 
   db.put_library(Library { ..library, name })
   history.note(edit db, tx, :library, "renamed {library.name} to {name}")
@@ -119,8 +119,8 @@ fn describe(move: Move) -> Text {
 
 // Lists the library, with no version, if it's new.
 pub fn find_or_add(edit db: State, viewer: Viewer, name: Str) -> LibraryId {
-  db.library_named(viewer, name)
-    else db.add_library(SavedLibrary { name: tidy(name), in_use: none })
+  library = SavedLibrary { name: tidy(name), in_use: none }
+  db.library_named(viewer, library.name) else db.add_library(library)
 }
 
 fn name_is_taken() -> calls.CallError {

@@ -22,6 +22,14 @@ pub State is saved_state.Stored {
     kept_names = tx.keeps_rule("nobody is given a teammate's name", has_own_name)
     proved require kept_names
 
+    has_own_library_name = libraries.all_new_values(
+      before.libraries,
+      library => name_key(library.name),
+      key => libraries.count_by(it => it.name, key) <= 1,
+    )
+    kept_library_names = tx.keeps_rule("no library is given another's name", has_own_library_name)
+    proved require kept_library_names
+
     only_lists_names = libraries.all_changes(before.libraries, (_, old_row, new_row) => {
       old_row is none and new_row?.in_use is none
     })

@@ -4,7 +4,6 @@
 part access, promises, rules, saving
 
 import calls
-import unicode
 import server/backend { Tx, User }
 import server/members
 import server/saved_state
@@ -15,12 +14,10 @@ import ../share/register { Bug, BugId, Library, LibraryId, LibraryName, Link, Mo
 import ../share/version { Version }
 import ../share/workaround { Details, Reference, Removal, Revision, Workaround, WorkaroundId, tag }
 import ./roles { Role }
+import ./spelling { name_key }
 
 pub type UserName = Text
   where not it.is_blank() and it.char_count() <= 100, "Enter a name of up to 100 characters."
-
-// Names that differ only in case or spacing read as the same name in the history.
-fn name_key(name: Str) -> Text { unicode.name_key(name).words().list().join(" ") }
 
 pub data NameIndexes { name: store.Index<Text> }
 
@@ -34,9 +31,10 @@ pub data SavedLibrary { name: LibraryName, in_use: Version? }
 
 pub data LibraryIndexes { name: store.Index<Text> }
 
+// This key isn't unique either, for the same reason.
 pub LibraryIndexes is store.Indexes<LibraryId, SavedLibrary> {
   fn add_keys(edit self, _id: LibraryId, library: SavedLibrary) {
-    @name.add_unique(unicode.name_key(library.name))
+    @name.add(name_key(library.name))
   }
 }
 

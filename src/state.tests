@@ -112,6 +112,24 @@ test "someone who already shares a name can respell it or change it, but nobody 
   expect not sample_state().may_have_name(each("ann", "cy"), "Bo")
 }
 
+test "no library is given another's name" {
+  rule = "no library is given another's name"
+  expect is_allowed("max", db => set_library(edit db, lodash, each("Lodash", "vite"), none))
+  expect breaks(rule, "max", db => {
+    set_library(edit db, each(lodash, LibraryId(10)), each("react", "Re\u{ad}act"), none)
+  })
+}
+
+test "two libraries that already read the same keep their bugs, and either can be renamed" {
+  var db = sample_state()
+  (twin, viewer) = (LibraryId(10), Viewer { id: "max", role: :maintainer })
+  set_library(edit db, twin, "react\u{200b}", none)
+  expect db.library_named(viewer, "react\u{200b}") == twin
+  expect db.library_named(viewer, each("react", "React")) == react
+  expect db.is_library_name_free(viewer, "preact", each(react, twin))
+  expect not db.is_library_name_free(viewer, "react", twin)
+}
+
 test "only a maintainer can set a version, or rename or delete a library" {
   user = each("ann", "max")
   expected: Text? = if user == "max" {
