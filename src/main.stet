@@ -15,6 +15,11 @@ import ./people
 import ./preview_proof
 import ./routes
 import ./state { database }
+import ./workarounds
+
+// The whole list repeats each bug, and can be more than a request may hold. Only the screens that
+// show it should depend on that, and not the frame around the others or any mutation.
+claim never uses state.State.all_workarounds except [workarounds.list]
 
 fn main() {
   system.private_file_modes()  // so that this machine's other users can't read what it saves
