@@ -16,6 +16,11 @@
   a Cyrillic "А", or by typing it backward after a right-to-left override, and can take a name that
   is wholly invisible. People shows a maintainer the address behind each name. No test of letters
   would stop "Ann L." either, so the alternative is that only maintainers give names.
+- **Should the register have a limit?** It has none, since the brief gives none and everyone is
+  invited. The server lists 100,000 ordinary workarounds, but not 3,000 that each have 50 bugs with
+  the longest names, which one developer's script can add in a second. The five screens that use the
+  whole list then fail, the planner among them, until records are deleted from their own screens.
+  People and History still work. The alternative is a quota for each person.
 
 ## Rules that always hold
 Who may see and do what:

@@ -9,7 +9,7 @@ Developers record each workaround with the bugs behind it, and note the version 
 
 Open http://127.0.0.1:8081 and sign in with those, as the first maintainer. Invite the others from People. Until mail is set up, each invitation's link is printed in the terminal. The server also starts with no settings, but nobody can sign in until it has been given those two.
 
-`stet test` runs the tests. They need Node 22.15 or later, as `--watch` does, and some need Chromium.
+`stet test` runs the tests. They need Node 22.15 or later, as `--watch` does, and some need Chromium. `--scripts` adds those in test/, one of which needs Python 3.
 
 ## What's proved, and what's tested
 `stet prove` proves what's in the first two lists. The proofs take Stet's word for its store and for who is signed in, and say nothing of a call that panics or isn't saved. They stop at the server's replies and the functions in share/, so all that the page draws is only tested.
@@ -26,7 +26,7 @@ Open http://127.0.0.1:8081 and sign in with those, as the first maintainer. Invi
 
 **For today's queries and mutations:**
 - The list has every workaround once, with its bugs and their versions as they're saved. Its order is only tested.
-- A status is "Ready to remove" exactly when the workaround is in the code and all of its bugs are fixed, and "Needed again" exactly when it was removed and one isn't, whatever made it so. The count of those needed again is above zero exactly when there is one. Its exact value is only tested.
+- A status is "Ready to remove" exactly when the workaround is in the code and all of its bugs are fixed, and "Needed again" exactly when it was removed and one isn't, whatever made it so. The count of those needed again is exact.
 - A removal is accepted exactly when the workaround is in the code, has every fix, and is at the revision that the person saw. Putting one back is accepted exactly when it's removed and at that revision. Each then takes effect.
 - Versions are accepted exactly when a maintainer sends them, one for each library, and those libraries are as the maintainer saw them. All are then recorded, and no other library, bug or workaround changes.
 - After versions are recorded, for any number of libraries, every workaround is listed just as the preview showed it. That's for a preview of the register as it was just before, and not one that has missed a teammate's change.
@@ -40,6 +40,7 @@ Open http://127.0.0.1:8081 and sign in with those, as the first maintainer. Invi
 - Suggested upgrades, against trying every version, and the planner's list of what would still be needed.
 - That visitors and disabled accounts get nothing, and that only maintainers manage people.
 - That only maintainers learn email addresses. Scenes are played twice with one address changed, and nobody else may get a different reply.
+- That People, History, a workaround's own screen and the mutations get their answers from the built server when the whole list is too large to send.
 - People acting at once, lost replies, crashes and restarts.
 - The figures and lists on each screen, against answers worked out by hand.
 

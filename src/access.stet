@@ -127,6 +127,35 @@ pub fn State.all_workarounds(self, _viewer: Viewer) -> List<Workaround> {
   @workarounds.all().reversed().map(row => @shown_workaround(row.key(), row.value()))
 }
 
+// Where each of the wanted workarounds stands, newest first. It holds one's bugs at a time.
+pub fn State.standings(
+  self,
+  _viewer: Viewer,
+  is_wanted: fn(Workaround) -> Bool,
+) -> List<(WorkaroundId, Standing)> {
+  claim every it in result { @has_workaround(it.0) }
+
+  var found = List<(WorkaroundId, Standing)>()
+  for row in @workarounds.all().reversed() {
+    shown = @shown_workaround(row.key(), row.value())
+    if is_wanted(shown) { found.push((shown.id, shown.standing())) }
+  }
+
+  found
+}
+
+pub fn State.count_needed_again(self, _viewer: Viewer) -> Int {
+  claim result == @count_raised()
+
+  @workarounds.all().keys().count(id => @is_needed_again(id))
+}
+
+fn State.is_needed_again(self, id: WorkaroundId) -> Bool {
+  claim result == (@is_removed(id) and not @has_every_fix(id))
+
+  @workarounds.get(id) is some(saved) and @shown_workaround(id, saved).standing() is :needed_again
+}
+
 pub fn State.workaround(self, viewer: Viewer, id: WorkaroundId) -> Workaround {
   @shown_workaround(id, @saved_workaround(viewer, id))
 }
@@ -199,9 +228,11 @@ pub fn State.history_page(self, _viewer: Viewer, cursor: Str, size: Int) -> Hist
   HistoryPage { entries: page.items, next: page.next }
 }
 
+// It leaves out what each change did to the other workarounds.
 pub fn State.history_of(self, _viewer: Viewer, id: WorkaroundId) -> List<Entry> {
-  @history
-    .all_with_key(it => it.workaround, id)
-    .reversed()
-    .map(row => @shown_entry(row.key(), row.value()))
+  @history.all_with_key(it => it.workaround, id).reversed().map(row => {
+    var entry = @shown_entry(row.key(), row.value())
+    entry.change.consequences = entry.change.consequences.filter(it => it.id == id)
+    entry
+  })
 }

@@ -2,7 +2,7 @@
 import server/backend { Tx, User }
 import ../share/entry { Change, Consequence, Entry, HistoryPage, Topic }
 import ../share/preview
-import ../share/workaround { Workaround, WorkaroundId, tag }
+import ../share/workaround { Standing, WorkaroundId, tag }
 import ./state { State, Viewer }
 
 const page_size = 40
@@ -26,27 +26,25 @@ pub fn note_about(edit db: State, tx: Tx, topic: Topic, verb: Str, id: Workaroun
   db.add_entry(tx, Change { topic, text: "{verb} {tag(id)} “{title}”", subject: id }, [id])
 }
 
-// For a change to a bug or a version. `before` has the workarounds as they were before it.
+// For a change to a bug or a version. `before` has each workaround that it concerns, and where
+// that stood.
 pub fn note_with_effects(
   edit db: State,
   tx: Tx,
   viewer: Viewer,
   topic: Topic,
   text: Str,
-  before: [Workaround],
+  before: [(WorkaroundId, Standing)],
 ) {
   claim db.has_same_register(old db)
-  claim if (every earlier in before { (old db).has_workaround(earlier.id) }) { succeeds }
+  claim if (every earlier in before { (old db).has_workaround(earlier.0) }) { succeeds }
 
-  var change = Change { topic, text }, concerns = List<WorkaroundId>()
-  for earlier in before {
-    current = db.workaround(viewer, earlier.id)
-    if current.bugs == earlier.bugs { continue }
-
-    concerns.push(current.id)
-    effect = preview.effect(earlier.standing(), current.standing()) else continue
-    change.consequences.push(Consequence { id: current.id, title: current.title, effect })
+  var change = Change { topic, text }
+  for (id, stood) in before {
+    current = db.workaround(viewer, id)
+    effect = preview.effect(stood, current.standing()) else continue
+    change.consequences.push(Consequence { id, title: current.title, effect })
   }
 
-  db.add_entry(tx, change, concerns)
+  db.add_entry(tx, change, before.map(it => it.0))
 }

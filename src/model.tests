@@ -179,6 +179,21 @@ fn Game.act(edit self, who: Person, age: Int, action: Action) {
     expect latest.person == who.name
     expect latest.change.consequences.map(it => (Int(it.id), it.effect))
       == if has_effects { model.effects_since(before) } else { [] }
+    if has_effects { expect_own_histories(client, before, model, latest.number) }
+  }
+}
+
+// A change to a bug or a version is in the history of just the workarounds whose bugs it changed,
+// and says there only what it did to that one.
+fn expect_own_histories(client: TestClient, before: Model, model: Model, number: Int) {
+  for id, workaround in model.workarounds {
+    newest = copy client.send(Server.history.of_workaround(WorkaroundId(id)))[0]
+    is_concerned = workaround.bugs.any(bug => bug_of(model, bug) != bug_of(before, bug))
+    expect (newest.number == number) == is_concerned
+    if is_concerned {
+      expect newest.change.consequences.map(it => (Int(it.id), it.effect))
+        == model.effects_since(before).filter(it => it.0 == id)
+    }
   }
 }
 

@@ -105,3 +105,7 @@ pub spec fn State.is_removed(self, id: WorkaroundId) -> Bool {
 pub spec fn State.has_every_fix(self, id: WorkaroundId) -> Bool {
   @workarounds.row(id) is some(row) and every bug_id in row.details.bug_ids { @is_fixed(bug_id) }
 }
+
+pub spec fn State.count_raised(self) -> Int {
+  @workarounds.entries().count(it => @is_removed(it.0) and not @has_every_fix(it.0))
+}

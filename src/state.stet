@@ -12,7 +12,9 @@ import ../share/entry { Change, Entry, HistoryPage }
 import ../share/preview
 import ../share/register { Bug, BugId, Library, LibraryId, LibraryName, Link, Move, Title }
 import ../share/version { Version }
-import ../share/workaround { Details, Reference, Removal, Revision, Workaround, WorkaroundId, tag }
+import ../share/workaround {
+  Details, Reference, Removal, Revision, Standing, Workaround, WorkaroundId, tag,
+}
 import ./roles { Role }
 import ./spelling { name_key }
 

@@ -24,10 +24,11 @@ export query list(user: User, db: State) -> List<Workaround> {
 }
 
 export query count_needed_again(user: User, db: State) -> Int {
+  claim succeeds and result == db.count_raised()
   claim succeeds
     and (result > 0) == any id: WorkaroundId { db.is_removed(id) and not db.has_every_fix(id) }
 
-  db.all_workarounds(Viewer(user)).count(it => it.standing() is :needed_again)
+  db.count_needed_again(Viewer(user))
 }
 
 export query get(user: User, db: State, id: WorkaroundId) -> Record {

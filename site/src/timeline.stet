@@ -3,10 +3,10 @@ import icons { Icon }
 import widgets/relative_time { RelativeTime }
 import ../../share/entry { Consequence, Entry, Topic }
 import ../../share/preview { Effect }
-import ../../share/workaround { WorkaroundId, tag }
+import ../../share/workaround { tag }
 
-// With `about`, it leaves out what each change did to the other workarounds.
-pub view Timeline(entries: [Entry], about: WorkaroundId? = none) {
+// On a workaround's own screen, an entry about it needs no link.
+pub view Timeline(entries: [Entry], has_links: Bool = true) {
   <ol class="timeline">
     for entry in entries {
       <li>
@@ -15,7 +15,7 @@ pub view Timeline(entries: [Entry], about: WorkaroundId? = none) {
           <p>
             <b>{entry.person}</b>
             " "
-            if entry.change.subject is some(id) and about is none {
+            if entry.change.subject is some(id) and has_links {
               <a href="/workarounds/{Int(id)}">{entry.change.text}</a>
             } else {
               {entry.change.text}
@@ -23,9 +23,7 @@ pub view Timeline(entries: [Entry], about: WorkaroundId? = none) {
           </p>
           <div class="row">
             <RelativeTime at={entry.at} is_past={true} class="muted"/>
-            <Consequences
-              all={entry.change.consequences.filter(it => about is none or about == it.id)}
-            />
+            <Consequences all={entry.change.consequences}/>
           </div>
         </div>
       </li>

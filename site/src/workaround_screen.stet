@@ -45,7 +45,7 @@ view WorkaroundScreen(id: WorkaroundId) at "/workarounds/{id}" in Shell {
     </div>
     <div class="stack">
       <Particulars workaround={@workaround}/>
-      <section><h2>"History"</h2> <Timeline entries={@entries} about={id}/></section>
+      <section><h2>"History"</h2> <Timeline entries={@entries} has_links={false}/></section>
     </div>
   </div>
 }
