@@ -1,6 +1,9 @@
+import calls { Edit }
 import server/scenarios
+import ../share/register { BugDetails }
+import ../share/version { version }
 import ./account { developer, maintainer }
-import ./bugs { add_bug, note_fix }
+import ./bugs { add_bug, bug_titled, note_fix }
 import ./libraries { set_version }
 import ./main { play }
 import ./workarounds { add_workaround, as_seen, remove, set_bugs }
@@ -47,6 +50,18 @@ test "the history says who did what, and which workarounds that freed or raised"
     expect ann.send(Server.history.of_workaround(shim)).map(it => it.number)
       == [12, 11, 10, 9, 8, 7, 6, 3]
     expect ann.send(Server.history.of_workaround(patch)).map(it => it.number) == [5, 4]
+  })
+}
+
+test "a fix that's noted while its bug is moved is in the history too" {
+  play(() => {
+    ann = developer("ann")
+    id = add_bug(ann, "react", "Flicker", "")
+    was = bug_titled(ann, "Flicker").details()
+    moved = BugDetails { ..was, library: "preact", fixed_in: version("10.2") }
+    _ = ann.send(Server.bugs.update(id, Edit.of(was, moved)))
+    expect ann.send(Server.history.page(none)).entries[0].change.text
+      == "moved the react bug “Flicker” to preact, and noted that preact 10.2 fixes “Flicker”"
   })
 }
 

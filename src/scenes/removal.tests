@@ -29,6 +29,14 @@ test "a workaround is removed, raised again by a downgrade, and put back" {
   })
 }
 
+test "the commit to revert can still be found after a workaround is marked as put back" {
+  play(() => {
+    tab = sample_team().ann.open_tab("/workarounds/6")
+    tab.click("Mark W-6 as put back")
+    expect shows(tab, "Needs an upgrade") and tab.has_text(css("main"), "PR #482")
+  })
+}
+
 test "if a downgrade comes while the dialog is open, the removal is refused with the reason" {
   play(() => {
     team = sample_team()
