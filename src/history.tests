@@ -1,7 +1,8 @@
 import calls { Edit }
 import server/scenarios
-import ../share/register { BugDetails }
+import ../share/register { BugDetails, Title }
 import ../share/version { version }
+import ../share/workaround { Reference }
 import ./account { developer, maintainer }
 import ./bugs { add_bug, bug_titled, note_fix }
 import ./libraries { set_version }
@@ -62,6 +63,54 @@ test "a fix that's noted while its bug is moved is in the history too" {
     _ = ann.send(Server.bugs.update(id, Edit.of(was, moved)))
     expect ann.send(Server.history.page(none)).entries[0].change.text
       == "moved the react bug “Flicker” to preact, and noted that preact 10.2 fixes “Flicker”"
+  })
+}
+
+type Typing = edit_bug(moves: Bool, retitles: Bool, fix: Fix) | remove_and_put_back
+
+type Fix = kept | noted | taken_back
+type Typings = List<Typing> where it.size <= 8
+
+test "a workaround's history keeps each fix and commit that it has had" (steps: Typings) {
+  set_time_limit(2m)
+  play(() => {
+    max = maintainer()
+    for name in ["react", "preact"] { _ = max.send(Server.libraries.add(name, version("9"))) }
+    id = add_workaround(max, "Shim", [add_bug(max, "react", "Flicker", "1")])
+    for number, step in steps {
+      bug = copy max.send(Server.bugs.list())[0]
+      var wanted = List<Text>()
+      match step {
+        :edit_bug(moves, retitles, fix) => {
+          var details = bug.details()
+          if moves {
+            details.library = if bug.library.name == "react" { "preact" } else { "react" }
+            wanted.push("to {details.library}")
+          }
+
+          if retitles { details.title = Title.of("Flicker {number}") else never }
+          if fix is :noted {
+            details.fixed_in = version("2.{number}")
+            wanted.push("{details.library} 2.{number} fixes")
+          } else if fix is :taken_back and bug.fixed_in is not none {
+            details.fixed_in = none
+            wanted.push("has no fix")
+          }
+
+          _ = max.send(Server.bugs.update(bug.id, Edit.of(bug.details(), details)))
+        }
+        :remove_and_put_back => {
+          if not bug.is_fixed() { continue }
+          commit = Reference.of("PR #{number}") else never
+          max.send(Server.workarounds.mark_removed(as_seen(max, id), commit))
+          max.send(Server.workarounds.put_back(as_seen(max, id)))
+          wanted.push(commit)
+        }
+      }
+
+      newest = copy max.send(Server.history.of_workaround(id))[0].change.text
+      for words in wanted { expect newest.contains(words) }
+    }
   })
 }
 
