@@ -58,6 +58,7 @@ The register:
 - Anyone can correct or take back a fix, or move a bug to another library. That can raise a removed
   workaround, just as a downgrade can.
 - A raised workaround goes back to being removed if the fix returns before anyone puts it back.
+- Putting a workaround back clears its removal, and its history then gives the commit to revert.
 - A removal from an old screen is accepted if the versions have changed but every bug is still
   fixed. It's refused if the workaround itself has been changed.
 - Several versions are recorded together or not at all, and not if one of those libraries has

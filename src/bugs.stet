@@ -81,11 +81,20 @@ fn check_is_new(in_library: [Bug], details: BugDetails, edited: BugId?) {
 fn describe(bug: Bug) -> Text { "the {bug.library.name} bug “{bug.title}”" }
 
 fn describe_edit(was: Bug, bug: Bug) -> (Topic, Text) {
+  has_new_fix = bug.fixed_in != was.fixed_in
+  if bug.library.id != was.library.id {
+    moved = "moved {describe(was)} to {bug.library.name}"
+    return (:bug, if has_new_fix { "{moved}, and {describe_fix(bug)}" } else { moved })
+  }
+
+  if not has_new_fix { return (:bug, "edited {describe(bug)}") }
+  (if bug.fixed_in is none { :bug } else { :fix }, describe_fix(bug))
+}
+
+fn describe_fix(bug: Bug) -> Text {
   name = bug.library.name
-  if bug.library.id != was.library.id { return (:bug, "moved {describe(was)} to {name}") }
-  if bug.fixed_in == was.fixed_in { return (:bug, "edited {describe(bug)}") }
   match bug.fixed_in {
-    some(version) => (:fix, "noted that {name} {version} fixes “{bug.title}”")
-    none => (:bug, "noted that {name} has no fix for “{bug.title}” after all")
+    some(version) => "noted that {name} {version} fixes “{bug.title}”"
+    none => "noted that {name} has no fix for “{bug.title}” after all"
   }
 }

@@ -22,8 +22,16 @@ pub fn note(edit db: State, tx: Tx, topic: Topic, text: Str) {
 }
 
 // Notes something like "removed W-3 “Debounce resizes”".
-pub fn note_about(edit db: State, tx: Tx, topic: Topic, verb: Str, id: WorkaroundId, title: Str) {
-  db.add_entry(tx, Change { topic, text: "{verb} {tag(id)} “{title}”", subject: id }, [id])
+pub fn note_about(
+  edit db: State,
+  tx: Tx,
+  topic: Topic,
+  verb: Str,
+  id: WorkaroundId,
+  title: Str,
+  ending: Str = "",
+) {
+  db.add_entry(tx, Change { topic, text: "{verb} {tag(id)} “{title}”{ending}", subject: id }, [id])
 }
 
 // For a change to a bug or a version. `before` has each workaround that it concerns, and where

@@ -99,10 +99,14 @@ export mutation put_back(user: User, edit db: State, edit tx: Tx, seen: Seen<Rev
 
   id = seen.value.id
   saved = db.saved_workaround(Viewer(user), id)
-  if saved.removal is none { fail calls.invalid("{tag(id)} is already back in the code.") }
+  removal = saved.removal else fail calls.invalid("{tag(id)} is already back in the code.")
   check_revision(seen, saved)
   db.revise_workaround(id, SavedWorkaround { ..saved, removal: none })
-  history.note_about(edit db, tx, :comeback, "put back", id, saved.details.title)
+
+  // The record no longer has the commit to revert, so the history keeps it.
+  commit = removal.reference
+  ending = if commit.is_blank() { "" } else { ", which was removed in {commit}" }
+  history.note_about(edit db, tx, :comeback, "put back", id, saved.details.title, ending: ending)
 }
 
 // For a record that was made by mistake, or whose code has gone for some other reason.
