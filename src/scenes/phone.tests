@@ -1,11 +1,13 @@
 // What can be read and reached on a narrow screen.
 import test_tabs { BrowserTab, css }
 import server/scenarios { TestClient }
+import ../../share/register { LibraryName, Title }
 import ../account { maintainer }
 import ../bugs { add_bug }
 import ../libraries { set_version }
 import ../main { play }
-import ../workarounds { add_workaround }
+import ../people { invited_at }
+import ../workarounds { add_workaround, remove }
 
 with scenarios, test_tabs
 
@@ -24,3 +26,43 @@ test "a long library name doesn't hide a bug's fix or the version in use" {
     expect not open_on_phone(max, "/workarounds/1").overflows_horizontally(css(".causes small"))
   })
 }
+
+// A table may scroll sideways inside its own frame, but nothing else may.
+test "the longest names fit on every screen" {
+  set_time_limit(3m)
+  play(() => {
+    (max, _) = invited_at("max", "M".repeat(100), :maintainer)
+    library = LibraryName.of("l".repeat(100)) else never
+    title = Title.of("t".repeat(160)) else never
+    (fixed, unfixed) = (add_bug(max, library, title, "1"), add_bug(max, library, "Leak", "3"))
+    set_version(max, library, "1")
+    remove(max, add_workaround(max, title, [fixed]))
+    _ = add_workaround(max, title, [fixed, unfixed])
+    _ = add_workaround(max, title, [
+      add_bug(max, LibraryName.of("u".repeat(100)) else never, title, ""),
+    ])
+    set_version(max, library, "0.9")
+
+    tab = max.open_tab("/")
+    var cut_off = List<Text>()
+    for width in [390, 1280] {
+      tab.resize(width, 800)
+      for address in addresses {
+        tab.visit(address)
+        for part in ["html", "main :is(h1, .card, .badge, .alert, .titled, small):not(table *)"] {
+          if tab.count(css(part)) > 0 and tab.overflows_horizontally(css(part)) {
+            cut_off.push("{address} at {width}")
+            break
+          }
+        }
+      }
+    }
+
+    expect cut_off == []
+  })
+}
+
+const addresses: List<Text> = [
+  "/", "/workarounds", "/workarounds/1", "/workarounds/2", "/workarounds/2/edit", "/bugs",
+  "/libraries", "/libraries/1", "/planner?versions=1:2", "/history", "/people", "/account",
+]
