@@ -8,6 +8,7 @@
 nav .badge.danger { background: var(--destructive-fill); color: var(--destructive-foreground) }
 .me { flex-wrap: nowrap; justify-content: space-between }
 .me a { display: flex; align-items: center; gap: .6rem; min-width: 0; color: inherit; text-decoration: none; line-height: 1.25 }
+.me .wide-only { min-width: 0; white-space: normal }
 .me small { display: block }
 
 :root { --font-code: ui-monospace, "SF Mono", Menlo, Consolas, "DejaVu Sans Mono", monospace }
@@ -16,13 +17,13 @@ nav .badge.danger { background: var(--destructive-fill); color: var(--destructiv
 .version, .path, .tag { font-family: var(--font-code); font-size: .92em }
 .version, .tag { white-space: nowrap }
 .tag { font-weight: 600; margin-inline-end: .25em }
-.path { overflow-wrap: anywhere }
+.path, h1, .empty, .alert, .particulars, .me { overflow-wrap: anywhere }
 
 /* A title with its particulars under it */
 .titled { display: grid; gap: .15rem; min-width: 0; overflow-wrap: anywhere }
 .titled > a { color: inherit; font-weight: 600; text-decoration: none }
 .titled > a:hover { color: var(--primary-text) }
-.titled small { color: var(--muted-foreground); font-weight: 400 }
+.titled small { color: var(--muted-foreground); font-weight: 400; white-space: normal }
 td .titled { padding-block: .3rem }
 
 .titled .row { --gap: .4rem }
@@ -92,6 +93,7 @@ a.tag { text-decoration: none }
 .wraps { flex-wrap: wrap }
 .wraps > .titled { flex: 1 1 14rem }
 .reason { display: flex; justify-self: start; align-items: center; gap: .35rem }
+.reason > span:last-child { min-width: 0 }
 .reason svg { width: 1em; height: 1em }
 
 /* A library's fixes, as a line with a stop at each version */
@@ -119,6 +121,7 @@ a.tag { text-decoration: none }
 .outcome h3 + .list { margin-block-start: 0 }
 .outcome h3 { font-size: .95rem }
 .outcome .row { --gap: .4rem }
+.outcome .badge { height: auto; max-width: 100%; white-space: normal; overflow-wrap: anywhere }
 @media (min-width: 68rem) {
   .planner { grid-template-columns: minmax(0, 1fr) minmax(0, 1fr) }
   .outcome { position: sticky; top: 1rem; max-height: calc(100dvh - 2rem); overflow: auto }
@@ -131,7 +134,7 @@ a.tag { text-decoration: none }
 .timeline .dot { display: grid; place-items: center; height: 1.75rem; border-radius: 50%; background: var(--secondary); color: var(--muted-foreground) }
 .timeline .dot svg { width: .9rem; height: .9rem }
 .timeline p { padding-block-start: .2rem; overflow-wrap: anywhere }
-.with-aside .timeline p { display: -webkit-box; overflow: hidden; -webkit-box-orient: vertical; -webkit-line-clamp: 4 }
+.with-aside .timeline p:not(.whole) { display: -webkit-box; overflow: hidden; -webkit-box-orient: vertical; -webkit-line-clamp: 4 }
 .timeline p a { color: inherit; text-decoration: none }
 .timeline p a:hover { text-decoration: underline }
 .timeline .row { --gap: .4rem; margin-block-start: .1rem; font-size: .9em }

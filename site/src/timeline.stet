@@ -12,7 +12,8 @@ pub view Timeline(entries: [Entry], has_links: Bool = true) {
       <li>
         <span class="dot"><TopicIcon topic={entry.change.topic}/></span>
         <div>
-          <p>
+          // A narrow column cuts a long entry short, but a put-back ends with the commit to revert.
+          <p class.whole={entry.change.topic is :comeback}>
             <b>{entry.person}</b>
             " "
             if entry.change.subject is some(id) and has_links {

@@ -32,8 +32,8 @@ test "the longest names fit on every screen" {
   set_time_limit(3m)
   play(() => {
     (max, _) = invited_at("max", "M".repeat(100), :maintainer)
-    library = LibraryName.of("l".repeat(100)) else never
-    title = Title.of("t".repeat(160)) else never
+    library = LibraryName.of("w".repeat(100)) else never
+    title = Title.of("m".repeat(160)) else never
     (fixed, unfixed) = (add_bug(max, library, title, "1"), add_bug(max, library, "Leak", "3"))
     set_version(max, library, "1")
     remove(max, add_workaround(max, title, [fixed]))
@@ -49,7 +49,11 @@ test "the longest names fit on every screen" {
       tab.resize(width, 800)
       for address in addresses {
         tab.visit(address)
-        for part in ["html", "main :is(h1, .card, .badge, .alert, .titled, small):not(table *)"] {
+        for part in [
+          "html",
+          ".me",
+          "main :is(h1, .card, .badge, .alert, .titled, small):not(table *)",
+        ] {
           if tab.count(css(part)) > 0 and tab.overflows_horizontally(css(part)) {
             cut_off.push("{address} at {width}")
             break
