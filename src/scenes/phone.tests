@@ -27,6 +27,16 @@ test "a long library name doesn't hide a bug's fix or the version in use" {
   })
 }
 
+test "the history can be reached when there are no workarounds" {
+  play(() => {
+    max = maintainer()
+    _ = add_bug(max, "react", "Flicker", "")
+    tab = open_on_phone(max, "/")
+    tab.click("All history")
+    expect tab.is_visible("Maintainer recorded the react bug “Flicker”")
+  })
+}
+
 // A table may scroll sideways inside its own frame, but nothing else may.
 test "the longest names fit on every screen" {
   set_time_limit(3m)
