@@ -71,3 +71,11 @@ test "a new team is shown how to begin" {
     expect developer("ann").open_tab("/").is_visible("Note each fix")
   })
 }
+
+test "Overview in the bar leads back to the overview" {
+  play(() => {
+    tab = developer("ann").open_tab("/bugs")
+    tab.click("Overview")
+    expect tab.address() == "/"
+  })
+}
