@@ -8,6 +8,7 @@ import ../libraries { set_version }
 import ../main { play }
 import ../people { invited_at }
 import ../workarounds { add_workaround, remove }
+import ./team { screens }
 
 with scenarios, test_tabs
 
@@ -57,7 +58,7 @@ test "the longest names fit on every screen" {
     var cut_off = List<Text>()
     for width in [390, 1280] {
       tab.resize(width, 800)
-      for address in addresses {
+      for address in screens {
         tab.visit(address)
         for part in [
           "html",
@@ -75,8 +76,3 @@ test "the longest names fit on every screen" {
     expect cut_off == []
   })
 }
-
-const addresses: List<Text> = [
-  "/", "/workarounds", "/workarounds/1", "/workarounds/2", "/workarounds/2/edit", "/bugs",
-  "/libraries", "/libraries/1", "/planner?versions=1:2", "/history", "/people", "/account",
-]

@@ -76,3 +76,10 @@ const sample_workarounds: List<(Title, Location, List<Int>)> = [
   ("Inline critical CSS on streamed pages", "web/server/render.tsx", [1, 4]),
   ("Rotate photos before resizing", "api/media/thumbnail.ts", [9]),
 ]
+
+// An address of each screen that takes an account, for tests that look at them all.
+pub const screens: List<Text> = [
+  "/", "/workarounds", "/workarounds/new", "/workarounds/1", "/workarounds/2",
+  "/workarounds/2/edit", "/bugs", "/libraries", "/libraries/1", "/planner?versions=1:2", "/history",
+  "/people", "/account",
+]
