@@ -91,7 +91,10 @@ pub view Shell(children: view()) in Layout {
 view NavLink(section: Str, children: view(), ...a) {
   live is_current = (router.segments().first() else "") == section
 
-  <a href="/{section}" aria-current={if @is_current { "page" }} ...>
+  // An address can't have an empty hole in its path.
+  address: Href = if section.is_empty() { "/" } else { "/{section}" }
+
+  <a href={address} aria-current={if @is_current { "page" }} ...>
     children()
   </a>
 }

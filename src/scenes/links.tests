@@ -22,10 +22,10 @@ test "each link in the bar opens its own screen, and is then the current one" {
   play(() => {
     tab = sample_team().max.open_tab("/account")
     var headings = List<Text>()
-    for number in 1..=tab.count(css(".shell nav > a")) {
-      link = css(".shell nav > a:nth-of-type({number})")
+    for number in 1..=tab.count(css(".shell > header nav > a")) {
+      link = css(".shell > header nav > a:nth-of-type({number})")
       tab.click(link)
-      expect tab.texts(css(".shell nav > [aria-current]")) == tab.texts(link)
+      expect tab.texts(css(".shell > header nav > [aria-current]")) == tab.texts(link)
       headings.extend(tab.texts(css("h1")))
     }
 
