@@ -2,7 +2,7 @@
 import test_tabs { BrowserTab, css }
 import server/scenarios { TestClient }
 import ../../share/register { LibraryName, Title }
-import ../account { maintainer }
+import ../account { developer, maintainer }
 import ../bugs { add_bug }
 import ../libraries { set_version }
 import ../main { play }
@@ -35,6 +35,32 @@ test "the history can be reached when there are no workarounds" {
     tab = open_on_phone(max, "/")
     tab.click("All history")
     expect tab.is_visible("Maintainer recorded the react bug “Flicker”")
+  })
+}
+
+test "a phone has a link to each screen that the side bar has" {
+  set_time_limit(2m)
+  (is_maintainer, has_workaround) = (each(false, true), each(false, true))
+  play(() => {
+    client = if is_maintainer { maintainer() } else { developer("ann") }
+    if has_workaround {
+      _ = add_workaround(client, "Shim", [add_bug(client, "pg", "Leak", "")])
+    }
+
+    tab = client.open_tab("/")
+    tab.resize(1280, 800)
+    var missing = List.filled_by(tab.count(css(".shell > header nav > a")), index => {
+      tab.attribute(css(".shell > header nav > a:nth-of-type({index + 1})"), "href") else never
+    })
+
+    expect missing.size == if is_maintainer { 7 } else { 6 }
+    tab.resize(390, 800)
+    for start in ["/", "/account"] {
+      tab.visit(start)
+      missing.retain(address => not tab.is_visible(css("a[href='{address}']")))
+    }
+
+    expect missing == []
   })
 }
 
