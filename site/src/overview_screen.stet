@@ -33,6 +33,7 @@ view Overview() at "/" in Shell {
   </header>
   if @register.is_empty() {
     <FirstSteps/>
+    <a class="narrow-only" href="/history">"All history"</a>
   } else {
     <Tally register={@register}/>
     <div class="with-aside">
