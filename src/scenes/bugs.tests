@@ -1,7 +1,8 @@
 import test_tabs { BrowserTab, css }
-import server/scenarios { becomes_true }
+import server/scenarios { becomes_true, wait }
+import ../../share/register { Title }
 import ../account { developer }
-import ../bugs { bug_titled, note_fix }
+import ../bugs { bug_titled, move_bug, note_fix }
 import ../main { play }
 import ./team { sample_team }
 
@@ -82,5 +83,18 @@ test "resting the pointer on a workaround's tag shows its title" {
     tab = sample_team().ann.open_tab("/bugs")
     tab.hover("W-7")
     expect becomes_true(2s, () => tab.is_visible("Skip the upload test on WebKit"))
+  })
+}
+
+test "a fix that's being typed stays if a teammate moves its bug to another library" {
+  play(() => {
+    team = sample_team()
+    title: Title = "WebKit ignores setInputFiles"
+    tab = team.bo.open_tab("/libraries/5")
+    tab.click("Note the fix for {title}")
+    tab.type("Fixed in version", "1.45")
+    move_bug(team.ann, title, "react")
+    wait(20s)
+    expect tab.is_visible("Edit a bug") and tab.value("Fixed in version") == "1.45"
   })
 }
