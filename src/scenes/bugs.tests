@@ -1,9 +1,12 @@
 import test_tabs { BrowserTab, css }
 import server/scenarios { becomes_true, wait }
-import ../../share/register { Title }
+import ../../share/register { BugId, Title }
+import ../../share/version { version }
+import ../../share/workaround { WorkaroundId }
 import ../account { developer }
 import ../bugs { bug_titled, move_bug, note_fix }
 import ../main { play }
+import ../workarounds { set_bugs }
 import ./team { sample_team }
 
 with scenarios, test_tabs
@@ -96,5 +99,35 @@ test "a fix that's being typed stays if a teammate moves its bug to another libr
     move_bug(team.ann, title, "react")
     wait(20s)
     expect tab.is_visible("Edit a bug") and tab.value("Fixed in version") == "1.45"
+  })
+}
+
+test "on any screen, a bug's dialog outlasts every change but its deletion, and can then be saved" {
+  set_time_limit(2m)
+  (address, is_moved) = (each("/bugs", "/libraries/5", "/workarounds/7"), each(false, true))
+  play(() => {
+    team = sample_team()
+    title: Title = "WebKit ignores setInputFiles"
+    tab = team.bo.open_tab(address)
+    tab.click("Note the fix for {title}")
+    tab.type("Fixed in version", "1.45")
+    if is_moved {
+      move_bug(team.ann, title, "react")
+    } else {
+      set_bugs(team.ann, WorkaroundId(7), [BugId(1)])
+    }
+
+    wait(20s)
+    expect tab.is_visible("Edit a bug")
+
+    // A fix for one library mustn't be saved for another unseen, so that stops the first press.
+    if is_moved {
+      tab.click("Save")
+      expect bug_titled(team.bo, title).fixed_in is none
+      wait(1s)
+    }
+
+    tab.click("Save")
+    expect bug_titled(team.bo, title).fixed_in == version("1.45") and tab.count(css("dialog")) == 0
   })
 }
