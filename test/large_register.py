@@ -68,6 +68,7 @@ def play():
     entries = call("history/of_workaround", id=2)
     affected = [it["id"] for entry in entries for it in entry["change"]["consequences"]]
     assert affected == [2] * (CHANGES + 1), f"its history has {len(affected)} consequences"
+    assert len(call("bugs/list")) == BUGS
     call("workarounds/delete", seen=call("workarounds/get", id=2)["workaround"]["revision"])
 
 

@@ -68,10 +68,12 @@ view LibraryScreen(id: LibraryId) at "/libraries/{id}" in Shell {
   if @is_adding_bug {
     <NewBugDialog library={@library.name} on.add={} on.close={@is_adding_bug = false}/>
   }
-  if @own_bugs.first_where(it => it.id == @editing_id) is some(bug) {
+
+  // The dialog stays if a teammate moves its bug to another library.
+  if @known_bugs.first_where(it => it.id == @editing_id) is some(bug) {
     <EditBugDialog
       bug={bug}
-      may_delete={not @forced.any(it => it.has_bug(bug.id))}
+      may_delete={not @register.any(it => it.has_bug(bug.id))}
       on.close={@editing_id = none}
     />
   }

@@ -9,6 +9,7 @@ import widgets/toasts
 import ../../share/preview
 import ../../share/register { Bug, BugId }
 import ../../share/workaround { Details, Workaround, WorkaroundId, tag }
+import ../../src/bugs
 import ../../src/history
 import ../../src/workarounds
 import ./badges { StandingIcon, tone_of }
@@ -22,6 +23,7 @@ import ./timeline { Timeline }
 view WorkaroundScreen(id: WorkaroundId) at "/workarounds/{id}" in Shell {
   live record = await Server.workarounds.get(id)
   live entries = await Server.history.of_workaround(id)
+  live known_bugs = await Server.bugs.list()
   live workaround = @record.workaround
 
   <title>"{tag(id)} {@workaround.title}"</title>
@@ -40,7 +42,7 @@ view WorkaroundScreen(id: WorkaroundId) at "/workarounds/{id}" in Shell {
   <Verdict workaround={@workaround}/>
   <div class="with-aside">
     <div class="stack">
-      <Causes bugs={@workaround.bugs}/>
+      <Causes behind={@workaround.bugs} known_bugs={@known_bugs}/>
       <Description details={@record.details}/>
     </div>
     <div class="stack">
@@ -86,16 +88,18 @@ fn advice(workaround: Workaround) -> Text {
   }
 }
 
-view Causes(bugs: [Bug]) {
+view Causes(behind: [Bug], known_bugs: [Bug]) {
   var editing_id: BugId? = none
 
   <section>
     <h2>"Bugs behind it"</h2>
     <ul class="list causes">
-      for bug in bugs { <BugRow bug={bug} on.edit={@editing_id = bug.id}/> }
+      for bug in behind { <BugRow bug={bug} on.edit={@editing_id = bug.id}/> }
     </ul>
   </section>
-  if bugs.first_where(it => it.id == @editing_id) is some(bug) {
+
+  // The dialog stays if a teammate takes its bug off this workaround.
+  if known_bugs.first_where(it => it.id == @editing_id) is some(bug) {
     <EditBugDialog bug={bug} may_delete={false} on.close={@editing_id = none}/>
   }
 }
