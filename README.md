@@ -15,7 +15,7 @@ Open http://127.0.0.1:8081 and sign in with those, as the first maintainer. Invi
 `stet prove` proves what's in the first two lists. The proofs take Stet's word for its store and for who is signed in, and say nothing of a call that panics or isn't saved. They stop at the server's replies and the functions in share/, so all that the page draws is only tested.
 
 **For every mutation,** including any that's added later:
-- A workaround is only marked as removed when every bug behind it is fixed in the version in use at that moment.
+- A workaround is only marked as removed when every bug behind it is fixed in the version in use at that moment, and it keeps all of those bugs.
 - Only a maintainer sets a version in use, or renames or deletes a library.
 - A removed workaround's record can only be put back. Only its author or a maintainer deletes any other.
 - No bug loses its library, and no workaround's bug is deleted.
@@ -27,7 +27,7 @@ Open http://127.0.0.1:8081 and sign in with those, as the first maintainer. Invi
 **For today's queries and mutations:**
 - The list has every workaround once, with its bugs and their versions as they're saved. Its order is only tested.
 - A status is "Ready to remove" exactly when the workaround is in the code and all of its bugs are fixed, and "Needed again" exactly when it was removed and one isn't, whatever made it so. The count of those needed again is exact.
-- A removal is accepted exactly when the workaround is in the code, has every fix, and is at the revision that the person saw. Putting one back is accepted exactly when it's removed and at that revision. Each then takes effect.
+- A removal is accepted exactly when the workaround is in the code, has every fix, and is at the revision that the person saw. Putting one back is accepted exactly when it's removed and at that revision. Each then takes effect, and changes no library, bug or other workaround.
 - Versions are accepted exactly when a maintainer sends them, one for each library, and those libraries are as the maintainer saw them. All are then recorded, and no other library, bug or workaround changes.
 - After versions are recorded, for any number of libraries, every workaround is listed just as the preview showed it. That's for a preview of the register as it was just before, and not one that has missed a teammate's change.
 - A preview reports a workaround as raised, no longer ready, freed or able to stay removed exactly when it would be, and each of those four lists has just those workarounds. So a downgrade past a fix that a removal still relies on is always warned of, and a workaround that has a bug with no fix is never freed.

@@ -98,6 +98,14 @@ pub spec fn State.is_at(self, revision: Revision) -> Bool {
   @workarounds.row(revision.id)?.revision == revision.number
 }
 
+// No library, bug or other workaround has changed.
+pub spec fn State.has_only_changed(self, id: WorkaroundId, before: State) -> Bool {
+  identical(self, State { ..before, workarounds: @workarounds, history: @history })
+    and every other: WorkaroundId {
+      other == id or @workarounds.row(other) == before.workarounds.row(other)
+    }
+}
+
 pub spec fn State.is_removed(self, id: WorkaroundId) -> Bool {
   @workarounds.row(id) is some(row) and row.removal is not none
 }

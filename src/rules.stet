@@ -90,6 +90,16 @@ pub State is saved_state.Stored {
     kept_locks = tx.keeps_rule("a removed workaround can only be put back", only_puts_back)
     proved require kept_locks
 
+    // Otherwise a removal could drop the bug that stood in its way, or one that should raise it.
+    removes_as_saved = workarounds.all_changes(before.workarounds, (_, old_row, new_row) => {
+      saved = new_row else return true
+      saved.removal is none or old_row?.details == saved.details
+    })
+
+    kept_details =
+      tx.keeps_rule("a workaround is removed just as it was recorded", removes_as_saved)
+    proved require kept_details
+
     // An old screen sends the revision that it showed, and is refused if that's no longer current.
     has_new_revision = workarounds.all_changes(before.workarounds, (_, old_row, new_row) => {
       previous = old_row else return true

@@ -209,6 +209,14 @@ test "a removed workaround can only be put back" {
   })
 }
 
+test "a workaround is removed just as it was recorded" {
+  id = each(blocked, unused_id)
+  expect breaks("a workaround is removed just as it was recorded", "ann", db => {
+    record(edit db, id, "ann", [flicker])
+    mark_removed(edit db, id, "ann")
+  })
+}
+
 test "a workaround's revision goes up whenever it changes" {
   rule = "a workaround's revision goes up whenever it changes"
   expect is_allowed("bo", db => change_bugs(edit db, revision_step: 1))

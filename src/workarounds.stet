@@ -81,6 +81,7 @@ export mutation mark_removed(
       and not db.is_removed(seen.value.id)
       and db.has_every_fix(seen.value.id))
   claim if succeeds { db.is_removed(seen.value.id) }
+  claim db.has_only_changed(seen.value.id, old db)
 
   id = seen.value.id
   saved = db.workaround_to_remove(Viewer(user), id)
@@ -96,6 +97,8 @@ export mutation put_back(user: User, edit db: State, edit tx: Tx, seen: Seen<Rev
   claim if succeeds {
     db.has_workaround(seen.value.id) and not db.is_removed(seen.value.id)
   }
+
+  claim db.has_only_changed(seen.value.id, old db)
 
   id = seen.value.id
   saved = db.saved_workaround(Viewer(user), id)
