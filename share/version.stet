@@ -34,6 +34,9 @@ fn split_label(spelling: Str) -> (Str, Str) {
 }
 
 fn read_parts(numbers: Str) -> List<Int>? {
+  // The order and its claim both stop at max_parts, so any more would be ignored.
+  claim if result is some(found) { found.size <= max_parts }
+
   var parts = List<Int>()
   for digits in numbers.split('.') { parts.push(try digits.parse_digits(10)) }
   if parts.size <= max_parts { parts } else { none }
