@@ -1,7 +1,9 @@
 import tasks
 import server/scenarios { TestClient, anonymous }
+import ../share/register { BugDetails }
 import ../share/version { version }
 import ./account { developer, maintainer }
+import ./bugs
 import ./main { play }
 import ./people { invited }
 
@@ -89,6 +91,26 @@ test "of several moves from the same version at once, one is recorded" {
       expect replies.count(reply => reply.status() == 200) == 1
       winner = replies.find_where(reply => reply.status() == 200) else never
       expect library_named(max, "react").in_use == moves[winner].to
+    })
+  })
+}
+
+test "of several people who list one new library at once, each gets the same one" {
+  play(() => {
+    (max, ann) = (maintainer(), developer("ann"))
+    simulate(only: [], () => {
+      statuses = tasks.map_index(3, i => match i {
+        0 => ann.post_call(Server.bugs.add(BugDetails {
+          library: "React\u{200b}",
+          title: "Flicker",
+        })).status()
+        1 => max.post_call(Server.bugs.add(BugDetails { library: "react ", title: "Leak" }))
+          .status()
+        else => max.post_call(Server.libraries.add("react", none)).status()
+      })
+
+      expect statuses[0] == 200 and statuses[1] == 200 and statuses[2] is 200 | 400
+      expect max.send(Server.libraries.list()).size == 1
     })
   })
 }

@@ -1,12 +1,14 @@
 import calls { Edit }
 import tasks
 import test_tabs { css }
-import server/scenarios { TestClient, anonymous, checkpoint, start }
+import server/scenarios { TestClient, anonymous, becomes_true, checkpoint, start, wait }
 import ./account { mailed_code, maintainer, signed_in }
+import ./bugs { add_bug }
 import ./main { play }
 import ./people
 import ./reset
 import ./roles { Role }
+import ./workarounds { add_workaround, as_seen }
 
 // Returns someone whom the first maintainer has invited, and their account's id.
 pub fn invited(name: Str, role: Role = :developer) -> (TestClient, Text) {
@@ -73,6 +75,41 @@ test "a maintainer can disable another, even the first, but not themselves" with
     ann.send(Server.people.set_disabled(id_of(ann, "admin"), true))
     expect first.send(Server.people.list()) fails e and e.kind is :signed_out
     expect ann.send(Server.people.set_disabled(ann_id, true)) fails e and e.kind is :forbidden
+  })
+}
+
+test "someone who is disabled gets no more from an open screen, and can't touch their own record"
+    with scenarios, test_tabs {
+  play(() => {
+    (max, (ann, ann_id)) = (maintainer(), invited("ann"))
+    flicker = add_bug(ann, "react", "Flicker", "")
+    deleting = Server.workarounds.delete(as_seen(ann, add_workaround(ann, "Shim", [flicker])))
+    tab = ann.open_tab("/workarounds")
+    _ = add_workaround(max, "Before she left", [flicker])
+    expect becomes_true(15s, () => tab.received_text().contains("Before she left"))
+
+    max.send(Server.people.set_disabled(ann_id, true))
+    _ = add_workaround(max, "After she left", [flicker])
+    wait(1m)
+    expect not tab.received_text().contains("After she left")
+    expect ann.send(deleting) fails e and e.kind is :signed_out
+  })
+}
+
+test "of two maintainers who shut each other out at once, one is left" with scenarios {
+  play(() => {
+    ((ann, ann_id), (bo, bo_id)) = (invited("ann", :maintainer), invited("bo", :maintainer))
+    rivals = [
+      (copy ann, Server.people.set_role(bo_id, :developer)),
+      (copy bo, Server.people.set_disabled(ann_id, true)),
+    ]
+
+    simulate(only: [], () => {
+      statuses = tasks.map_index(2, i => rivals[i].0.post_call(rivals[i].1).status())
+      expect statuses.count(it => it == 200) == 1
+      expect [copy ann, copy bo].map(it => it.post_call(Server.people.list()).status() == 200)
+        == statuses.map(it => it == 200)
+    })
   })
 }
 

@@ -1,10 +1,11 @@
 import test_tabs { BrowserTab, css }
 import server/scenarios
 import ../../share/version { version }
+import ../../share/workaround { WorkaroundId }
 import ../account { developer }
 import ../libraries { library_named, set_version }
 import ../main { play }
-import ../workarounds
+import ../workarounds { remove }
 import ./team { sample_team }
 
 with scenarios, test_tabs
@@ -100,6 +101,18 @@ test "a version that changes while the question is open isn't overwritten" {
     tab.click("Record")
     expect tab.has_text(css("body"), "Someone has just changed react, so nothing was recorded.")
     expect library_named(max, "react").in_use == version("19")
+  })
+}
+
+// NOTES.md asks the owner whether this should be refused.
+test "a removal while the question is open doesn't stop the downgrade, and is raised at once" {
+  play(() => {
+    team = sample_team()
+    tab = team.max.open_tab("/planner?versions=1:17")
+    tab.click("Record as in use")
+    remove(team.ann, WorkaroundId(1))
+    tab.click("Record")
+    expect tab.address() == "/" and group(tab, "Needed again") == ["W-6", "W-1"]
   })
 }
 
