@@ -4,6 +4,8 @@
 - **Can a fix be in several release lines?** The brief gives each fix one version, so every later
   version counts as fixed. If a fix was backported to 2.4.9 but is missing from 3.0, note the
   version from which it's always there, which keeps the workaround for longer than it's needed.
+  Someone who notes 2.4.9 instead has a team on 3.0 told to remove a workaround that it still needs.
+  The alternative is a fix for each release line.
 - **Is there one maintainer, or several?** It's a role here, so a team can have a deputy.
   Maintainers also invite people, and can demote or disable each other.
 - **May a developer preview an upgrade?** The brief only says that the maintainer can. A preview
@@ -11,7 +13,10 @@
 - **Should versions be refused if their preview has just changed?** They're refused if one of those
   libraries has changed. If a teammate removes a workaround or notes a fix while the question is
   open, they're still recorded, since the team does use them. Anything that's raised then shows on
-  the overview, though the question didn't count it.
+  the overview, though the question didn't count it. The alternative is to refuse, and ask again.
+- **Should a maintainer approve a change to a fix that a removal relies on?** The brief lets
+  developers note fixes. So one who can't change a version can still make a workaround removable,
+  or clear its "Needed again", by noting an earlier fix or moving its bug. The history says who did.
 - **Should a name that's disguised on purpose be refused?** A developer can still pass for "Ann" with
   a Cyrillic "А", or by typing it backward after a right-to-left override, and can take a name that
   is wholly invisible. People shows a maintainer the address behind each name. No test of letters
@@ -32,7 +37,8 @@ Who may see and do what:
 
 The register:
 1. A workaround can only be marked as removed when every bug behind it is fixed in the version in
-   use. That goes by the versions at that moment, whatever the person's screen showed.
+   use. That goes by the versions at that moment, whatever the person's screen showed. It keeps all
+   of those bugs.
 2. Versions are compared part by part, as numbers. So 1.10 comes after 1.9, and 1.2 is 1.2.0.
 3. Only a maintainer changes a version in use, or renames or deletes a library.
 4. A removed workaround is raised again whenever one of its bugs isn't fixed in the version in use.
@@ -54,7 +60,8 @@ The register:
 - People's names, libraries' names and bugs' summaries are compared as they read, ignoring case,
   invisible characters, and the kind and number of spaces. So are links, except that case counts.
 - No two libraries have the same name, and a library can't have two bugs with the same summary or
-  the same link. A pair that an earlier release let in stays, and can still be worked on.
+  the same link. A pair that an earlier release let in stays, and can still be worked on. Links that
+  differ in another way, such as by a trailing slash or a # part, count as different.
 - Anyone can correct or take back a fix, or move a bug to another library. That can raise a removed
   workaround, just as a downgrade can.
 - A raised workaround goes back to being removed if the fix returns before anyone puts it back.

@@ -30,7 +30,7 @@ Open http://127.0.0.1:8081 and sign in with those, as the first maintainer. Invi
 - A removal is accepted exactly when the workaround is in the code, has every fix, and is at the revision that the person saw. Putting one back is accepted exactly when it's removed and at that revision. Each then takes effect, and changes no library, bug or other workaround.
 - Versions are accepted exactly when a maintainer sends them, one for each library, and those libraries are as the maintainer saw them. All are then recorded, and no other library, bug or workaround changes.
 - After versions are recorded, for any number of libraries, every workaround is listed just as the preview showed it. That's for a preview of the register as it was just before, and not one that has missed a teammate's change.
-- A preview reports a workaround as raised, no longer ready, freed or able to stay removed exactly when it would be, and each of those four lists has just those workarounds. So a downgrade past a fix that a removal still relies on is always warned of, and a workaround that has a bug with no fix is never freed.
+- A preview reports a workaround as raised, no longer ready, freed or able to stay removed exactly when it would be, and each of those four lists has just those workarounds. So a preview warns of any downgrade past a fix that a removal relies on, and never frees a workaround that has a bug with no fix. A removal that's made after the maintainer presses the button isn't in the warning, and doesn't stop the downgrade.
 - Versions are ordered by the first part that differs, and no upgrade loses a fix. Reading the parts from what was typed is only tested.
 
 **Checked as the server runs,** and tested: a workaround has from 1 to 50 bugs, and only a maintainer sets someone else's name.
@@ -42,7 +42,7 @@ Open http://127.0.0.1:8081 and sign in with those, as the first maintainer. Invi
 - That only maintainers learn email addresses. Scenes are played twice with one address changed, and nobody else may get a different reply.
 - That People, History, a workaround's own screen and the mutations get their answers from the built server when the whole list is too large to send.
 - People acting at once, lost replies, crashes and restarts.
-- The figures and lists on each screen, against answers worked out by hand.
+- The figures and lists on each screen, against answers worked out by hand. That each link has an address, and that long names fit on a phone.
 
 The app takes people's word for it that code was removed, and for which versions are in use. It doesn't read a repository or a lock file.
 
