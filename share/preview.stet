@@ -1,17 +1,17 @@
 // What a change of versions would do to the workarounds. Nothing here saves anything.
 import ./register { Bug, Library, Move }
 import ./version { Version }
-import ./workaround { Standing, Workaround }
+import ./workaround { Workaround }
 
 // What a change does to one workaround. The worst news comes first.
 pub type Effect = raises | blocks | frees | settles
 
-pub table effect(before: Standing, after: Standing) -> Effect? {
-  :removed                       | :needed_again                  => :raises
-  :ready                         | :awaits_upgrade or :awaits_fix => :blocks
-  :awaits_upgrade or :awaits_fix | :ready                         => :frees
-  :needed_again                  | :removed                       => :settles
-  _                              | _                              => none
+pub table effect(is_removed: Bool, was_needed: Bool, is_needed: Bool) -> Effect? {
+  true  | false | true  => :raises
+  false | false | true  => :blocks
+  false | true  | false => :frees
+  true  | true  | false => :settles
+  _     | _     | _     => none
 }
 
 fn moved_bug(bug: Bug, moves: [Move]) -> Bug {
@@ -59,7 +59,8 @@ pub fn effect_of(moves: [Move], workaround: Workaround) -> Effect? {
     every bug in workaround.bugs { bug.fixed_in is not none }
   }
 
-  effect(workaround.standing(), moved(workaround, moves).standing())
+  will_be_needed = workaround.bugs.any(bug => not moved_bug(bug, moves).is_fixed())
+  effect(workaround.removal is not none, workaround.is_needed(), will_be_needed)
 }
 
 // The server refuses two moves of one library, but this doesn't rely on that.

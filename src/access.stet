@@ -127,18 +127,18 @@ pub fn State.all_workarounds(self, _viewer: Viewer) -> List<Workaround> {
   @workarounds.all().reversed().map(row => @shown_workaround(row.key(), row.value()))
 }
 
-// Where each of the wanted workarounds stands, newest first. It holds one's bugs at a time.
-pub fn State.standings(
+// Whether each of the wanted workarounds is needed, newest first. It holds one's bugs at a time.
+pub fn State.needs(
   self,
   _viewer: Viewer,
   is_wanted: fn(Workaround) -> Bool,
-) -> List<(WorkaroundId, Standing)> {
+) -> List<(WorkaroundId, Bool)> {
   claim every it in result { @has_workaround(it.0) }
 
-  var found = List<(WorkaroundId, Standing)>()
+  var found = List<(WorkaroundId, Bool)>()
   for row in @workarounds.all().reversed() {
     shown = @shown_workaround(row.key(), row.value())
-    if is_wanted(shown) { found.push((shown.id, shown.standing())) }
+    if is_wanted(shown) { found.push((shown.id, shown.is_needed())) }
   }
 
   found
@@ -153,7 +153,8 @@ pub fn State.count_needed_again(self, _viewer: Viewer) -> Int {
 fn State.is_needed_again(self, id: WorkaroundId) -> Bool {
   claim result == (@is_removed(id) and not @has_every_fix(id))
 
-  @workarounds.get(id) is some(saved) and @shown_workaround(id, saved).standing() is :needed_again
+  saved = @workarounds.get(id) else return false
+  saved.removal is not none and @shown_workaround(id, saved).standing() is :needed_again
 }
 
 pub fn State.workaround(self, viewer: Viewer, id: WorkaroundId) -> Workaround {

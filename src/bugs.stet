@@ -30,7 +30,7 @@ export mutation update(
   change: Edit<BugDetails>,
 ) -> BugDetails {
   viewer = Viewer(user)
-  (was, standings) = (db.bug(viewer, id), db.standings(viewer, it => it.has_bug(id)))
+  (was, needs) = (db.bug(viewer, id), db.needs(viewer, it => it.has_bug(id)))
   details = change.over(was.details())
   bug = to_save(edit db, viewer, details)
   check_is_new(db.bugs_in(viewer, bug.library_id), details, id)
@@ -39,7 +39,7 @@ export mutation update(
   saved = db.bug(viewer, id)
   if saved != was {
     (topic, text) = describe_edit(was, saved)
-    history.note_with_effects(edit db, tx, viewer, topic, text, standings)
+    history.note_with_effects(edit db, tx, viewer, topic, text, needs)
   }
 
   saved.details()

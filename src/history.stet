@@ -2,7 +2,7 @@
 import server/backend { Tx, User }
 import ../share/entry { Change, Consequence, Entry, HistoryPage, Topic }
 import ../share/preview
-import ../share/workaround { Standing, WorkaroundId, tag }
+import ../share/workaround { WorkaroundId, tag }
 import ./state { State, Viewer }
 
 const page_size = 40
@@ -34,23 +34,24 @@ pub fn note_about(
   db.add_entry(tx, Change { topic, text: "{verb} {tag(id)} “{title}”{ending}", subject: id }, [id])
 }
 
-// For a change to a bug or a version. `before` has each workaround that it concerns, and where
-// that stood.
+// For a change to a bug or a version. `before` has each workaround that it concerns, and whether
+// that was needed.
 pub fn note_with_effects(
   edit db: State,
   tx: Tx,
   viewer: Viewer,
   topic: Topic,
   text: Str,
-  before: [(WorkaroundId, Standing)],
+  before: [(WorkaroundId, Bool)],
 ) {
   claim db.has_same_register(old db)
   claim if (every earlier in before { (old db).has_workaround(earlier.0) }) { succeeds }
 
   var change = Change { topic, text }
-  for (id, stood) in before {
+  for (id, was_needed) in before {
     current = db.workaround(viewer, id)
-    effect = preview.effect(stood, current.standing()) else continue
+    is_removed = current.removal is not none
+    effect = preview.effect(is_removed, was_needed, current.is_needed()) else continue
     change.consequences.push(Consequence { id, title: current.title, effect })
   }
 

@@ -72,7 +72,7 @@ export mutation set_versions(user: User, edit db: State, edit tx: Tx, moves: Lis
   changes = moves.filter(move => move.library.in_use != move.to)
   if changes.is_empty() { return }
 
-  standings = db.standings(viewer, it => changes.any(move => it.depends_on(move.library.id)))
+  needs = db.needs(viewer, it => changes.any(move => it.depends_on(move.library.id)))
   db.put_versions(changes)
   history.note_with_effects(
     edit db,
@@ -80,7 +80,7 @@ export mutation set_versions(user: User, edit db: State, edit tx: Tx, moves: Lis
     viewer,
     :version,
     as_sentence(changes.map(describe)),
-    standings,
+    needs,
   )
 }
 

@@ -13,7 +13,7 @@ import ../share/preview
 import ../share/register { Bug, BugId, Library, LibraryId, LibraryName, Link, Move, Title }
 import ../share/version { Version }
 import ../share/workaround {
-  Details, Reference, Removal, Revision, Standing, Workaround, WorkaroundId, tag,
+  Details, Reference, Removal, Revision, Workaround, WorkaroundId, tag,
 }
 import ./roles { Role }
 import ./spelling { name_key }
