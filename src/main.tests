@@ -4,8 +4,8 @@ import ./history
 import ./scenes/team { sample_team }
 import ./workarounds
 
-// Starts the server and runs a scene.
-pub fn play(scene: fn()) {
+// Starts the server on a disk that has `files`, and runs a scene.
+pub fn play(files: [(Str, [u8])] = [], scene: fn()) {
   settings: [Str] = [
     "ADMIN_EMAIL=admin@example.com",
     "ADMIN_PASSWORD=a-password",
@@ -14,7 +14,7 @@ pub fn play(scene: fn()) {
     "SITE_URL=https://app.example",
   ]
 
-  scenarios.run(main, settings: settings, scene)
+  scenarios.run(main, settings: settings, files: files, scene)
 }
 
 test "the register and its history are the same after the server is killed" with scenarios {

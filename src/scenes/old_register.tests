@@ -1,0 +1,60 @@
+// one_fix/ is the data folder that the built server left, at the last release in which a bug had
+// one fix. The zeros that padded the journal are cut off.
+import test_tabs { css }
+import server/scenarios
+import ../account { maintainer }
+import ../main { play }
+
+with scenarios, test_tabs
+
+const empty_journal: [u8] = embed "one_fix/state.0"
+const journal: [u8] = embed "one_fix/state.1"
+const journal_end: [u8] = embed "one_fix/state.end"
+
+fn play_on_old_register(scene: fn()) {
+  play(
+    files: [
+      ("data/state.0", empty_journal),
+      ("data/state.1", journal),
+      ("data/state.end", journal_end),
+    ],
+    scene,
+  )
+}
+
+test "a register from before bugs had several fixes has the same statuses, fixes and history" {
+  play_on_old_register(() => {
+    tab = maintainer().open_tab("/history")
+    expect tab.texts(css(".timeline p")).reversed() == [
+      "Maintainer listed react, at version 18.3",
+      "Maintainer recorded the react bug “Flicker”, fixed in 18.3",
+      "Maintainer recorded W-1 “Shim”",
+      "Maintainer recorded the react bug “Leak”, fixed in 18.1.0",
+      "Maintainer recorded W-2 “Shim”",
+      "Maintainer recorded the react bug “Lost focus”, fixed in 19.0-rc.1",
+      "Maintainer recorded W-3 “Shim”",
+      "Maintainer recorded the react bug “Slow start”",
+      "Maintainer recorded W-4 “Shim”",
+      "Maintainer recorded the react bug “Wrong ids”, fixed in 17",
+      "Maintainer recorded W-5 “Shim”",
+      "Maintainer removed W-1 “Shim”",
+      "Maintainer removed W-5 “Shim”",
+      "Maintainer downgraded react from 18.3 to 18.2",
+    ]
+    expect tab.texts(css(".timeline .badge")) == ["W-1 needed again"]
+
+    var shown = List<List<Text>>()
+    for number in 1..=5 {
+      tab.visit("/workarounds/{number}")
+      shown.push(tab.texts(css(".verdict b, .causes small")))
+    }
+
+    expect shown == [
+      ["Needed again", "react: fixed in 18.3, but we use 18.2"],
+      ["Ready to remove", "react: fixed in 18.1.0, and we use 18.2"],
+      ["Needs an upgrade", "react: fixed in 19.0-rc.1, but we use 18.2"],
+      ["Waiting for a fix", "react: no fix yet"],
+      ["Removed", "react: fixed in 17, and we use 18.2"],
+    ]
+  })
+}
