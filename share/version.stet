@@ -80,6 +80,22 @@ pub fn Version.is_same_as(self, other: Version) -> Bool {
   not @is_before(other) and not other.is_before(self)
 }
 
+// Whether it comes before the end of a fix. A plain release there also shuts out its pre-releases.
+pub fn Version.is_short_of(self, end: Version) -> Bool {
+  spec is_shut_out = end.stage is :release and agree_before(self, end, max_parts)
+  claim result == (precedes(self, end) and not is_shut_out)
+
+  @is_before(end) and not (end.stage is :release and @has_numbers_of(end))
+}
+
+fn Version.has_numbers_of(self, other: Version) -> Bool {
+  for index in 0..max_parts {
+    if @part(index) != other.part(index) { return false }
+  }
+
+  true
+}
+
 spec fn agree_before(a: Version, b: Version, end: Int) -> Bool {
   every index in 0..end { a.part(index) == b.part(index) }
 }

@@ -1,0 +1,100 @@
+// A bug's fixes, each of which covers a run of its library's versions.
+import ./version { Version }
+
+pub const max_fixes = 10
+
+// `end` is the version from which it's missing again.
+pub data Fix { version: Version, end: Version? = none }
+
+pub Fix is Shown {
+  fn text(self) -> Text {
+    if @end is some(end) { "{@version} until {end}" } else { "{@version}" }
+  }
+}
+
+pub fn Fix.covers(self, candidate: Version) -> Bool {
+  if candidate.is_before(@version) { return false }
+  candidate.is_short_of(@end else return true)
+}
+
+// A version that nobody has recorded isn't taken to have any fix.
+pub fn Fix.is_in(self, in_use: Version?) -> Bool { @covers(in_use else return false) }
+
+// Every fix counts as later than a version that nobody has recorded.
+pub fn Fix.is_later_than(self, in_use: Version?) -> Bool {
+  ours = in_use else return true
+  ours.is_before(@version)
+}
+
+// If two fixes share any version, they share the one at which the later starts.
+fn Fix.overlaps(self, other: Fix) -> Bool { @covers(other.version) or other.covers(@version) }
+
+// Whether a bug may have these fixes.
+pub fn are_sound(fixes: [Fix]) -> Bool {
+  fixes.size <= max_fixes
+    and fixes.all(fix => fix.covers(fix.version) and fixes.count(it => it.overlaps(fix)) == 1)
+}
+
+// ## As they're typed
+
+// One row of a bug's form.
+pub data TypedFix { version: Version? = none, end: Version? = none }
+
+pub fn Fix.typed(self) -> TypedFix { TypedFix { version: @version, end: @end } }
+
+pub type Column = version | end
+
+// `row` is its position as typed, from 0.
+pub data Mistake { row: Size, column: Column, message: Text }
+
+// The fixes, oldest first. A blank row is skipped.
+pub fn from_typed(rows: [TypedFix]) -> List<Fix> {
+  var fixes = List<Fix>()
+  for row, typed in rows {
+    if typed == TypedFix {} { continue }
+    if fixes.size == max_fixes {
+      fail Mistake { row, column: :version, message: "A bug can have up to {max_fixes} fixes." }
+    }
+
+    fix = Fix {
+      version: typed.version else fail Mistake {
+        row,
+        column: :version,
+        message: "Enter the version that has this fix, or clear its end.",
+      },
+      end: typed.end,
+    }
+
+    if not fix.covers(fix.version) {
+      fail Mistake { row, column: :end, message: describe_empty(fix) }
+    }
+
+    if fixes.first_where(it => it.overlaps(fix)) is some(other) {
+      fail Mistake { row, column: :version, message: describe_overlap(other, fix) }
+    }
+
+    fixes.push(fix)
+  }
+
+  fixes.sort_with((a, b) => a.version.is_before(b.version))
+  fixes
+}
+
+fn describe_empty(fix: Fix) -> Text {
+  reason = if fix.end is some(end) and fix.version.is_before(end) {
+    "an end of {end} also shuts out its pre-releases"
+  } else {
+    "its end isn't later than its version"
+  }
+
+  "The fix {fix} covers nothing, since {reason}."
+}
+
+fn describe_overlap(a: Fix, b: Fix) -> Text {
+  is_swapped = b.version.is_before(a.version)
+  older = if is_swapped { b } else { a }
+  newer = if is_swapped { a } else { b }
+  needs_end = older.end is none and older.version.is_before(newer.version)
+  advice = if needs_end { " Give {older} an end." } else { "" }
+  "The fixes {older} and {newer} both cover {newer.version}.{advice}"
+}
