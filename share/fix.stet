@@ -6,10 +6,8 @@ pub const max_fixes = 10
 // `end` is the version from which it's missing again.
 pub data Fix { version: Version, end: Version? = none }
 
-pub Fix is Shown {
-  fn text(self) -> Text {
-    if @end is some(end) { "{@version} until {end}" } else { "{@version}" }
-  }
+pub fn Fix.text(self) -> Text {
+  if @end is some(end) { "{@version} until {end}" } else { "{@version}" }
 }
 
 pub fn Fix.covers(self, candidate: Version) -> Bool {
@@ -24,6 +22,28 @@ pub fn Fix.is_in(self, in_use: Version?) -> Bool { @covers(in_use else return fa
 pub fn Fix.is_later_than(self, in_use: Version?) -> Bool {
   ours = in_use else return true
   ours.is_before(@version)
+}
+
+// The oldest of the fixes that are later than ours.
+pub fn next_fix(fixes: [Fix], in_use: Version?) -> read Fix? {
+  from fixes
+
+  var next: read Fix? = none
+  for fix in fixes {
+    if not fix.is_later_than(in_use) { continue }
+    if next is some(other) and other.version.is_before(fix.version) { continue }
+    next = fix
+  }
+
+  next
+}
+
+// Says something like "4.2.11 until 5.0, and 5.0.3".
+pub fn in_words(fixes: [Fix]) -> Text {
+  require not fixes.is_empty()
+
+  (words, last) = (fixes.map(fix => fix.text()), fixes.size - 1)
+  if last == 0 { words[0] } else { "{words[..last].join(", ")}, and {words[last]}" }
 }
 
 // If two fixes share any version, they share the one at which the later starts.
@@ -87,7 +107,7 @@ fn describe_empty(fix: Fix) -> Text {
     "its end isn't later than its version"
   }
 
-  "The fix {fix} covers nothing, since {reason}."
+  "The fix {fix.text()} covers nothing, since {reason}."
 }
 
 fn describe_overlap(a: Fix, b: Fix) -> Text {
@@ -95,6 +115,6 @@ fn describe_overlap(a: Fix, b: Fix) -> Text {
   older = if is_swapped { b } else { a }
   newer = if is_swapped { a } else { b }
   needs_end = older.end is none and older.version.is_before(newer.version)
-  advice = if needs_end { " Give {older} an end." } else { "" }
-  "The fixes {older} and {newer} both cover {newer.version}.{advice}"
+  advice = if needs_end { " Give {older.version} an end." } else { "" }
+  "The fixes {older.text()} and {newer.text()} both cover {newer.version}.{advice}"
 }

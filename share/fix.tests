@@ -76,7 +76,7 @@ test "a plain end shuts out its own pre-releases, and one that names a pre-relea
 }
 
 test "fixes are put oldest first, without the blank rows" {
-  expect fixes_of("4.10; ; 4.9 until 4.10; 4.2 until 4.3").map(it => "{it}")
+  expect fixes_of("4.10; ; 4.9 until 4.10; 4.2 until 4.3").map(it => it.text())
     == ["4.2 until 4.3", "4.9 until 4.10", "4.10"]
 }
 

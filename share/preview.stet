@@ -48,7 +48,7 @@ pub fn effect_of(moves: [Move], workaround: Workaround) -> Effect? {
   claim (result == some(:frees)) == (not is_removed and not fixed_now and fixed_then)
   claim (result == some(:settles)) == (is_removed and not fixed_now and fixed_then)
 
-  // Nobody takes a library back past a fix that a removal relied on without being warned.
+  // Nobody moves a library out of the fixes that a removal relied on without being warned.
   claim if workaround.standing() is :removed
       and (any bug in workaround.bugs { loses_fix(bug, moves) }) {
     result == some(:raises)
@@ -56,7 +56,7 @@ pub fn effect_of(moves: [Move], workaround: Workaround) -> Effect? {
 
   // Nobody is told to remove a workaround that has a bug with no fix, whatever they upgrade to.
   claim if result == some(:frees) {
-    every bug in workaround.bugs { bug.fixed_in is not none }
+    every bug in workaround.bugs { not bug.fixes.is_empty() }
   }
 
   will_be_needed = workaround.bugs.any(bug => not moved_bug(bug, moves).is_fixed())
@@ -65,8 +65,10 @@ pub fn effect_of(moves: [Move], workaround: Workaround) -> Effect? {
 
 // The server refuses two moves of one library, but this doesn't rely on that.
 spec fn loses_fix(bug: Bug, moves: [Move]) -> Bool {
-  bug.fixed_in is some(fix) and moves_library_of(bug, moves) and every move in moves {
-    if move.library.id == bug.library.id { move.to.is_before(fix) }
+  moves_library_of(bug, moves) and every move in moves {
+    move.library.id != bug.library.id or every fix in bug.fixes {
+      move.to.is_before(fix.version) or (fix.end is some(end) and not move.to.is_short_of(end))
+    }
   }
 }
 
@@ -96,13 +98,13 @@ pub fn still_needed(workarounds: [Workaround], moves: [Move]) -> List<Workaround
 
 // ## Upgrades to suggest
 
-// Every version of the library that fixes a bug, once each and oldest first.
+// Every version of the library at which a fix starts, once each and oldest first.
 pub fn fix_versions(library: Library, bugs: [Bug]) -> List<Version> {
   var versions = List<Version>()
   for bug in bugs {
-    fix = bug.fixed_in else continue
-    if bug.library.id == library.id and not versions.any(it => it.is_same_as(fix)) {
-      versions.push(fix)
+    if bug.library.id != library.id { continue }
+    for fix in bug.fixes {
+      if not versions.any(it => it.is_same_as(fix.version)) { versions.push(fix.version) }
     }
   }
 
@@ -131,17 +133,14 @@ pub fn best_upgrade(library: Library, bugs: [Bug], workarounds: [Workaround]) ->
   if most == 0 { none } else { choices.first_where(it => it.freed == most) }
 }
 
-// The smallest moves that would fix all of a workaround's bugs. There are none if one has no fix
-// yet, or is in a library whose version isn't recorded.
+// The smallest upgrades that would fix all of a workaround's bugs at once. There are none if no
+// upgrades could, or if a bug is in a library whose version isn't recorded.
 pub fn upgrades_to_free(workaround: Workaround) -> List<Move> {
   var moves = List<Move>()
-  for bug in workaround.bugs {
-    if moved_bug(bug, moves).is_fixed() { continue }
-    if bug.library.in_use is none { return [] }
-
-    to = bug.fixed_in else return []
-    moves.retain(move => move.library.id != bug.library.id)
-    moves.push(Move { library: copy bug.library, to: copy to })
+  for library in workaround.libraries() {
+    in_use = library.in_use else return []
+    to = workaround.first_good_version(library) else return []
+    if in_use.is_before(to) { moves.push(Move { library: copy library, to }) }
   }
 
   moves

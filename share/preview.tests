@@ -1,3 +1,4 @@
+import ./fix { fixes_of }
 import ./register { BugId, LibraryId }
 import ./version { version }
 import ./workaround { Removal, Revision, WorkaroundId }
@@ -10,11 +11,11 @@ fn vite() -> Library {
   Library { id: LibraryId(2), name: "vite", in_use: version("5.1") }
 }
 
-fn bug_in(library: Library, fixed_in: Str) -> Bug {
-  Bug { id: BugId(1), library, title: "A bug", link: none, fixed_in: Version.read(fixed_in) }
+pub fn bug_in(library: Library, fixes: Str) -> Bug {
+  Bug { id: BugId(1), library, title: "A bug", link: none, fixes: fixes_of(fixes) }
 }
 
-fn needing(title: Str, bugs: List<Bug>, is_removed: Bool = false) -> Workaround {
+pub fn needing(title: Str, bugs: List<Bug>, is_removed: Bool = false) -> Workaround {
   id = WorkaroundId(1)
   removal = Removal { remover: "ann", removed_at: Moment.epoch(), reference: "" }
   Workaround {
@@ -75,7 +76,7 @@ test "freeing a workaround takes the newest fix that it needs in each library" {
     bug_in(react(), "18.10"), bug_in(vite(), "5.0"),
   ]
 
-  expect upgrades_to_free(needing("all", bugs)) == [to(vite(), "5.2"), to(react(), "18.11")]
+  expect upgrades_to_free(needing("all", bugs)) == [to(react(), "18.11"), to(vite(), "5.2")]
   expect upgrades_to_free(needing("unfixed", bugs + [bug_in(vite(), "")])).is_empty()
   expect upgrades_to_free(needing("unknown", [bug_in(Library { ..vite(), in_use: none }, "6")]))
     .is_empty()

@@ -1,4 +1,5 @@
 // The register, as both the server and the page know it.
+import ./fix { Fix, next_fix }
 import ./version { Version }
 
 pub type LibraryId = distinct Int
@@ -28,8 +29,8 @@ pub fn Move.direction(self) -> Direction {
   if from.is_before(@to) { :upgrade } else if @to.is_before(from) { :downgrade } else { :neither }
 }
 
-// A bug in an outside library. `fixed_in` is the first version that has its fix, if any has.
-pub data Bug { key id: BugId, library: Library, title: Title, link: Link?, fixed_in: Version? }
+// A bug in an outside library. Its oldest fix comes first.
+pub data Bug { key id: BugId, library: Library, title: Title, link: Link?, fixes: List<Fix> }
 
 // What a person types about a bug. Naming a library that isn't listed yet lists it.
 pub data BugDetails {
@@ -40,7 +41,12 @@ pub data BugDetails {
 }
 
 pub fn Bug.details(self) -> BugDetails {
-  BugDetails { library: @library.name, title: @title, link: @link, fixed_in: @fixed_in }
+  BugDetails {
+    library: @library.name,
+    title: @title,
+    link: @link,
+    fixed_in: @fixes.first()?.version,
+  }
 }
 
 pub table BugStatus | label: Str {
@@ -49,25 +55,38 @@ pub table BugStatus | label: Str {
   fixed             | "Fixed for us"
 }
 
-// A version that nobody has recorded isn't taken to have any fix.
-pub fn has_fix(in_use: Version?, fixed_in: Version?) -> Bool {
-  claim result == (in_use is some(ours) and fixed_in is some(fix) and not ours.is_before(fix))
+pub fn Bug.is_fixed_in(self, version: Version?) -> Bool {
+  claim result == (version is some(known) and any fix in @fixes { fix.covers(known) })
 
-  version = in_use else return false
-  not version.is_before(fixed_in else return false)
+  @fixes.any(fix => fix.is_in(version))
 }
 
-pub fn Bug.is_fixed(self) -> Bool { has_fix(@library.in_use, @fixed_in) }
+pub fn Bug.is_fixed(self) -> Bool { @is_fixed_in(@library.in_use) }
+
+// The version that best says why a bug is fixed for us, or why it isn't.
+pub type Reason = fixed_in(Version) | back_since(Version) | no_fix
+
+pub fn Bug.reason(self) -> Reason {
+  in_use = @library.in_use
+  if @fixes.first_where(fix => fix.is_in(in_use)) is some(ours) { return :fixed_in(ours.version) }
+  if next_fix(@fixes, in_use) is some(next) { return :fixed_in(next.version) }
+  if @fixes.last()?.end is some(end) { :back_since(end) } else { :no_fix }
+}
 
 // Finishes a sentence that begins with the bug's title.
 pub fn Bug.explanation(self) -> Text {
   name = @library.name
-  fix = @fixed_in else return "has no fix in {name} yet"
-  in_use =
-    @library.in_use else return "is fixed in {name} {fix}, but the version in use isn't recorded"
-  "is fixed in {name} {fix}, {if @is_fixed() { "and" } else { "but" }} we use {in_use}"
+  start = match @reason() {
+    :no_fix => return "has no fix in {name} yet"
+    :back_since(end) => "is back since {name} {end}, and"
+    :fixed_in(version) => "is fixed in {name} {version}, {if @is_fixed() { "and" } else { "but" }}"
+  }
+
+  in_use = @library.in_use else return "{start} the version in use isn't recorded"
+  "{start} we use {in_use}"
 }
 
 pub fn Bug.status(self) -> BugStatus {
-  if @is_fixed() { :fixed } else if @fixed_in is none { :open } else { :awaits_upgrade }
+  if @is_fixed() { return :fixed }
+  if @fixes.any(fix => fix.is_later_than(@library.in_use)) { :awaits_upgrade } else { :open }
 }

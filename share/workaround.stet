@@ -1,5 +1,7 @@
 // A workaround, and where it stands given the bugs behind it.
-import ./register { Bug, BugId, LibraryId, Title }
+import ./fix { next_fix }
+import ./register { Bug, BugId, Library, LibraryId, Title }
+import ./version { Version }
 
 pub type WorkaroundId = distinct Int
 
@@ -60,6 +62,42 @@ pub fn Workaround.library_names(self) -> List<Text> {
   names
 }
 
+pub fn Workaround.libraries(self) -> List<Library> {
+  var libraries = List<Library>()
+  for bug in @bugs {
+    if not libraries.has(bug.library) { libraries.push(bug.library) }
+  }
+
+  libraries
+}
+
+// The oldest version, from the one in use on, that fixes all of its bugs in this library at once.
+pub fn Workaround.first_good_version(self, library: Library) -> Version? {
+  claim if result is some(found) { @is_good_version(library, found) }
+  claim every other: Version {
+    if @is_good_version(library, other) { result is some(found) and not other.is_before(found) }
+  }
+
+  var candidate = copy library.in_use
+  loop {
+    // Going on to one bug's next fix can pass the end of another's, so they're all tried again.
+    var has_moved = false
+    for bug in @bugs {
+      if bug.library.id != library.id or bug.is_fixed_in(candidate) { continue }
+      candidate = copy (try next_fix(bug.fixes, candidate)).version
+      has_moved = true
+    }
+
+    if not has_moved { return candidate }
+  }
+}
+
+// It fixes all of the workaround's bugs in this library, and isn't a downgrade.
+pub spec fn Workaround.is_good_version(self, library: Library, version: Version) -> Bool {
+  not (library.in_use is some(ours) and version.is_before(ours))
+    and every bug in @bugs { bug.library.id != library.id or bug.is_fixed_in(version) }
+}
+
 // The most pressing comes first.
 pub table Standing | label: Str {
   needed_again     | "Needed again"
@@ -75,12 +113,17 @@ pub fn Workaround.standing(self) -> Standing {
   claim (result is :ready) == (@removal is none and all_fixed)
   claim (result is :needed_again) == (@removal is not none and not all_fixed)
   claim (result is :removed) == (@removal is not none and all_fixed)
-  claim (result is :awaits_fix) == (@removal is none and any bug in @bugs { bug.fixed_in is none })
+  spec can_all_be_fixed = every bug in @bugs {
+    any version: Version { @is_good_version(bug.library, version) }
+  }
+
+  claim (result is :awaits_fix) == (@removal is none and not all_fixed and not can_all_be_fixed)
 
   if @removal is not none {
     return if @is_needed() { :needed_again } else { :removed }
   }
 
   if not @is_needed() { return :ready }
-  if @bugs.any(bug => bug.fixed_in is none) { :awaits_fix } else { :awaits_upgrade }
+  is_stuck = @libraries().any(library => @first_good_version(library) is none)
+  if is_stuck { :awaits_fix } else { :awaits_upgrade }
 }

@@ -64,9 +64,9 @@ pub fn State.is_library_name_free(self, _viewer: Viewer, name: Str, own: Library
 // Anyone on the team may change any of them.
 
 fn State.shown_bug(self, id: BugId, saved: SavedBug) -> Bug {
-  SavedBug { library_id, title, link, fixed_in } = saved
+  SavedBug { library_id, title, link, fixes } = saved
   library = @libraries.get(library_id) else panic("a bug's library is never deleted")
-  Bug { id, library: shown_library(library_id, library), title, link, fixed_in }
+  Bug { id, library: shown_library(library_id, library), title, link, fixes }
 }
 
 pub fn State.all_bugs(self, _viewer: Viewer) -> List<Bug> {

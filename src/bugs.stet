@@ -2,6 +2,7 @@
 import calls { Edit, Seen }
 import server/backend { Tx, User }
 import ../share/entry { Topic }
+import ../share/fix { Fix, in_words }
 import ../share/register { Bug, BugDetails, BugId }
 import ./history
 import ./libraries
@@ -16,8 +17,9 @@ export mutation add(user: User, edit db: State, edit tx: Tx, details: BugDetails
   bug = to_save(edit db, viewer, details)
   check_is_new(db.bugs_in(viewer, bug.library_id), details, none)
   id = db.add_bug(bug)
-  fix = if details.fixed_in is some(version) { ", fixed in {version}" } else { "" }
-  history.note(edit db, tx, :bug, "recorded {describe(db.bug(viewer, id))}{fix}")
+  saved = db.bug(viewer, id)
+  ending = if saved.fixes.is_empty() { "" } else { ", fixed in {in_words(saved.fixes)}" }
+  history.note(edit db, tx, :bug, "recorded {describe(saved)}{ending}")
   id
 }
 
@@ -59,7 +61,8 @@ export mutation delete(user: User, edit db: State, edit tx: Tx, seen: Seen<Bug>)
 
 fn to_save(edit db: State, viewer: Viewer, details: BugDetails) -> SavedBug {
   BugDetails { library, title, link, fixed_in } = details
-  SavedBug { library_id: libraries.find_or_add(edit db, viewer, library), title, link, fixed_in }
+  fixes: List<Fix> = if fixed_in is some(version) { [Fix { version }] } else { [] }
+  SavedBug { library_id: libraries.find_or_add(edit db, viewer, library), title, link, fixes }
 }
 
 // If a bug were recorded twice, its fix might be noted on only one of them. An edit may keep the
@@ -81,20 +84,22 @@ fn check_is_new(in_library: [Bug], details: BugDetails, edited: BugId?) {
 fn describe(bug: Bug) -> Text { "the {bug.library.name} bug “{bug.title}”" }
 
 fn describe_edit(was: Bug, bug: Bug) -> (Topic, Text) {
-  has_new_fix = bug.fixed_in != was.fixed_in
+  has_new_fixes = bug.fixes != was.fixes
   if bug.library.id != was.library.id {
     moved = "moved {describe(was)} to {bug.library.name}"
-    return (:bug, if has_new_fix { "{moved}, and {describe_fix(bug)}" } else { moved })
+    return (:bug, if has_new_fixes { "{moved}, and {describe_fixes(bug)}" } else { moved })
   }
 
-  if not has_new_fix { return (:bug, "edited {describe(bug)}") }
-  (if bug.fixed_in is none { :bug } else { :fix }, describe_fix(bug))
+  if not has_new_fixes { return (:bug, "edited {describe(bug)}") }
+  (if bug.fixes.is_empty() { :bug } else { :fix }, describe_fixes(bug))
 }
 
-fn describe_fix(bug: Bug) -> Text {
+fn describe_fixes(bug: Bug) -> Text {
   name = bug.library.name
-  match bug.fixed_in {
-    some(version) => "noted that {name} {version} fixes “{bug.title}”"
-    none => "noted that {name} has no fix for “{bug.title}” after all"
+  if bug.fixes.is_empty() {
+    return "noted that {name} has no fix for “{bug.title}” after all"
   }
+
+  verb = if bug.fixes.size == 1 { "fixes" } else { "fix" }
+  "noted that {name} {in_words(bug.fixes)} {verb} “{bug.title}”"
 }

@@ -1,6 +1,7 @@
 import server/scenarios { TestClient }
+import ../share/fix { fixes_of }
 import ../share/register { Library, LibraryId, LibraryName, Title }
-import ../share/version { Version, version }
+import ../share/version { Version }
 import ./account { developer, maintainer }
 import ./libraries { library_named, set_version }
 import ./main { play }
@@ -89,13 +90,7 @@ test "a stray space doesn't make a bug's summary or its link a new one" {
 
 test "two bugs that an earlier release let in as a pair can be edited, but no third joins them" {
   library = Library { id: LibraryId(1), name: "pg", in_use: none }
-  first = Bug {
-    id: BugId(1),
-    library,
-    title: "Pool leaks",
-    link: "https://a.example",
-    fixed_in: none,
-  }
+  first = Bug { id: BugId(1), library, title: "Pool leaks", link: "https://a.example", fixes: [] }
 
   second = Bug { ..first, id: BugId(2), title: "Pool  leaks", link: "https://a.example " }
   third = Bug { ..first, id: BugId(3), title: "Flicker", link: none }
@@ -116,6 +111,6 @@ test "an old screen can't overwrite or delete a fix that someone has just noted"
     retitled = Edit.of(seen.details(), BugDetails { ..seen.details(), title: "Blinks" })
     expect ann.send(Server.bugs.update(id, retitled)) fails e and e.code == "changed_elsewhere"
     expect ann.send(Server.bugs.delete(Seen.of(seen))) fails e and e.code == "changed_elsewhere"
-    expect bug_titled(ann, "Flicker").fixed_in == version("19")
+    expect bug_titled(ann, "Flicker").fixes == fixes_of("19")
   })
 }

@@ -92,7 +92,7 @@ test "a workaround's history keeps each fix and commit that it has had" (steps: 
           if fix is :noted {
             details.fixed_in = version("2.{number}")
             wanted.push("{details.library} 2.{number} fixes")
-          } else if fix is :taken_back and bug.fixed_in is not none {
+          } else if fix is :taken_back and not bug.fixes.is_empty() {
             details.fixed_in = none
             wanted.push("has no fix")
           }

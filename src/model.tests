@@ -2,6 +2,7 @@
 // after each step.
 import calls { Edit, Seen }
 import server/scenarios { Reply, TestClient, kill, start }
+import ../share/fix { fixes_of }
 import ../share/preview { Effect }
 import ../share/register { Bug, BugDetails, BugId, Library, LibraryId, LibraryName, Move, Title }
 import ../share/version { Version, version }
@@ -97,7 +98,8 @@ fn library_of(model: Model, id: Int) -> Library {
 fn bug_of(model: Model, id: Int) -> Bug {
   plain = model.bug(id)
   library = library_of(model, plain.library)
-  Bug { id: BugId(id), library, title: bug_title(id), link: none, fixed_in: spelled(plain.fix) }
+  fixes = fixes_of(plain.fix.map(it => versions[it]) else "")
+  Bug { id: BugId(id), library, title: bug_title(id), link: none, fixes }
 }
 
 fn bug_details(id: Int, name: Name, fix: Rank?) -> BugDetails {

@@ -64,9 +64,9 @@ spec fn State.shows_removal(self, saved: SavedRemoval?, shown: Removal?) -> Bool
 }
 
 spec fn State.shows_bug(self, id: BugId, shown: Bug) -> Bool {
-  Bug { id: shown_id, library, title, link, fixed_in } = shown
+  Bug { id: shown_id, library, title, link, fixes } = shown
   shown_id == id
-    and @bugs.row(id) == SavedBug { library_id: library.id, title, link, fixed_in }
+    and @bugs.row(id) == SavedBug { library_id: library.id, title, link, fixes }
     and @libraries.row(library.id) == SavedLibrary { name: library.name, in_use: library.in_use }
 }
 

@@ -149,6 +149,13 @@ pub State is saved_state.Stored {
     )
     proved require kept_bugs
 
+    has_sound_fixes = bugs.all_new_values(before.bugs, bug => bug.fixes, fixes => are_sound(fixes))
+    kept_fixes = checks.keeps_rule(
+      "a bug has up to ten fixes, each covers a version, and no two overlap",
+      has_sound_fixes,
+    )
+    proved require kept_fixes
+
     // No counter goes back, and a new row takes a number that its counter has only just passed. So
     // a deleted row's number stays behind the counter for good.
     counters_advance = before.last_library_id <= after.last_library_id
@@ -177,7 +184,6 @@ pub State is saved_state.Stored {
 // This reads the saved rows by itself, so the rules don't rest on how a bug is shown.
 fn State.is_fixed(self, bug_id: BugId) -> Bool {
   @bugs.get(bug_id) is some(bug)
-    and bug.fixed_in is some(fix)
     and @libraries.get(bug.library_id)?.in_use is some(in_use)
-    and not in_use.is_before(fix)
+    and bug.fixes.any(fix => fix.covers(in_use))
 }

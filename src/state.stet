@@ -9,12 +9,11 @@ import server/members
 import server/saved_state
 import server/store
 import ../share/entry { Change, Entry, HistoryPage }
+import ../share/fix { Fix, are_sound }
 import ../share/preview
 import ../share/register { Bug, BugId, Library, LibraryId, LibraryName, Link, Move, Title }
 import ../share/version { Version }
-import ../share/workaround {
-  Details, Reference, Removal, Revision, Workaround, WorkaroundId, tag,
-}
+import ../share/workaround { Details, Reference, Removal, Revision, Workaround, WorkaroundId, tag }
 import ./roles { Role }
 import ./spelling { name_key }
 
@@ -40,7 +39,21 @@ pub LibraryIndexes is store.Indexes<LibraryId, SavedLibrary> {
   }
 }
 
-pub data SavedBug { library_id: LibraryId, title: Title, link: Link?, fixed_in: Version? }
+pub data SavedBug { library_id: LibraryId, title: Title, link: Link?, fixes: List<Fix> }
+
+pub SavedBug is store.Row {
+  version = 2
+
+  fn upgrade(take old: SavedBugV1) -> SavedBug {
+    fixes: List<Fix> = if old.fixed_in is some(version) { [Fix { version }] } else { [] }
+    SavedBug { library_id: old.library_id, title: old.title, link: old.link, fixes }
+  }
+}
+
+// A bug as it was saved when it could have only one fix.
+data SavedBugV1 { library_id: LibraryId, title: Title, link: Link?, fixed_in: Version? }
+
+pub SavedBugV1 is store.Row
 
 pub data BugIndexes { library: store.Index<LibraryId> }
 

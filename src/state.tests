@@ -1,5 +1,6 @@
 // These tests break each rule in rules.stet on purpose. The mutations never do, so nothing else
 // would notice if a rule were weakened or removed.
+import ../share/fix { fixes_of, one_in_each_line, typed }
 import ../share/version { version }
 
 const react = LibraryId(1)
@@ -20,9 +21,9 @@ fn sample_state() -> State {
   var sample = State { last_workaround_id: 9 }
   set_library(edit sample, react, "react", version("18.2"))
   set_library(edit sample, lodash, "lodash", none)
-  set_bug(edit sample, flicker, react, version("18.2.0"))
-  set_bug(edit sample, leak, react, version("18.10"))
-  set_bug(edit sample, unused_bug, react, none)
+  set_bug(edit sample, flicker, react, fixes_of("18.2.0"))
+  set_bug(edit sample, leak, react, fixes_of("18.10"))
+  set_bug(edit sample, unused_bug, react, [])
   record(edit sample, ready, "ann", [flicker])
   record(edit sample, blocked, "ann", [flicker, leak])
   record(edit sample, removed, "ann", [flicker])
@@ -60,9 +61,9 @@ fn set_workaround(edit db: State, id: WorkaroundId, saved: SavedWorkaround) {
   db.workarounds.put(id, SavedWorkaround { ..saved, revision })
 }
 
-fn set_bug(edit db: State, id: BugId, library_id: LibraryId, fixed_in: Version?) {
+fn set_bug(edit db: State, id: BugId, library_id: LibraryId, fixes: List<Fix>) {
   db.last_bug_id = max(db.last_bug_id, Int(id))
-  db.bugs.put(id, SavedBug { library_id, title: "A bug", link: none, fixed_in })
+  db.bugs.put(id, SavedBug { library_id, title: "A bug", link: none, fixes })
 }
 
 fn set_library(edit db: State, id: LibraryId, name: LibraryName, in_use: Version?) {
@@ -148,9 +149,19 @@ test "only a maintainer can set a version, or rename or delete a library" {
 
 test "every bug is in a listed library" {
   rule = "every bug is in a listed library"
-  expect is_allowed("ann", db => set_bug(edit db, each(leak, BugId(10)), lodash, none))
-  expect breaks(rule, "ann", db => set_bug(edit db, each(leak, BugId(10)), LibraryId(2), none))
+  expect is_allowed("ann", db => set_bug(edit db, each(leak, BugId(10)), lodash, []))
+  expect breaks(rule, "ann", db => set_bug(edit db, each(leak, BugId(10)), LibraryId(2), []))
   expect breaks(rule, "max", db => db.libraries.remove(react))
+}
+
+test "a bug has up to ten fixes, each covers a version, and no two overlap" {
+  rule = "a bug has up to ten fixes, each covers a version, and no two overlap"
+  ten = one_in_each_line(10).join(";")
+  expect is_allowed("ann", db => set_bug(edit db, leak, react, fixes_of(ten)))
+
+  rows = typed(each("{ten}; 12", "2 until 2.0", "5-rc.1 until 5", "1; 2", "2; 1 until 2.1", "1; 1"))
+  fixes = rows.map(it => Fix { version: it.version else never, end: it.end })
+  expect breaks(rule, "ann", db => set_bug(edit db, each(leak, BugId(10)), react, fixes))
 }
 
 test "every bug behind a workaround is in the register" {
@@ -183,6 +194,11 @@ test "a workaround is only removed when every bug behind it is fixed in the vers
   expect breaks(rule, "max", db => {
     set_library(edit db, react, "react", Version.read(each("18.1.9", "18.2-rc.1", "")))
     mark_removed(edit db, ready, "max")
+  })
+
+  expect breaks(rule, "bo", db => {
+    set_bug(edit db, flicker, react, fixes_of("18.0 until 18.2; 18.3"))
+    mark_removed(edit db, ready, "bo")
   })
 
   expect breaks(rule, "bo", db => {
@@ -233,7 +249,7 @@ fn change_bugs(edit db: State, revision_step: Int = 1) {
 test "a number is never given out twice" {
   rule = "a number is never given out twice"
   expect breaks(rule, "max", db => record(edit db, deleted, "max", [leak]))
-  expect breaks(rule, "max", db => set_bug(edit db, BugId(3), react, none))
+  expect breaks(rule, "max", db => set_bug(edit db, BugId(3), react, []))
   expect breaks(rule, "max", db => set_library(edit db, LibraryId(2), "vite", none))
   expect breaks(rule, "max", db => { db.last_workaround_id -= 1 })
   expect breaks(rule, "max", db => { db.last_bug_id -= 1 })

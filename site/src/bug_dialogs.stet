@@ -47,7 +47,7 @@ pub view EditBugDialog(bug: Bug, may_delete: Bool, on.close) {
       }
     >
       <h2>"Edit a bug"</h2>
-      <BugFields draft={edit @draft} starts_at_fix={bug.fixed_in is none}/>
+      <BugFields draft={edit @draft} starts_at_fix={bug.status() is :open}/>
       <footer>
         <button class="primary">"Save"</button>
         <button type="button" on.click={on.close()}>"Cancel"</button>

@@ -1,6 +1,6 @@
 // The pieces that show a bug, wherever it's listed.
 import icons { Icon }
-import ../../share/register { Bug }
+import ../../share/register { Bug, Library }
 import ./badges { BugIcon, VersionText }
 
 pub view BugRow(bug: Bug, on.edit) {
@@ -17,17 +17,26 @@ pub view BugRow(bug: Bug, on.edit) {
 // Says something like "react: fixed in 18.3, but we use 18.2".
 pub view BugVersions(bug: Bug, is_preview: Bool = false) {
   <a href="/libraries/{Int(bug.library.id)}">{bug.library.name}</a>
-  if bug.fixed_in is none {
-    ": no fix yet"
-  } else {
-    ": fixed in " <VersionText version={bug.fixed_in}/>
-    if bug.library.in_use is none {
-      ", but our version isn't recorded"
-    } else {
-      if bug.is_fixed() { ", and" } else { ", but" }
-      if is_preview { " we'd have " } else { " we use " }
-      <VersionText version={bug.library.in_use}/>
+  match bug.reason() {
+    :no_fix => ": no fix yet"
+    :back_since(end) => {
+      ": back since " <VersionText version={end}/> ", and"
+      <OurVersion library={bug.library} is_preview={is_preview}/>
     }
+    :fixed_in(version) => {
+      ": fixed in " <VersionText version={version}/>
+      if bug.is_fixed() { ", and" } else { ", but" }
+      <OurVersion library={bug.library} is_preview={is_preview}/>
+    }
+  }
+}
+
+view OurVersion(library: Library, is_preview: Bool) {
+  if library.in_use is none {
+    " our version isn't recorded"
+  } else {
+    if is_preview { " we'd have " } else { " we use " }
+    <VersionText version={library.in_use}/>
   }
 }
 
@@ -47,7 +56,7 @@ pub view IssueLink(bug: Bug) {
 }
 
 pub view EditBugButton(bug: Bug, on.click) {
-  if bug.fixed_in is none {
+  if bug.status() is :open {
     <button class="small" aria-label="Note the fix for {bug.title}" on.click={on.click()}>
       "Note fix"
     </button>

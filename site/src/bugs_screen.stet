@@ -53,7 +53,7 @@ view BugsScreen() at "/bugs" in Shell {
         "bug.title" => <BugTitle bug={row.bug} register={@register}/>
         "library" => <a href="/libraries/{Int(row.bug.library.id)}">{row.library}</a>
         "in_use" => <VersionText version={row.bug.library.in_use}/>
-        "fixed_in" => <VersionText version={row.bug.fixed_in} missing="–"/>
+        "fixed_in" => <VersionText version={row.bug.fixes.first()?.version} missing="–"/>
         "status" => <BugBadge status={row.status}/>
         else => <EditBugButton bug={row.bug} on.click={@editing_id = row.bug.id}/>
       }

@@ -3,7 +3,7 @@ import calls
 import icons { Icon }
 import router
 import ../../share/preview
-import ../../share/register { Bug, BugId, Library, LibraryId, Move, has_fix }
+import ../../share/register { Bug, BugId, Library, LibraryId, Move }
 import ../../share/version { Version }
 import ../../share/workaround { Workaround, tag }
 import ../../src/account
@@ -82,14 +82,18 @@ view LibraryScreen(id: LibraryId) at "/libraries/{id}" in Shell {
 view Ladder(library: Library, own_bugs: [Bug], forced: [Workaround], on.edit: BugId) {
   live fixes = preview.fix_versions(library, own_bugs)
   live upgrades = preview.upgrades(library, own_bugs, forced)
-  live unfixed = own_bugs.filter(bug => bug.fixed_in is none)
+  live unfixed = own_bugs.filter(bug => bug.status() is :open)
 
   fn fixed_in(version: Version) -> List<Bug> {
-    own_bugs.filter(bug => bug.fixed_in is some(fix) and fix.is_same_as(version))
+    own_bugs.filter(bug => bug.fixes.any(fix => fix.version.is_same_as(version)))
+  }
+
+  fn is_reached(version: Version) -> Bool {
+    library.in_use is some(ours) and not ours.is_before(version)
   }
 
   <ol class="ladder">
-    for fix in @fixes if has_fix(library.in_use, fix) key "{fix}" {
+    for fix in @fixes if is_reached(fix) key "{fix}" {
       <li class="reached">
         <h3 class="version">"{fix}"</h3>
         <RungBugs shown={fixed_in(fix)} on.edit={on.edit(value)}/>
@@ -98,7 +102,7 @@ view Ladder(library: Library, own_bugs: [Bug], forced: [Workaround], on.edit: Bu
     if library.in_use is some(version) {
       <li class="here"><span class="badge primary">"We're here, on {version}"</span></li>
     }
-    for fix in @fixes if not has_fix(library.in_use, fix) key "{fix}" {
+    for fix in @fixes if not is_reached(fix) key "{fix}" {
       <li>
         <div class="row">
           <h3 class="version">"{fix}"</h3>

@@ -1,7 +1,7 @@
 import test_tabs { BrowserTab, css }
 import server/scenarios { becomes_true, wait }
+import ../../share/fix { fixes_of }
 import ../../share/register { BugId, Title }
-import ../../share/version { version }
 import ../../share/workaround { WorkaroundId }
 import ../account { developer }
 import ../bugs { bug_titled, move_bug, note_fix }
@@ -123,11 +123,11 @@ test "on any screen, a bug's dialog outlasts every change but its deletion, and 
     // A fix for one library mustn't be saved for another unseen, so that stops the first press.
     if is_moved {
       tab.click("Save")
-      expect bug_titled(team.bo, title).fixed_in is none
+      expect bug_titled(team.bo, title).fixes.is_empty()
       wait(1s)
     }
 
     tab.click("Save")
-    expect bug_titled(team.bo, title).fixed_in == version("1.45") and tab.count(css("dialog")) == 0
+    expect bug_titled(team.bo, title).fixes == fixes_of("1.45") and tab.count(css("dialog")) == 0
   })
 }
