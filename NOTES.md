@@ -41,7 +41,7 @@ Fixes:
   That can free a workaround or raise a removed one. The history says who did it, and gives the new
   list and the workarounds that it freed, raised, made unready or let stay out.
 - If two people change one bug's fixes differently at once, the second is told, and chooses one
-  whole list.
+  whole list. One who hadn't touched the list yet is told too, and goes on from the saved one.
 
 Statuses and suggestions:
 - A bug that isn't fixed for us is "Fix released" if it has a fix later than our version, and

@@ -57,7 +57,7 @@ pub fn are_sound(fixes: [Fix]) -> Bool {
 
 // ## As they're typed
 
-// One row of a bug's form.
+// One row of a bug's form. It has no key, so that the form never merges two people's lists.
 pub data TypedFix { version: Version? = none, end: Version? = none }
 
 pub fn Fix.typed(self) -> TypedFix { TypedFix { version: @version, end: @end } }

@@ -1,5 +1,5 @@
 // The register, as both the server and the page know it.
-import ./fix { Fix, next_fix }
+import ./fix { Fix, TypedFix, next_fix }
 import ./version { Version }
 
 pub type LibraryId = distinct Int
@@ -37,7 +37,7 @@ pub data BugDetails {
   library: LibraryName,
   title: Title,
   link: Link? = none,
-  fixed_in: Version? = none,
+  fixes: List<TypedFix> = [],
 }
 
 pub fn Bug.details(self) -> BugDetails {
@@ -45,7 +45,7 @@ pub fn Bug.details(self) -> BugDetails {
     library: @library.name,
     title: @title,
     link: @link,
-    fixed_in: @fixes.first()?.version,
+    fixes: @fixes.map(fix => fix.typed()),
   }
 }
 

@@ -86,6 +86,10 @@ a.tag { text-decoration: none }
 .bare { display: contents }
 .picker { display: flex; align-items: start; gap: .5rem }
 .picker > :first-child { flex: 1; min-width: 0 }
+.fix-row { display: grid; grid-template-columns: minmax(0, 1fr) minmax(0, 1fr) auto; align-items: end; gap: .25rem .5rem }
+.fix-row > label { margin: 0 }
+.fix-row > :not(label, button) { order: 1; grid-column: 1 / -1; overflow-wrap: anywhere }
+form[aria-busy] .their-fixes { display: none } /* Your own save changes the fixes too. */
 
 /* Lists */
 .list > li { align-items: center; column-gap: .75rem }

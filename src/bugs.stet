@@ -2,7 +2,7 @@
 import calls { Edit, Seen }
 import server/backend { Tx, User }
 import ../share/entry { Topic }
-import ../share/fix { Fix, in_words }
+import ../share/fix { from_typed, in_words }
 import ../share/register { Bug, BugDetails, BugId }
 import ./history
 import ./libraries
@@ -60,8 +60,11 @@ export mutation delete(user: User, edit db: State, edit tx: Tx, seen: Seen<Bug>)
 }
 
 fn to_save(edit db: State, viewer: Viewer, details: BugDetails) -> SavedBug {
-  BugDetails { library, title, link, fixed_in } = details
-  fixes: List<Fix> = if fixed_in is some(version) { [Fix { version }] } else { [] }
+  BugDetails { library, title, link, fixes: rows } = details
+  fixes = from_typed(rows) catch mistake {
+    fail calls.invalid(mistake.message, field: "fixes[{mistake.row}].{mistake.column.name}")
+  }
+
   SavedBug { library_id: libraries.find_or_add(edit db, viewer, library), title, link, fixes }
 }
 

@@ -1,25 +1,25 @@
+import tasks
 import server/scenarios { TestClient }
-import ../share/fix { fixes_of }
+import ../share/fix { fixes_of, one_in_each_line, refused_lists, typed }
 import ../share/register { Library, LibraryId, LibraryName, Title }
-import ../share/version { Version }
 import ./account { developer, maintainer }
 import ./libraries { library_named, set_version }
 import ./main { play }
 
 with scenarios
 
-// A blank `fixed_in` is for a bug that has no fix.
-pub fn add_bug(client: TestClient, library: LibraryName, title: Title, fixed_in: Str) -> BugId {
-  client.send(Server.bugs.add(BugDetails { library, title, fixed_in: Version.read(fixed_in) }))
+// `fixes` is a list such as "4.2.11 until 5.0; 5.0.3", or blank for none.
+pub fn add_bug(client: TestClient, library: LibraryName, title: Title, fixes: Str) -> BugId {
+  client.send(Server.bugs.add(BugDetails { library, title, fixes: typed(fixes) }))
 }
 
 pub fn bug_titled(client: TestClient, title: Str) -> Bug {
   copy (client.send(Server.bugs.list()).first_where(it => it.title == title) else never)
 }
 
-pub fn note_fix(client: TestClient, title: Str, fixed_in: Str) {
+pub fn note_fix(client: TestClient, title: Str, fixes: Str) {
   bug = bug_titled(client, title)
-  noted = BugDetails { ..bug.details(), fixed_in: Version.read(fixed_in) }
+  noted = BugDetails { ..bug.details(), fixes: typed(fixes) }
   _ = client.send(Server.bugs.update(bug.id, Edit.of(bug.details(), noted)))
 }
 
@@ -112,5 +112,47 @@ test "an old screen can't overwrite or delete a fix that someone has just noted"
     expect ann.send(Server.bugs.update(id, retitled)) fails e and e.code == "changed_elsewhere"
     expect ann.send(Server.bugs.delete(Seen.of(seen))) fails e and e.code == "changed_elsewhere"
     expect bug_titled(ann, "Flicker").fixes == fixes_of("19")
+  })
+}
+
+test "a bad list of fixes is refused, for a new bug and in an edit, and nothing is saved" {
+  eleven: (Text, Text, Text) =
+    (one_in_each_line(11).join(";"), "fixes[10].version", "A bug can have up to 10 fixes.")
+  play(() => {
+    ann = developer("ann")
+    id = add_bug(ann, "django", "A", "5.0-rc.2; 4.2.11 until 5.0")
+    saved = bug_titled(ann, "A")
+    expect saved.fixes.map(it => it.text()) == ["4.2.11 until 5.0", "5.0-rc.2"]
+    for (list, field, message) in refused_lists + [eleven] {
+      details = BugDetails { library: "flask", title: "B", fixes: typed(list) }
+      expect ann.send(Server.bugs.add(details)) fails e
+        and e.field == field
+        and e.message == message
+      expect ann.send(Server.bugs.update(id, Edit.of(saved.details(), details))) fails e
+        and e.field == field
+        and e.message == message
+    }
+
+    expect ann.send(Server.bugs.list()) == [saved]
+    expect ann.send(Server.libraries.list()) == [saved.library]
+    expect ann.send(Server.history.page(none)).entries.size == 1
+  })
+}
+
+test "of several changes to one bug's fixes at once, one whole list is saved" {
+  play(() => {
+    people = [developer("ann"), developer("bo"), maintainer()]
+    id = add_bug(people[0], "django", "A", "5.0.3")
+    seen = bug_titled(people[0], "A").details()
+    lists = ["4.2.11 until 5.0; 5.0.3", "3.2.20 until 4.0; 5.0.3", "5.0.3 until 6"]
+    simulate(only: [], () => {
+      statuses = tasks.map_index(3, i => {
+        change = Edit.of(seen, BugDetails { ..seen, fixes: typed(lists[i]) })
+        people[i].post_call(Server.bugs.update(id, change)).status()
+      })
+
+      expect statuses.sorted() == [200, 400, 400]
+      expect bug_titled(people[0], "A").fixes == fixes_of(lists[statuses.find(200) else never])
+    })
   })
 }

@@ -1,5 +1,6 @@
 import calls { Edit }
 import server/scenarios
+import ../share/fix { typed }
 import ../share/register { BugDetails, Title }
 import ../share/version { version }
 import ../share/workaround { Reference }
@@ -59,10 +60,27 @@ test "a fix that's noted while its bug is moved is in the history too" {
     ann = developer("ann")
     id = add_bug(ann, "react", "Flicker", "")
     was = bug_titled(ann, "Flicker").details()
-    moved = BugDetails { ..was, library: "preact", fixed_in: version("10.2") }
+    moved = BugDetails { ..was, library: "preact", fixes: typed("10.2") }
     _ = ann.send(Server.bugs.update(id, Edit.of(was, moved)))
     expect ann.send(Server.history.page(none)).entries[0].change.text
       == "moved the react bug “Flicker” to preact, and noted that preact 10.2 fixes “Flicker”"
+  })
+}
+
+test "when fixes change, the history has the whole new list, and what that did" {
+  play(() => {
+    (ann, max) = (developer("ann"), maintainer())
+    _ = max.send(Server.libraries.add("django", version("4.2.11")))
+    _ = add_workaround(ann, "Shim", [add_bug(ann, "django", "A", "5.0.3; 3.2 until 4")])
+    note_fix(ann, "A", "5.0.3; 3.2 until 4; 4.2.11 until 5.0")
+    note_fix(ann, "A", "4.2.11 until 5.0; ; 5.0.3; 3.2 until 4")  // It's the same list.
+    note_fix(ann, "A", "3.2 until 4")
+    expect lines(ann.send(Server.history.page(none)).entries)[1..] == [
+      "ann recorded the django bug “A”, fixed in 3.2 until 4, and 5.0.3",
+      "ann recorded W-1 “Shim”",
+      "ann noted that django 3.2 until 4, 4.2.11 until 5.0, and 5.0.3 fix “A” [frees W-1]",
+      "ann noted that django 3.2 until 4 fixes “A” [blocks W-1]",
+    ]
   })
 }
 
@@ -90,10 +108,10 @@ test "a workaround's history keeps each fix and commit that it has had" (steps: 
 
           if retitles { details.title = Title.of("Flicker {number}") else never }
           if fix is :noted {
-            details.fixed_in = version("2.{number}")
+            details.fixes = typed("2.{number}")
             wanted.push("{details.library} 2.{number} fixes")
           } else if fix is :taken_back and not bug.fixes.is_empty() {
-            details.fixed_in = none
+            details.fixes = []
             wanted.push("has no fix")
           }
 

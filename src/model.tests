@@ -2,7 +2,7 @@
 // after each step.
 import calls { Edit, Seen }
 import server/scenarios { Reply, TestClient, kill, start }
-import ../share/fix { fixes_of }
+import ../share/fix { fixes_of, typed }
 import ../share/preview { Effect }
 import ../share/register { Bug, BugDetails, BugId, Library, LibraryId, LibraryName, Move, Title }
 import ../share/version { Version, version }
@@ -103,7 +103,11 @@ fn bug_of(model: Model, id: Int) -> Bug {
 }
 
 fn bug_details(id: Int, name: Name, fix: Rank?) -> BugDetails {
-  BugDetails { library: library_name(name), title: bug_title(id), fixed_in: spelled(fix) }
+  BugDetails {
+    library: library_name(name),
+    title: bug_title(id),
+    fixes: typed(fix.map(it => versions[it]) else ""),
+  }
 }
 
 fn details_with(bug_ids: [Int]) -> Details {

@@ -42,7 +42,8 @@ def use_version(to):
 
 def bug(number, fixed_in):
     link = f"https://bugs.example/{number}/".ljust(500, "a")
-    return {"library": WIDE * 100, "title": f"{WIDE * 158}{number}", "link": link, "fixed_in": fixed_in}
+    fixes = [{"version": fixed_in}]
+    return {"library": WIDE * 100, "title": f"{WIDE * 158}{number}", "link": link, "fixes": fixes}
 
 
 def play():

@@ -1,17 +1,21 @@
 // The dialogs that record a bug and edit one, which is also how a fix is noted.
 import calls
 import editing { Draft }
+import icons { Icon }
 import text_search
 import widgets/combobox
 import widgets/dialog
+import ../../share/fix { TypedFix, in_words, max_fixes }
 import ../../share/register { Bug, BugDetails, BugId, LibraryName }
 import ../../src/bugs
 import ../../src/libraries
 import ./layout { Field }
 
 pub view NewBugDialog(library: LibraryName? = none, on.add: BugId, on.close) {
-  var draft = Draft<BugDetails>.blank()
-    .preset((edit new) => if library is some(name) { new.library.set(name) })
+  var draft = Draft<BugDetails>.blank().preset((edit new) => {
+    if library is some(name) { new.library.set(name) }
+    _ = new.fixes.add()
+  })
 
   <dialog.AlertDialog aria-label="Record a bug" on.close={on.close()}>
     <form
@@ -34,7 +38,11 @@ pub view NewBugDialog(library: LibraryName? = none, on.add: BugId, on.close) {
 }
 
 pub view EditBugDialog(bug: Bug, may_delete: Bool, on.close) {
-  var draft = Draft.of(bug.details())
+  var draft = Draft.of(bug.details()).preset((edit new) => {
+    if bug.status() is :open and bug.fixes.size < max_fixes { _ = new.fixes.add() }
+  })
+
+  var fixes_at_start = bug.fixes
   live decision = calls.deciding_on(bug)
 
   <dialog.AlertDialog aria-label="Edit a bug" on.close={on.close()}>
@@ -48,6 +56,17 @@ pub view EditBugDialog(bug: Bug, may_delete: Bool, on.close) {
     >
       <h2>"Edit a bug"</h2>
       <BugFields draft={edit @draft} starts_at_fix={bug.status() is :open}/>
+
+      // In a clash the form asks whose list to keep, but doesn't show the teammate's.
+      if bug.fixes != @fixes_at_start {
+        <p class="alert warning their-fixes" role="status">
+          if bug.fixes.is_empty() {
+            "The fixes were all taken back while you were editing."
+          } else {
+            "The fixes changed to “{in_words(bug.fixes)}” while you were editing."
+          }
+        </p>
+      }
       <footer>
         <button class="primary">"Save"</button>
         <button type="button" on.click={on.close()}>"Cancel"</button>
@@ -83,13 +102,64 @@ view BugFields(edit draft: Draft<BugDetails>, starts_at_fix: Bool) {
     placeholder="https://"
     hint="Optional."
   />
-  <Field
-    label="Fixed in version"
-    value={edit @draft.fixed_in}
-    autofocus={starts_at_fix}
-    autocomplete="off"
-    hint="The first version that has the fix. Leave it blank until there is one."
-  />
+  <FixFields rows={edit @draft.fixes} starts_here={starts_at_fix}/>
+}
+
+view FixFields(edit rows: Draft<List<TypedFix>>, starts_here: Bool) {
+  <div class="field" role="group" aria-label="Fixes" tabindex="-1" form-part={edit @rows}>
+    for i, _ in @rows key i {
+      // A screen reader has to tell the rows apart.
+      which = if i == 0 { "" } else { ", fix {i + 1}" }
+      <div class="fix-row">
+        <label>
+          <span class.sr-only={i > 0}>"Fixed in version"</span>
+          <input
+            id="fix-{i}"
+            aria-label="Fixed in version{which}"
+            value={edit @rows[i].version}
+            autofocus={starts_here and i == @rows.size - 1}
+            autocomplete="off"
+          />
+        </label>
+        <label>
+          <span class.sr-only={i > 0}>"Missing again from"</span>
+          <input
+            aria-label="Missing again from{which}"
+            value={edit @rows[i].end}
+            placeholder="no end"
+            autocomplete="off"
+          />
+        </label>
+        <button
+          type="button"
+          class="ghost icon"
+          aria-label="Take back fix {i + 1}"
+          on.click={
+            // The next row moves up, where a double click would take it too.
+            if event.click_count <= 1 { _ = @rows.remove(i) }
+          }
+        >
+          <Icon name={icons.x}/>
+        </button>
+      </div>
+    }
+    <div>
+      <button
+        type="button"
+        class="small"
+        disabled={@rows.size >= max_fixes}
+        on.click={
+          _ = @rows.add()
+          Window.focus("fix-{@rows.size - 1}")
+        }
+      >
+        <Icon name={icons.plus}/>"Add a fix"
+      </button>
+    </div>
+    <small>
+      "Optional, and up to {max_fixes}. A fix counts from its version on, so give a backport an end, such as 5.0 for 4.2.11."
+    </small>
+  </div>
 }
 
 view LibraryField(edit name: Draft<LibraryName>) {

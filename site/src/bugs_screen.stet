@@ -62,6 +62,7 @@ view BugsScreen() at "/bugs" in Shell {
   if @is_adding { <NewBugDialog on.add={} on.close={@is_adding = false}/> }
   if @listed.first_where(it => it.id == @editing_id) is some(bug) {
     <EditBugDialog
+      key={Int(bug.id)}
       bug={bug}
       may_delete={not @register.any(it => it.has_bug(bug.id))}
       on.close={@editing_id = none}

@@ -72,6 +72,7 @@ view LibraryScreen(id: LibraryId) at "/libraries/{id}" in Shell {
   // The dialog stays if a teammate moves its bug to another library.
   if @known_bugs.first_where(it => it.id == @editing_id) is some(bug) {
     <EditBugDialog
+      key={Int(bug.id)}
       bug={bug}
       may_delete={not @register.any(it => it.has_bug(bug.id))}
       on.close={@editing_id = none}

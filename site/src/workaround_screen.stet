@@ -100,7 +100,7 @@ view Causes(behind: [Bug], known_bugs: [Bug]) {
 
   // The dialog stays if a teammate takes its bug off this workaround.
   if known_bugs.first_where(it => it.id == @editing_id) is some(bug) {
-    <EditBugDialog bug={bug} may_delete={false} on.close={@editing_id = none}/>
+    <EditBugDialog key={Int(bug.id)} bug={bug} may_delete={false} on.close={@editing_id = none}/>
   }
 }
 

@@ -76,7 +76,7 @@ test "when two people note different fixes, the second is asked which to keep" {
     tab.type("Fixed in version", "1.44")
     note_fix(team.bo, title, "1.45")
     tab.click("Save")
-    expect tab.has_text(css("dialog"), "This changed to “1.45” while you were editing")
+    expect tab.has_text(css("dialog"), "The fixes changed to “1.45” while you were editing")
     expect bug_titled(team.bo, title).status() is :awaits_upgrade
   })
 }

@@ -1,6 +1,7 @@
 // A team whose register has a workaround in every standing, for the scenes in this folder. The
 // libraries are real, but their bugs are made up.
 import server/scenarios { TestClient, wait }
+import ../../share/fix { typed }
 import ../../share/register { BugDetails, BugId, LibraryName, Title }
 import ../../share/version { Version }
 import ../../share/workaround { Details, Location, WorkaroundId }
@@ -20,12 +21,7 @@ pub fn sample_team() -> Team {
 
   for number, (library, title, fix) in sample_bugs {
     link = "https://issues.example/{library}/{number + 101}"
-    _ = team.bo.send(Server.bugs.add(BugDetails {
-      library,
-      title,
-      link,
-      fixed_in: Version.read(fix),
-    }))
+    _ = team.bo.send(Server.bugs.add(BugDetails { library, title, link, fixes: typed(fix) }))
   }
 
   for index, (title, location, bug_numbers) in sample_workarounds {
