@@ -2,7 +2,7 @@
 // after each step.
 import calls { Edit, Seen }
 import server/scenarios { Reply, TestClient, kill, start }
-import ../share/fix { fixes_of, typed }
+import ../share/fix { Fix, TypedFix }
 import ../share/preview { Effect }
 import ../share/register { Bug, BugDetails, BugId, Library, LibraryId, LibraryName, Move, Title }
 import ../share/version { Version, version }
@@ -12,7 +12,7 @@ import ./history
 import ./libraries
 import ./main { play }
 import ./people { invited }
-import ./plain_model { Action, Model, Name, Person, Rank, versions }
+import ./plain_model { Action, Model, Name, Person, PlainFix, Rank, versions }
 import ./workarounds
 
 // ## The steps
@@ -21,13 +21,38 @@ import ./workarounds
 type Pick = Int where 0 <= it <= 5
 data Picks { first: Pick, second: Pick? }
 
+// Most lists that are made up row by row are refused, so some are made from what they should cover.
+type Fixes = one(Rank?) | covering([Bool; 5]) | rows(Rows)
+type Rows = List<PlainFix> where it.size <= 3
+
+fn Fixes.list(self) -> List<PlainFix> {
+  match self {
+    :one(start) => if start is some(rank) { fix_in(rank) } else { [] }
+    :rows(rows) => rows
+    :covering(is_covered) => {
+      var fixes = List<PlainFix>(), end: Rank? = none
+      for rank in reverse 0..5 {
+        if not is_covered[rank] {
+          end = Rank.of(rank)
+        } else if rank == 0 or not is_covered[rank - 1] {
+          fixes.push(PlainFix { start: rank, end })
+        }
+      }
+
+      fixes
+    }
+  }
+}
+
+fn fix_in(start: Rank, end: Rank? = none) -> List<PlainFix> { [PlainFix { start, end }] }
+
 type Choice =
   | use_versions(first: Rank?, second: Rank?, third: Rank?)
   | add_library(Name, Rank?)
   | rename_library(Pick, Name)
   | delete_library(Pick)
-  | add_bug(Name, Rank?)
-  | note_fix(Pick, Rank?)
+  | add_bug(Name, Fixes)
+  | note_fix(Pick, Fixes)
   | move_bug(Pick, Name)
   | delete_bug(Pick)
   | add_workaround(Picks)
@@ -56,14 +81,14 @@ fn action_for(screen: Model, choice: Choice) -> Action? {
     :add_library(name, in_use) => :add_library(name, in_use)
     :rename_library(at, name) => :rename_library(try pick(screen.libraries.keys(), at), name)
     :delete_library(at) => :delete_library(try pick(screen.libraries.keys(), at))
-    :add_bug(name, fix) => :add_bug(name, fix)
-    :note_fix(at, fix) => {
+    :add_bug(name, fixes) => :add_bug(name, fixes.list())
+    :note_fix(at, fixes) => {
       id = try pick(screen.bugs.keys(), at)
-      :edit_bug(id, screen.library(screen.bug(id).library).name, fix)
+      :edit_bug(id, screen.library(screen.bug(id).library).name, fixes.list())
     }
     :move_bug(at, name) => {
       id = try pick(screen.bugs.keys(), at)
-      :edit_bug(id, name, screen.bug(id).fix)
+      :edit_bug(id, name, screen.bug(id).fixes)
     }
     :delete_bug(at) => :delete_bug(try pick(screen.bugs.keys(), at))
     :add_workaround(picks) => :add_workaround(try pick_bugs(screen, picks))
@@ -98,15 +123,15 @@ fn library_of(model: Model, id: Int) -> Library {
 fn bug_of(model: Model, id: Int) -> Bug {
   plain = model.bug(id)
   library = library_of(model, plain.library)
-  fixes = fixes_of(plain.fix.map(it => versions[it]) else "")
+  fixes = plain.fixes.map(it => Fix { version: version(versions[it.start]), end: spelled(it.end) })
   Bug { id: BugId(id), library, title: bug_title(id), link: none, fixes }
 }
 
-fn bug_details(id: Int, name: Name, fix: Rank?) -> BugDetails {
+fn bug_details(id: Int, name: Name, fixes: [PlainFix]) -> BugDetails {
   BugDetails {
     library: library_name(name),
     title: bug_title(id),
-    fixes: typed(fix.map(it => versions[it]) else ""),
+    fixes: fixes.map(it => TypedFix { version: spelled(it.start), end: spelled(it.end) }),
   }
 }
 
@@ -136,9 +161,9 @@ fn send(client: TestClient, screen: Model, action: Action, next_bug: Int) -> Rep
     }
     :delete_library(id) =>
       client.post_call(Server.libraries.delete(Seen.of(library_of(screen, id))))
-    :add_bug(name, fix) => client.post_call(Server.bugs.add(bug_details(next_bug, name, fix)))
-    :edit_bug(id, name, fix) => {
-      change = Edit.of(bug_of(screen, id).details(), bug_details(id, name, fix))
+    :add_bug(name, fixes) => client.post_call(Server.bugs.add(bug_details(next_bug, name, fixes)))
+    :edit_bug(id, name, fixes) => {
+      change = Edit.of(bug_of(screen, id).details(), bug_details(id, name, fixes))
       client.post_call(Server.bugs.update(BugId(id), change))
     }
     :delete_bug(id) => client.post_call(Server.bugs.delete(Seen.of(bug_of(screen, id))))
@@ -239,10 +264,10 @@ fn expect_register(client: TestClient, model: Model) {
 // W-1 is removed, W-2 is ready, and W-3 needs a version of vite. Bug 4 and pg can be deleted.
 const opening: List<(Person, Action)> = [
   (:max, :add_library(:react, 2)),
-  (:ann, :add_bug(:react, 1)),
-  (:ann, :add_bug(:react, 2)),
-  (:bo, :add_bug(:vite, 1)),
-  (:bo, :add_bug(:vite, none)),
+  (:ann, :add_bug(:react, fix_in(1))),
+  (:ann, :add_bug(:react, fix_in(2, end: 3) + fix_in(4))),
+  (:bo, :add_bug(:vite, fix_in(1))),
+  (:bo, :add_bug(:vite, [])),
   (:bo, :add_library(:pg, none)),
   (:ann, :add_workaround([1])),
   (:ann, :add_workaround([1, 2])),
@@ -280,14 +305,16 @@ test "the server agrees with the model, and each preview with what then happens"
 const rivals: List<Action> = [
   :use_versions([(1, 0)]),
   :use_versions([(1, 1), (2, 1)]),
+  :use_versions([(1, 3)]),
   :use_versions([(1, 4), (3, 4)]),
   :rename_library(1, :vue),
   :rename_library(3, :vue),
   :delete_library(3),
-  :edit_bug(1, :pg, 1),
-  :edit_bug(1, :react, 0),
-  :edit_bug(2, :react, none),
-  :edit_bug(4, :vite, 0),
+  :edit_bug(1, :pg, fix_in(1)),
+  :edit_bug(1, :react, fix_in(0)),
+  :edit_bug(1, :react, fix_in(3) + fix_in(0, end: 2)),
+  :edit_bug(2, :react, []),
+  :edit_bug(4, :vite, fix_in(0)),
   :delete_bug(4),
   :add_workaround([4]),
   :set_bugs(2, [1]),

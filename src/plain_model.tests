@@ -12,7 +12,21 @@ pub const versions: List<Text> = ["1.9", "1.10-rc.1", "1.10", "1.10.2", "10.0"]
 pub type Rank = Int where 0 <= it <= 4
 
 pub data PlainLibrary { name: Name, in_use: Rank? = none }
-pub data PlainBug { library: Int, fix: Rank? }
+pub data PlainBug { library: Int, fixes: List<PlainFix> }
+pub data PlainFix { start: Rank, end: Rank? = none }
+
+// An end of 1.10 shuts out 1.10-rc.1.
+fn PlainFix.covers(self, rank: Int) -> Bool {
+  end = @end else return @start <= rank
+  @start <= rank < end and not versions[rank].starts_with("{versions[end]}-")
+}
+
+const ranks: List<Int> = [0, 1, 2, 3, 4]
+
+fn may_be_saved(fixes: [PlainFix]) -> Bool {
+  fixes.all(fix => fix.covers(fix.start))
+    and ranks.all(rank => fixes.count(fix => fix.covers(rank)) <= 1)
+}
 
 pub data PlainWorkaround {
   bugs: List<Int>,
@@ -27,8 +41,8 @@ pub type Action =
   | add_library(Name, Rank?)
   | rename_library(Int, Name)
   | delete_library(Int)
-  | add_bug(Name, Rank?)
-  | edit_bug(Int, Name, Rank?)
+  | add_bug(Name, List<PlainFix>)
+  | edit_bug(Int, Name, List<PlainFix>)
   | delete_bug(Int)
   | add_workaround(List<Int>)
   | set_bugs(Int, List<Int>)
@@ -50,20 +64,21 @@ pub fn Model.bug(self, id: Int) -> PlainBug { @bugs.get(id) else never }
 pub fn Model.workaround(self, id: Int) -> PlainWorkaround { @workarounds.get(id) else never }
 
 pub fn Model.standing(self, id: Int) -> Standing {
-  var can_go = true, has_every_fix = true
-  for bug in @workaround(id).bugs.map(it => @bug(it)) {
-    if bug.fix is none { has_every_fix = false }
-    if (@library(bug.library).in_use.map(it => Int(it)) else -1)
-        < (bug.fix.map(it => Int(it)) else 99) {
-      can_go = false
-    }
+  bugs = @workaround(id).bugs.map(it => @bug(it))
+  var can_go = true, could_go = true
+  for library in bugs.map(it => it.library) {
+    ours = @library(library).in_use.map(it => Int(it)) else -1
+    own = bugs.filter(it => it.library == library)
+    good = ranks.filter(rank => own.all(bug => bug.fixes.any(fix => fix.covers(rank))))
+    if not good.has(ours) { can_go = false }
+    if not good.any(rank => rank >= ours) { could_go = false }
   }
 
   match (@workaround(id).remover is not none, can_go) {
     (true, true) => :removed
     (true, false) => :needed_again
     (false, true) => :ready
-    (false, false) => if has_every_fix { :awaits_upgrade } else { :awaits_fix }
+    (false, false) => if could_go { :awaits_upgrade } else { :awaits_fix }
   }
 }
 
@@ -94,14 +109,14 @@ pub fn Model.play(edit self, who: Person, screen: Model, action: Action) -> Bool
     :add_library(name, in_use) => { _ = @add_library(PlainLibrary { name, in_use }) }
     :rename_library(id, name) => @libraries[id] = PlainLibrary { ..@library(id), name }
     :delete_library(id) => @libraries.retain((other, _) => other != id)
-    :add_bug(name, fix) => {
+    :add_bug(name, fixes) => {
       library = @find_or_add(name)
       @bugs_made += 1
-      @bugs[@bugs_made] = PlainBug { library, fix }
+      @bugs[@bugs_made] = PlainBug { library, fixes: fixes.sorted_by(it => it.start) }
     }
-    :edit_bug(id, name, fix) => {
+    :edit_bug(id, name, fixes) => {
       library = @find_or_add(name)
-      @bugs[id] = PlainBug { library, fix }
+      @bugs[id] = PlainBug { library, fixes: fixes.sorted_by(it => it.start) }
     }
     :delete_bug(id) => @bugs.retain((other, _) => other != id)
     :add_workaround(bugs) => {
@@ -139,8 +154,8 @@ fn Model.is_as_seen(self, screen: Model, action: Action) -> Bool {
 }
 
 // What the form for editing a bug starts with.
-fn Model.bug_form(self, id: Int) -> (Name, Rank?) {
-  (@library(@bug(id).library).name, @bug(id).fix)
+fn Model.bug_form(self, id: Int) -> (Name, List<PlainFix>) {
+  (@library(@bug(id).library).name, @bug(id).fixes)
 }
 
 fn Model.allows(self, who: Person, action: Action) -> Bool {
@@ -149,7 +164,7 @@ fn Model.allows(self, who: Person, action: Action) -> Bool {
     :add_library(name, in_use) => (who is :max or in_use is none) and @named(name) is none
     :rename_library(id, name) => who is :max and (@named(name) else id) == id
     :delete_library(id) => who is :max and not @bugs.any((_, bug) => bug.library == id)
-    :add_bug(_, _) | :edit_bug(_, _, _) => true
+    :add_bug(_, fixes) | :edit_bug(_, _, fixes) => may_be_saved(fixes)
     :delete_bug(id) => not @workarounds.any((_, workaround) => workaround.bugs.has(id))
     :add_workaround(bugs) => has_no_repeats(bugs)
     :set_bugs(id, bugs) => @workaround(id).remover is none and has_no_repeats(bugs)
