@@ -112,23 +112,38 @@ pub fn fix_versions(library: Library, bugs: [Bug]) -> List<Version> {
   versions
 }
 
-// An upgrade of one library, and how many workarounds it would free by itself.
-pub data Upgrade { move: Move, freed: Size }
+// An upgrade of one library, with how many workarounds it would free by itself, and how many
+// removed or ready ones it would bring back.
+pub data Upgrade { move: Move, freed: Size, brought_back: Size }
 
-// An upgrade to each fix that the team doesn't have yet, nearest first. There are none for a
-// library whose version isn't recorded, since the team may be past them all.
+fn Upgrade.new(take move: Move, workarounds: [Workaround]) -> Upgrade {
+  moves = [copy move]
+  effects = workarounds.map(it => effect_of(moves, it))
+  Upgrade {
+    move,
+    freed: effects.count(it => it is some(:frees)),
+    brought_back: effects.count(it => it is some(:raises | :blocks)),
+  }
+}
+
+// An upgrade to each fix that's later than ours, nearest first. There are none for a library whose
+// version isn't recorded, since the team may be past them all.
 pub fn upgrades(library: Library, bugs: [Bug], workarounds: [Workaround]) -> List<Upgrade> {
   in_use = library.in_use else return []
   own = workarounds.filter(it => it.depends_on(library.id))
-  fix_versions(library, bugs).filter(fix => in_use.is_before(fix)).map(to => {
-    moves = [Move { library: copy library, to }]
-    Upgrade { move: moves[0], freed: own.count(it => effect_of(moves, it) == some(:frees)) }
-  })
+  fix_versions(library, bugs)
+    .filter(fix => in_use.is_before(fix))
+    .map(to => Upgrade(Move { library: copy library, to }, own))
 }
 
-// The smallest upgrade that frees as much as any would, if any frees something.
+// Of the upgrades that bring none back, the smallest that frees as many as any, if any frees some.
 pub fn best_upgrade(library: Library, bugs: [Bug], workarounds: [Workaround]) -> Upgrade? {
-  choices = upgrades(library, bugs, workarounds)
+  // No workaround that's removed or ready would be needed after it.
+  claim if result is some(best) {
+    every it in workarounds { it.is_needed() or not moved(it, [best.move]).is_needed() }
+  }
+
+  choices = upgrades(library, bugs, workarounds).filter(it => it.brought_back == 0)
   most = try choices.map(it => it.freed).max()
   if most == 0 { none } else { choices.first_where(it => it.freed == most) }
 }

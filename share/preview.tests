@@ -86,22 +86,40 @@ test "freeing a workaround takes the newest fix that it needs in each library" {
 
 // Version 1.N of react or of vite. Both are at 1.9, so that text would sort them wrongly.
 type Minor = Int where 7 <= it <= 12
-data Cause { is_in_vite: Bool, fix: Minor? }
+
+// The bug is fixed at the oldest of its `turns`, is back at the next, and so on.
+data Cause { is_in_vite: Bool, turns: List<Minor> } where turns.size <= 5
 data Hack { first: Cause, others: List<Cause>, is_removed: Bool } where others.size <= 3
 
 const minor_in_use = 9
+const from_ours_on: List<Int> = [9, 10, 11, 12, 13]
+
+fn Cause.is_fixed_at(self, minor: Int) -> Bool {
+  Set.of(@turns.filter(turn => turn <= minor)).size % 2 == 1
+}
+
+fn Cause.fixes(self) -> Text {
+  var list = ""
+  for minor in 7..=12 {
+    if not @turns.any(turn => turn == minor) { continue }
+    list.add(if @is_fixed_at(minor) { "1.{minor}" } else { " until 1.{minor};" })
+  }
+
+  list
+}
 
 fn Hack.causes(self) -> List<Cause> { [@first] + @others }
 
-fn Hack.is_needed_at(self, react_minor: Int, vite_minor: Int) -> Bool {
-  @causes().any(
-    it => (it.fix.map(fix => Int(fix)) else 99)
-      > if it.is_in_vite { vite_minor } else { react_minor }
-  )
+fn Hack.is_fixed_at(self, is_vite: Bool, minor: Int) -> Bool {
+  @causes().all(it => it.is_in_vite != is_vite or it.is_fixed_at(minor))
+}
+
+fn Hack.is_needed_at(self, react_minor: Int) -> Bool {
+  not (@is_fixed_at(false, react_minor) and @is_fixed_at(true, minor_in_use))
 }
 
 fn Hack.workaround(self) -> Workaround {
-  bugs = @causes().map(it => bug_in(at_1_9(it.is_in_vite), it.fix.map(fix => "1.{fix}") else ""))
+  bugs = @causes().map(it => bug_in(at_1_9(it.is_in_vite), it.fixes()))
   needing("hack", bugs, is_removed: @is_removed)
 }
 
@@ -109,34 +127,42 @@ fn at_1_9(is_vite: Bool) -> Library {
   Library { ..if is_vite { vite() } else { react() }, in_use: version("1.{minor_in_use}") }
 }
 
-test "no upgrade frees more than the best one, and no smaller one frees as many" (
+test "of the upgrades that bring none back, none frees more than the best, and no smaller one as many" (
   hacks: List<Hack>,
 ) {
-  waiting = hacks.filter(it => not it.is_removed and it.is_needed_at(minor_in_use, minor_in_use))
-  var best: (Text, Int)? = none
-  for minor in minor_in_use..=13 {
-    freed = waiting.count(it => not it.is_needed_at(minor, minor_in_use))
-    if freed > (best?.1 else 0) { best = ("1.{minor}", freed) }
-  }
-
-  register = hacks.map(it => it.workaround())
-  found = best_upgrade(at_1_9(false), register.flat_map(it => it.bugs), register)
-  expect found.map(it => ("{it.move.to}", Int(it.freed))) == best
-}
-
-test "the moves that free a workaround are the smallest that do, and never go back" (hack: Hack) {
-  var expected = List<Move>()
-  if not hack.is_needed_at(12, 12) {
-    for minor in minor_in_use + 1..=12 {
-      if hack.is_needed_at(minor - 1, 12) and not hack.is_needed_at(minor, 12) {
-        expected.insert(0, to(at_1_9(false), "1.{minor}"))
-      }
-
-      if hack.is_needed_at(12, minor - 1) and not hack.is_needed_at(12, minor) {
-        expected.push(to(at_1_9(true), "1.{minor}"))
-      }
+  waiting = hacks.filter(it => not it.is_removed and it.is_needed_at(minor_in_use))
+  needless = hacks.filter(it => not it.is_needed_at(minor_in_use))
+  causes = hacks.flat_map(it => it.causes()).filter(it => not it.is_in_vite)
+  var best: (Text, Int, Int)? = none, offers = List<(Text, Int, Int)>()
+  for minor in from_ours_on[1..] {
+    freed = waiting.count(it => not it.is_needed_at(minor))
+    brought_back = needless.count(it => it.is_needed_at(minor))
+    if brought_back == 0 and freed > (best?.1 else 0) { best = ("1.{minor}", freed, 0) }
+    if causes.any(it => it.is_fixed_at(minor) and not it.is_fixed_at(minor - 1)) {
+      offers.push(("1.{minor}", freed, brought_back))
     }
   }
 
+  register = hacks.map(it => it.workaround())
+  bugs = register.flat_map(it => it.bugs)
+  expect upgrades(at_1_9(false), bugs, register).map(figures) == offers
+  expect best_upgrade(at_1_9(false), bugs, register).map(figures) == best
+}
+
+fn figures(upgrade: Upgrade) -> (Text, Int, Int) {
+  ("{upgrade.move.to}", upgrade.freed, upgrade.brought_back)
+}
+
+test "the moves that free a workaround are the smallest that do, and never go back" (hack: Hack) {
+  var expected = List<Move>(), is_stuck = false
+  for is_vite in [false, true] {
+    match from_ours_on.first_where(minor => hack.is_fixed_at(is_vite, minor)) {
+      some(minor) => if minor > minor_in_use { expected.push(to(at_1_9(is_vite), "1.{minor}")) }
+      none => is_stuck = true
+    }
+  }
+
+  if is_stuck { expected.clear() }
   expect upgrades_to_free(hack.workaround()).sorted_by(it => Int(it.library.id)) == expected
+  expect (hack.workaround().standing() is :awaits_fix) == (is_stuck and not hack.is_removed)
 }

@@ -2,7 +2,7 @@
 import calls
 import icons { Icon }
 import router
-import ../../share/preview
+import ../../share/preview { Upgrade }
 import ../../share/register { Bug, BugId, Library, LibraryId, Move }
 import ../../share/version { Version }
 import ../../share/workaround { Workaround, tag }
@@ -108,13 +108,7 @@ view Ladder(library: Library, own_bugs: [Bug], forced: [Workaround], on.edit: Bu
         <div class="row">
           <h3 class="version">"{fix}"</h3>
           if @upgrades.first_where(it => it.move.to == fix) is some(upgrade) {
-            <a
-              class="badge"
-              class.success={upgrade.freed > 0}
-              href="/planner?versions={plan.of_moves([upgrade.move])}"
-            >
-              if upgrade.freed > 0 { "Upgrading frees {upgrade.freed}" } else { "Preview" }
-            </a>
+            <UpgradeLink upgrade={upgrade}/>
           }
         </div>
         <RungBugs shown={fixed_in(fix)} on.edit={on.edit(value)}/>
@@ -126,6 +120,24 @@ view Ladder(library: Library, own_bugs: [Bug], forced: [Workaround], on.edit: Bu
       </li>
     }
   </ol>
+}
+
+view UpgradeLink(upgrade: Upgrade) {
+  (freed, brought_back) = (upgrade.freed, upgrade.brought_back)
+
+  <a
+    class="badge"
+    class.success={freed > 0 and brought_back == 0}
+    class.danger={brought_back > 0}
+    href="/planner?versions={plan.of_moves([upgrade.move])}"
+  >
+    match (freed, brought_back) {
+      (0, 0) => "Preview"
+      (_, 0) => "Upgrading frees {freed}"
+      (0, _) => "Upgrading brings back {brought_back}"
+      else => "Upgrading frees {freed}, brings back {brought_back}"
+    }
+  </a>
 }
 
 view RungBugs(shown: [Bug], on.edit: BugId) {

@@ -20,9 +20,7 @@ pub view Outcome(moves: [Move], register: [Workaround], children: view()) {
     if moves.is_empty() {
       <div class="empty">
         <Icon name={icons.telescope}/>
-        <p>
-          "Pick or type a version to see what it would free, or what a downgrade would bring back."
-        </p>
+        <p>"Pick or type a version to see what it would free, or bring back."</p>
       </div>
     } else {
       <h2 aria-live="polite">

@@ -113,6 +113,9 @@ view LibraryChoice(library: Library, upgrades: [Upgrade], edit versions: Text) {
           >
             <span class="version">{to}</span>
             if upgrade.freed > 0 { <span class="success">"frees {upgrade.freed}"</span> }
+            if upgrade.brought_back > 0 {
+              <span class="danger">"brings back {upgrade.brought_back}"</span>
+            }
           </button>
         }
       </div>

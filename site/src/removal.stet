@@ -57,7 +57,7 @@ pub view RemovalDialog() {
         label="Commit or pull request"
         name="reference"
         autocomplete="off"
-        hint="Optional. It's what to revert if a downgrade brings a bug back."
+        hint="Optional. It's what to revert if a bug comes back."
       />
       <footer>
         <button class="primary">"Yes, it's removed"</button>

@@ -80,7 +80,7 @@ fn advice(workaround: Workaround) -> Text {
 
   match workaround.standing() {
     :ready => "Every bug behind it is fixed in the version we use. Take it out of the code, and mark it here."
-    :removed => "It's out of the code, and will be raised again if a downgrade brings a bug back."
+    :removed => "It's out of the code, and will be raised again if a bug comes back."
     :needed_again =>
       "{unfixed} fixed for us any more. Put the code back, or move to a version with the fix."
     :awaits_upgrade => "{unfixed} fixed for us, but every fix has been released."

@@ -1,0 +1,101 @@
+// What the screens show when a fix has an end.
+import test_tabs { BrowserTab, css }
+import server/scenarios { TestClient }
+import ../../share/register { BugId }
+import ../../share/workaround { WorkaroundId }
+import ../account { developer, maintainer }
+import ../bugs { add_bug, note_fix }
+import ../libraries { set_version }
+import ../main { play }
+import ../workarounds { add_workaround, remove, standing_of }
+
+with scenarios, test_tabs
+
+fn group(tab: BrowserTab, title: Str) -> List<Text> {
+  tab.texts(css("section[aria-label='{title}'] .tag"))
+}
+
+// We use django 4.2.11, which has a backport of A's fix. W-1 has only A, and is removed.
+fn rely_on_backport(max: TestClient) -> BugId {
+  bug = add_bug(max, "django", "A", "4.2.11 until 5.0; 5.0.3")
+  set_version(max, "django", "4.2.11")
+  remove(max, add_workaround(max, "Shim", [bug]))
+  bug
+}
+
+test "an upgrade past a backport's end brings its bug back, as a downgrade would" {
+  play(() => {
+    max = maintainer()
+    ready = add_workaround(max, "Patch", [rely_on_backport(max)])
+    removing = developer("ann").open_tab("/workarounds/2")
+    removing.click("Mark W-2 as removed")
+
+    tab = max.open_tab("/planner")
+    tab.type("Version of django to try", "5.0.1")
+    expect group(tab, "Would be needed again") == ["W-1"]
+    expect group(tab, "Would no longer be ready") == ["W-2"]
+    tab.click("Record as in use")
+    expect tab.is_visible("django 4.2.11 → 5.0.1. 1 removed workaround will be needed again.")
+    tab.click("Record")
+    expect group(tab, "Needed again") == ["W-1"] and group(tab, "Ready to remove") == []
+    expect tab.texts(css(".timeline .badge")) == ["W-1 needed again", "W-2 no longer ready"]
+
+    removing.click("Yes, it's removed")
+    expect removing.is_visible(
+      "W-2 is still needed, so keep its code. “A” is fixed in django 5.0.3, but we use 5.0.1."
+    )
+
+    set_version(max, "django", "5.0.3")
+    expect standing_of(max, WorkaroundId(1)) is :removed and standing_of(max, ready) is :ready
+  })
+}
+
+test "each upgrade says what it brings back, and the overview suggests one that brings back none" {
+  play(() => {
+    max = maintainer()
+    _ = rely_on_backport(max)
+    _ = add_workaround(max, "Patch", [add_bug(max, "django", "B", "4.2.12 until 5.0; 5.0.1")])
+    _ = add_workaround(max, "Hack", [add_bug(max, "django", "C", "5.0.1")])
+    tab = max.open_tab("/planner")
+    expect tab.texts(css(".suggestions button"))
+      == ["4.2.12 frees 1", "5.0.1 frees 2 brings back 1", "5.0.3 frees 2"]
+    tab.visit("/libraries/1")
+    expect tab.texts(css(".ladder .row")) == [
+      "4.2.12 Upgrading frees 1",
+      "5.0.1 Upgrading frees 2, brings back 1",
+      "5.0.3 Upgrading frees 2",
+    ]
+
+    suggested = css("section[aria-label^=Upgrades] li")
+    tab.visit("/")
+    expect tab.texts(suggested) == ["django 4.2.11 → 5.0.3 frees 2 Preview"]
+    note_fix(max, "A", "4.2.11 until 5.0")
+    tab.reload()
+    expect tab.texts(suggested) == ["django 4.2.11 → 4.2.12 frees 1 Preview"]
+
+    tab.visit("/planner")
+    tab.click("Try every fix")
+    expect tab.value("Version of django to try") == "5.0.1"
+    expect tab.texts(css(".reason")) == ["django: back since 5.0, and we'd have 5.0.1"]
+  })
+}
+
+test "a workaround's screen offers an upgrade only if one fixes all of its bugs at once" {
+  play(() => {
+    max = maintainer()
+    _ = add_workaround(max, "Shim", [
+      add_bug(max, "pg", "B", "2.0 until 3.0"),
+      add_bug(max, "pg", "C", "3.1"),
+    ])
+    set_version(max, "pg", "2.5")
+    tab = max.open_tab("/workarounds/1")
+    expect tab.texts(css(".verdict"))
+      == ["Waiting for a fix 1 of its 2 bugs isn't fixed for us, and no upgrade can free it yet."]
+
+    note_fix(max, "B", "2.0 until 3.0; 3.4")
+    tab.reload()
+    expect tab.texts(css(".verdict b")) == ["Needs an upgrade"]
+    tab.click("Preview the upgrade")
+    expect tab.texts(css(".outcome .badge")) == ["pg 3.4"] and tab.is_visible("Frees 1 workaround")
+  })
+}
