@@ -33,6 +33,11 @@ a.tag { text-decoration: none }
 .issue { margin-inline-start: .4em; color: var(--muted-foreground) }
 .issue svg { display: inline; width: .95em; height: .95em; vertical-align: -.1em }
 
+.fixes { display: grid; gap: .1rem; margin: 0; padding: .2rem 0; list-style: none }
+.fixes > li { margin: 0 }
+.causes .fixes { font-size: .92em }
+.causes .version { white-space: normal }
+
 .bug-icon { display: inline-flex; flex: none }
 .bug-icon.neutral { color: var(--muted-foreground) }
 

@@ -47,10 +47,10 @@ pub view BugIcon(status: BugStatus) {
   </span>
 }
 
-pub view VersionText(version: Version?, missing: Str = "not recorded") {
+pub view VersionText(version: Version?) {
   if version is some(known) {
     <span class="version">"{known}"</span>
   } else {
-    <span class="muted">{missing}</span>
+    <span class="muted">"not recorded"</span>
   }
 }

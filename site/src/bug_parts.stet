@@ -1,5 +1,6 @@
 // The pieces that show a bug, wherever it's listed.
 import icons { Icon }
+import ../../share/fix { Fix }
 import ../../share/register { Bug, Library }
 import ./badges { BugIcon, VersionText }
 
@@ -9,9 +10,25 @@ pub view BugRow(bug: Bug, on.edit) {
     <div class="titled">
       <span><b>{bug.title}</b> <IssueLink bug={bug}/></span>
       <small><BugVersions bug={bug}/></small>
+
+      // Without an end there's at most one fix, which that line has named.
+      if bug.fixes.any(fix => fix.end is not none) { <FixList fixes={bug.fixes}/> }
     </div>
     <EditBugButton bug={bug} on.click={on.edit()}/>
   </li>
+}
+
+pub view FixList(fixes: [Fix]) {
+  <ul class="fixes" aria-label="Fixes">
+    for fix in fixes key fix.text() {
+      <li>
+        <span class="version">"{fix.version}"</span>
+        if fix.end is not none {
+          <span class="muted">" until "</span> <VersionText version={fix.end}/>
+        }
+      </li>
+    }
+  </ul>
 }
 
 // Says something like "react: fixed in 18.3, but we use 18.2".

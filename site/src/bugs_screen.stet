@@ -8,7 +8,7 @@ import ../../src/bugs
 import ../../src/workarounds
 import ./badges { BugBadge, VersionText }
 import ./bug_dialogs { EditBugDialog, NewBugDialog }
-import ./bug_parts { EditBugButton, IssueLink }
+import ./bug_parts { EditBugButton, FixList, IssueLink }
 import ./layout { Shell }
 
 // The table sorts and searches by the fields beside `bug`.
@@ -53,7 +53,11 @@ view BugsScreen() at "/bugs" in Shell {
         "bug.title" => <BugTitle bug={row.bug} register={@register}/>
         "library" => <a href="/libraries/{Int(row.bug.library.id)}">{row.library}</a>
         "in_use" => <VersionText version={row.bug.library.in_use}/>
-        "fixed_in" => <VersionText version={row.bug.fixes.first()?.version} missing="–"/>
+        "fixed_in" => if row.bug.fixes.is_empty() {
+          <span class="muted">"–"</span>
+        } else {
+          <FixList fixes={row.bug.fixes}/>
+        }
         "status" => <BugBadge status={row.status}/>
         else => <EditBugButton bug={row.bug} on.click={@editing_id = row.bug.id}/>
       }

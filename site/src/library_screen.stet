@@ -2,6 +2,7 @@
 import calls
 import icons { Icon }
 import router
+import ../../share/fix { Fix }
 import ../../share/preview { Upgrade }
 import ../../share/register { Bug, BugId, Library, LibraryId, Move }
 import ../../share/version { Version }
@@ -86,18 +87,22 @@ view Ladder(library: Library, own_bugs: [Bug], forced: [Workaround], on.edit: Bu
   live unfixed = own_bugs.filter(bug => bug.status() is :open)
 
   fn fixed_in(version: Version) -> List<Bug> {
-    own_bugs.filter(bug => bug.fixes.any(fix => fix.version.is_same_as(version)))
+    own_bugs.filter(bug => fix_at(bug, version) is not none)
   }
 
   fn is_reached(version: Version) -> Bool {
     library.in_use is some(ours) and not ours.is_before(version)
   }
 
+  fn is_still_ours(version: Version) -> Bool {
+    own_bugs.any(bug => fix_at(bug, version) is some(fix) and fix.is_in(library.in_use))
+  }
+
   <ol class="ladder">
     for fix in @fixes if is_reached(fix) key "{fix}" {
-      <li class="reached">
+      <li class.reached={is_still_ours(fix)}>
         <h3 class="version">"{fix}"</h3>
-        <RungBugs shown={fixed_in(fix)} on.edit={on.edit(value)}/>
+        <RungBugs shown={fixed_in(fix)} rung={fix} on.edit={on.edit(value)}/>
       </li>
     }
     if library.in_use is some(version) {
@@ -111,7 +116,7 @@ view Ladder(library: Library, own_bugs: [Bug], forced: [Workaround], on.edit: Bu
             <UpgradeLink upgrade={upgrade}/>
           }
         </div>
-        <RungBugs shown={fixed_in(fix)} on.edit={on.edit(value)}/>
+        <RungBugs shown={fixed_in(fix)} rung={fix} on.edit={on.edit(value)}/>
       </li>
     }
     if not @unfixed.is_empty() {
@@ -140,16 +145,36 @@ view UpgradeLink(upgrade: Upgrade) {
   </a>
 }
 
-view RungBugs(shown: [Bug], on.edit: BugId) {
+fn fix_at(bug: Bug, version: Version) -> Fix? {
+  copy try bug.fixes.first_where(fix => fix.version.is_same_as(version))
+}
+
+view RungBugs(shown: [Bug], rung: Version? = none, on.edit: BugId) {
   <ul class="list">
     for bug in shown {
+      fix = if rung is some(version) { fix_at(bug, version) } else { none }
       <li>
-        <BugIcon status={bug.status()}/>
-        <div class="titled"><span>{bug.title} <IssueLink bug={bug}/></span></div>
+        <FixIcon fix={fix} in_use={bug.library.in_use}/>
+        <div class="titled">
+          <span>{bug.title} <IssueLink bug={bug}/></span>
+          if fix?.end is some(end) { <small>"Missing again from {end}"</small> }
+        </div>
         <EditBugButton bug={bug} on.click={on.edit(bug.id)}/>
       </li>
     }
   </ul>
+}
+
+// It's about this one fix, whether or not another has fixed the bug for us.
+view FixIcon(fix: Fix?, in_use: Version?) {
+  match fix {
+    none => <BugIcon status={:open}/>
+    some(it) if it.is_in(in_use) => <BugIcon status={:fixed}/>
+    some(it) if it.is_later_than(in_use) => <BugIcon status={:awaits_upgrade}/>
+    else => <span class="bug-icon neutral" role="img" aria-label="Fix has ended">
+      <Icon name={icons.circle_x}/>
+    </span>
+  }
 }
 
 view TryForm(library: Library, is_maintainer: Bool) {

@@ -12,8 +12,9 @@ pub view Timeline(entries: [Entry], has_links: Bool = true) {
       <li>
         <span class="dot"><TopicIcon topic={entry.change.topic}/></span>
         <div>
-          // A narrow column cuts a long entry short, but a put-back ends with the commit to revert.
-          <p class.whole={entry.change.topic is :comeback}>
+          // A narrow column cuts a long entry short, but not a put-back's commit or a list of
+          // fixes.
+          <p class.whole={entry.change.topic is :comeback | :fix}>
             <b>{entry.person}</b>
             " "
             if entry.change.subject is some(id) and has_links {

@@ -2,8 +2,10 @@
 // one fix. The zeros that padded the journal are cut off.
 import test_tabs { css }
 import server/scenarios
+import ../../share/fix { one_in_each_line }
 import ../account { maintainer }
 import ../main { play }
+import ./fixes { type_fix }
 
 with scenarios, test_tabs
 
@@ -56,5 +58,24 @@ test "a register from before bugs had several fixes has the same statuses, fixes
       ["Waiting for a fix", "react: no fix yet"],
       ["Removed", "react: fixed in 17, and we use 18.2"],
     ]
+  })
+}
+
+test "one of its bugs is given ten fixes on a phone, and nothing scrolls sideways" {
+  set_time_limit(2m)
+  play_on_old_register(() => {
+    tab = maintainer().open_tab("/workarounds/3")
+    tab.resize(390, 800)
+    tab.click("Edit Lost focus")
+    for row in 1..=10 {
+      if row > 1 { tab.click("Add a fix") }
+      type_fix(tab, row, "{row}.1", "{row + 1}")
+    }
+
+    expect tab.is_disabled("Add a fix")
+    expect not tab.overflows_horizontally(css("html, dialog, .fix-row"))
+    tab.click("Save")
+    expect tab.texts(css(".fixes li")) == one_in_each_line(10)
+    expect not tab.overflows_horizontally(css("html, .causes, .fixes"))
   })
 }

@@ -3,7 +3,7 @@ import test_tabs { BrowserTab, css }
 import server/scenarios { TestClient }
 import ../../share/register { LibraryName, Title }
 import ../account { developer, maintainer }
-import ../bugs { add_bug }
+import ../bugs { add_bug, note_fix }
 import ../libraries { set_version }
 import ../main { play }
 import ../people { invited_at }
@@ -25,6 +25,23 @@ test "a long library name doesn't hide a bug's fix or the version in use" {
     _ = add_workaround(max, "Shim", [add_bug(max, library, "Spans leak", "0.41.1")])
     set_version(max, library, "0.40.0")
     expect not open_on_phone(max, "/workarounds/1").overflows_horizontally(css(".causes small"))
+  })
+}
+
+test "the longest versions fit in a bug's fixes, and in what its form says of them" {
+  play(() => {
+    max = maintainer()
+    (start, end) = ("1.{"123456789.".repeat(3)}12345678", "2.{"123456789.".repeat(3)}12345678")
+    _ = add_workaround(max, "Shim", [add_bug(max, "pg", "Leak", "{start} until {end}")])
+    tab = open_on_phone(max, "/workarounds/1")
+    expect not tab.overflows_horizontally(css("html, .causes, .causes .titled, .fixes"))
+    tab.click("Edit Leak")
+    note_fix(max, "Leak", "{start} until {end}; 3")
+    scenarios.wait(20s)
+    tab.type("Fixed in version, fix 2", start)
+    tab.click("Save")
+    expect tab.count(css(".their-fixes, .field-error")) == 2
+    expect not tab.overflows_horizontally(css("dialog, .fix-row, .their-fixes"))
   })
 }
 

@@ -1,6 +1,6 @@
 // What the screens show when a fix has an end.
 import test_tabs { BrowserTab, css }
-import server/scenarios { TestClient }
+import server/scenarios { TestClient, becomes_true }
 import ../../share/register { BugId }
 import ../../share/workaround { WorkaroundId }
 import ../account { developer, maintainer }
@@ -8,6 +8,7 @@ import ../bugs { add_bug, note_fix }
 import ../libraries { set_version }
 import ../main { play }
 import ../workarounds { add_workaround, remove, standing_of }
+import ./fixes { type_fix }
 
 with scenarios, test_tabs
 
@@ -97,5 +98,71 @@ test "a workaround's screen offers an upgrade only if one fixes all of its bugs 
     expect tab.texts(css(".verdict b")) == ["Needs an upgrade"]
     tab.click("Preview the upgrade")
     expect tab.texts(css(".outcome .badge")) == ["pg 3.4"] and tab.is_visible("Frees 1 workaround")
+  })
+}
+
+test "giving a fix an end raises a removed workaround, which then waits for a second fix" {
+  play(() => {
+    ann = developer("ann")
+    id = add_workaround(ann, "Shim", [add_bug(ann, "vite", "Leak", "2.1")])
+    set_version(maintainer(), "vite", "3.2")
+    remove(ann, id)
+    (tab, table) = (ann.open_tab("/workarounds/1"), maintainer().open_tab("/bugs"))
+    shown = css(".verdict b, .causes small, .fixes li")
+    tab.click("Edit Leak")
+    tab.type("Missing again from", "3.0")
+    tab.click("Save")
+    expect tab.texts(shown)
+      == ["Needed again", "vite: back since 3.0, and we use 3.2", "2.1 until 3.0"]
+    expect tab.texts(css(".timeline li:first-child :is(p, .badge)"))
+      == ["ann noted that vite 2.1 until 3.0 fixes “Leak”", "W-1 needed again"]
+    expect becomes_true(
+      15s,
+      () => table.texts(css("tbody tr")) == ["Leak W-1 vite 3.2 2.1 until 3.0 No fix yet Note fix"],
+    )
+
+    tab.click("Mark W-1 as put back")
+    expect tab.texts(css(".verdict b")) == ["Waiting for a fix"]
+    expect remove(ann, id) fails e
+      and e.message.ends_with("“Leak” is back since vite 3.0, and we use 3.2.")
+
+    tab.click("Note the fix for Leak")
+    expect tab.is_focused("Fixed in version, fix 2")
+    type_fix(tab, 2, "3.4", "")
+    tab.click("Save")
+    expect tab.texts(shown)
+      == ["Needs an upgrade", "vite: fixed in 3.4, but we use 3.2", "2.1 until 3.0", "3.4"]
+    expect becomes_true(
+      15s,
+      () => table.texts(css("tbody tr"))
+        == ["Leak W-1 vite 3.2 2.1 until 3.0 3.4 Fix released Edit"],
+    )
+  })
+}
+
+test "a library lists a bug under each of its fixes, and doesn't show an ended one as ours" {
+  play(() => {
+    max = maintainer()
+    _ = add_bug(max, "django", "A", "4.2.11 until 5.0; 5.0.3")
+    _ = add_bug(max, "django", "B", "5.0.3 until 5.1")
+    _ = add_workaround(max, "Shim", [add_bug(max, "django", "C", "5.1 until 6; 6.2")])
+    _ = add_bug(max, "django", "D", "6")
+    set_version(max, "django", "5.1")
+    tab = max.open_tab("/libraries/1")
+    expect tab.texts(css(".ladder > li")) == [
+      "4.2.11 A Missing again from 5.0 Edit",
+      "5.0.3 B Missing again from 5.1 Note fix A Edit",
+      "5.1 C Missing again from 6 Edit",
+      "We're here, on 5.1",
+      "6 Upgrading brings back 1 D Edit",
+      "6.2 Preview C Edit",
+      "No fix yet B Note fix",
+    ]
+    expect tab.texts(css(".reached h3")) == ["5.0.3", "5.1"]
+    for (mark, titles) in [
+      ("Fix has ended", "A B"), ("Fixed for us", "A C"), ("Fix released", "D C"),
+    ] {
+      expect tab.texts(css("[aria-label='{mark}'] + .titled > span")).join(" ") == titles
+    }
   })
 }
