@@ -40,9 +40,14 @@ def use_version(to):
     call("libraries/set_versions", moves=[{"library": call("libraries/get", id=1), "to": to}])
 
 
+def longest(version):
+    return f"{version}.123456789.123456789.".ljust(40, "1")
+
+
 def bug(number, fixed_in):
     link = f"https://bugs.example/{number}/".ljust(500, "a")
-    fixes = [{"version": fixed_in}]
+    ended = [{"version": longest(f"0.{line}.1"), "end": longest(f"0.{line}.2")} for line in range(9)]
+    fixes = ended + [{"version": fixed_in}]
     return {"library": WIDE * 100, "title": f"{WIDE * 158}{number}", "link": link, "fixes": fixes}
 
 
