@@ -11,6 +11,9 @@ pub fn Fix.text(self) -> Text {
 }
 
 pub fn Fix.covers(self, candidate: Version) -> Bool {
+  spec has_ended = @end is some(end) and not candidate.is_short_of(end)
+  claim result == (not candidate.is_before(@version) and not has_ended)
+
   if candidate.is_before(@version) { return false }
   candidate.is_short_of(@end else return true)
 }
@@ -27,6 +30,12 @@ pub fn Fix.is_later_than(self, in_use: Version?) -> Bool {
 // The oldest of the fixes that are later than ours.
 pub fn next_fix(fixes: [Fix], in_use: Version?) -> read Fix? {
   from fixes
+  claim if result is some(found) { found.is_later_than(in_use) }
+  claim every fix in fixes {
+    if fix.is_later_than(in_use) {
+      result is some(found) and not fix.version.is_before(found.version)
+    }
+  }
 
   var next: read Fix? = none
   for fix in fixes {
@@ -47,12 +56,31 @@ pub fn in_words(fixes: [Fix]) -> Text {
 }
 
 // If two fixes share any version, they share the one at which the later starts.
-fn Fix.overlaps(self, other: Fix) -> Bool { @covers(other.version) or other.covers(@version) }
+fn Fix.overlaps(self, other: Fix) -> Bool {
+  claim every version: Version { result or not (@covers(version) and other.covers(version)) }
+
+  @covers(other.version) or other.covers(@version)
+}
 
 // Whether a bug may have these fixes.
 pub fn are_sound(fixes: [Fix]) -> Bool {
   fixes.size <= max_fixes
     and fixes.all(fix => fix.covers(fix.version) and fixes.count(it => it.overlaps(fix)) == 1)
+}
+
+// So no saved fix covers nothing, and no version is covered twice.
+pub proof fn sound_fixes_never_overlap(fixes: [Fix], version: Version) {
+  require are_sound(fixes)
+  claim fixes.size <= 10
+  claim every fix in fixes {
+    any covered: Version { fix.covers(covered) }
+  }
+
+  claim fixes.count(fix => fix.covers(version)) <= 1
+
+  first = fixes.first_where(fix => fix.covers(version)) else return
+  prove every fix in fixes { not fix.covers(version) or fix.overlaps(first) }
+  prove fixes.count(fix => fix.covers(version)) <= fixes.count(it => it.overlaps(first))
 }
 
 // ## As they're typed
@@ -69,6 +97,8 @@ pub data Mistake { row: Size, column: Column, message: Text }
 
 // The fixes, oldest first. A blank row is skipped.
 pub fn from_typed(rows: [TypedFix]) -> List<Fix> {
+  claim if succeeds { are_sound(result) }
+
   var fixes = List<Fix>()
   for row, typed in rows {
     if typed == TypedFix {} { continue }

@@ -116,7 +116,14 @@ pub fn fix_versions(library: Library, bugs: [Bug]) -> List<Version> {
 // removed or ready ones it would bring back.
 pub data Upgrade { move: Move, freed: Size, brought_back: Size }
 
+// No workaround that's removed or ready would be needed after it.
+spec fn brings_none_back(move: Move, workarounds: [Workaround]) -> Bool {
+  every it in workarounds { it.is_needed() or not moved(it, [move]).is_needed() }
+}
+
 fn Upgrade.new(take move: Move, workarounds: [Workaround]) -> Upgrade {
+  claim if result.brought_back == 0 { brings_none_back(result.move, workarounds) }
+
   moves = [copy move]
   effects = workarounds.map(it => effect_of(moves, it))
   Upgrade {
@@ -129,6 +136,10 @@ fn Upgrade.new(take move: Move, workarounds: [Workaround]) -> Upgrade {
 // An upgrade to each fix that's later than ours, nearest first. There are none for a library whose
 // version isn't recorded, since the team may be past them all.
 pub fn upgrades(library: Library, bugs: [Bug], workarounds: [Workaround]) -> List<Upgrade> {
+  claim every it in result {
+    it.brought_back > 0 or brings_none_back(it.move, workarounds)
+  }
+
   in_use = library.in_use else return []
   own = workarounds.filter(it => it.depends_on(library.id))
   fix_versions(library, bugs)
@@ -138,10 +149,7 @@ pub fn upgrades(library: Library, bugs: [Bug], workarounds: [Workaround]) -> Lis
 
 // Of the upgrades that bring none back, the smallest that frees as many as any, if any frees some.
 pub fn best_upgrade(library: Library, bugs: [Bug], workarounds: [Workaround]) -> Upgrade? {
-  // No workaround that's removed or ready would be needed after it.
-  claim if result is some(best) {
-    every it in workarounds { it.is_needed() or not moved(it, [best.move]).is_needed() }
-  }
+  claim if result is some(best) { brings_none_back(best.move, workarounds) }
 
   choices = upgrades(library, bugs, workarounds).filter(it => it.brought_back == 0)
   most = try choices.map(it => it.freed).max()

@@ -108,7 +108,8 @@ spec fn precedes(a: Version, b: Version) -> Bool {
   }
 }
 
-// Whoever has a fix keeps it through any upgrade, and the version that brings a fix has it.
+// Whoever has a fix with no end keeps it through any upgrade, and the version that brings it has
+// it.
 pub proof fn upgrades_keep_fixes(fix: Version, current: Version, next: Version) {
   claim not fix.is_before(fix)
   claim if not current.is_before(fix) and not next.is_before(current) { not next.is_before(fix) }

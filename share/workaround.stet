@@ -63,6 +63,11 @@ pub fn Workaround.library_names(self) -> List<Text> {
 }
 
 pub fn Workaround.libraries(self) -> List<Library> {
+  claim every bug in @bugs { result.has(bug.library) }
+  claim every library in result {
+    any bug in @bugs { identical(bug.library, library) }
+  }
+
   var libraries = List<Library>()
   for bug in @bugs {
     if not libraries.has(bug.library) { libraries.push(bug.library) }
@@ -73,6 +78,7 @@ pub fn Workaround.libraries(self) -> List<Library> {
 
 // The oldest version, from the one in use on, that fixes all of its bugs in this library at once.
 pub fn Workaround.first_good_version(self, library: Library) -> Version? {
+  proved require @depends_on(library.id)
   claim if result is some(found) { @is_good_version(library, found) }
   claim every other: Version {
     if @is_good_version(library, other) { result is some(found) and not other.is_before(found) }
@@ -80,9 +86,15 @@ pub fn Workaround.first_good_version(self, library: Library) -> Version? {
 
   var candidate = copy library.in_use
   loop {
+    invariant @is_on_course(library, candidate)
+
     // Going on to one bug's next fix can pass the end of another's, so they're all tried again.
     var has_moved = false
-    for bug in @bugs {
+    for done, bug in @bugs {
+      invariant @is_on_course(library, candidate)
+      invariant has_moved
+        or every it in @bugs[..done] { it.library.id != library.id or it.is_fixed_in(candidate) }
+
       if bug.library.id != library.id or bug.is_fixed_in(candidate) { continue }
       candidate = copy (try next_fix(bug.fixes, candidate)).version
       has_moved = true
@@ -96,6 +108,14 @@ pub fn Workaround.first_good_version(self, library: Library) -> Version? {
 pub spec fn Workaround.is_good_version(self, library: Library, version: Version) -> Bool {
   not (library.in_use is some(ours) and version.is_before(ours))
     and every bug in @bugs { bug.library.id != library.id or bug.is_fixed_in(version) }
+}
+
+// The search hasn't gone back from the version in use, or past a good one.
+spec fn Workaround.is_on_course(self, library: Library, candidate: Version?) -> Bool {
+  reached = candidate else return library.in_use is none
+  not (library.in_use is some(ours) and reached.is_before(ours)) and every other: Version {
+    not (@is_good_version(library, other) and other.is_before(reached))
+  }
 }
 
 // The most pressing comes first.
