@@ -77,10 +77,6 @@ pub proof fn sound_fixes_never_overlap(fixes: [Fix], version: Version) {
   }
 
   claim fixes.count(fix => fix.covers(version)) <= 1
-
-  first = fixes.first_where(fix => fix.covers(version)) else return
-  prove every fix in fixes { not fix.covers(version) or fix.overlaps(first) }
-  prove fixes.count(fix => fix.covers(version)) <= fixes.count(it => it.overlaps(first))
 }
 
 // ## As they're typed

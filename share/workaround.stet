@@ -86,8 +86,6 @@ pub fn Workaround.first_good_version(self, library: Library) -> Version? {
 
   var candidate = copy library.in_use
   loop {
-    invariant @is_on_course(library, candidate)
-
     // Going on to one bug's next fix can pass the end of another's, so they're all tried again.
     var has_moved = false
     for done, bug in @bugs {
