@@ -104,7 +104,6 @@ test "a version that changes while the question is open isn't overwritten" {
   })
 }
 
-// NOTES.md asks the owner whether this should be refused.
 test "a removal while the question is open doesn't stop the downgrade, and is raised at once" {
   play(() => {
     team = sample_team()
