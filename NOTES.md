@@ -1,14 +1,18 @@
 # Notes
 
 ## Open questions
-There are none.
+- **Should a merge move a removed workaround?** The ticket says that each workaround that had the
+  duplicate gets the kept bug, but rules 1 and 5 say that a removed one keeps its bugs and can't be
+  edited. The rules win for now: while a removed workaround has the duplicate, even one that's
+  needed again or that has both bugs, the merge is refused and names it. People can put it back
+  first, or merge the other way. Allowing it would take an exception to both rules.
 
 ## Rules that always hold
 Who may see and do what:
 - Only people whom a maintainer has invited can see or change anything. They all see the whole
   register, but only maintainers see email addresses.
-- A **developer** records and edits workarounds and bugs, notes the fixes for a bug, lists a
-  library by name, marks a workaround as removed or put back, and previews upgrades.
+- A **developer** records and edits workarounds and bugs, notes the fixes for a bug, merges
+  bugs, lists a library by name, marks a workaround as removed or put back, and previews upgrades.
 - A **maintainer** does all that too, records the versions in use, and manages libraries and people.
 
 The register:
@@ -28,6 +32,8 @@ The register:
 11. Nobody is invited under a teammate's name or changes to one, even if that teammate is disabled.
 12. No saved bug has a fix that covers nothing, or two fixes that cover a common version.
 13. An upgrade that the overview suggests never brings a workaround back.
+14. A merge happens whole or not at all.
+15. A merge changes no other bug, no library, and no workaround that didn't have the duplicate.
 
 ## Other rules that a user would notice
 Fixes:
@@ -42,6 +48,23 @@ Fixes:
   list and the workarounds that it freed, raised, made unready or let stay out.
 - If two people change one bug's fixes differently at once, the second is told, and chooses one
   whole list. One who hadn't touched the list yet is told too, and goes on from the saved one.
+- A workaround's screen lists a bug's fixes, under the label "Fixes", if any of them has an end.
+
+Merging a bug that was recorded twice:
+- "Merge into…", in the dialog that edits a bug, offers the other bugs in its library. A question
+  then shows both as they're saved, says that the duplicate's fixes will be dropped, and says how
+  many workarounds will move.
+- Each workaround that had the duplicate gets the kept bug in its place. One that had both keeps
+  just the kept bug, where it was in its list, and counts as moved. The duplicate is deleted, with
+  its link and its fixes, and the kept bug stays as it is.
+- The history gets one entry, which names both bugs and lists the workarounds that were freed or
+  made unready. It's also in the history of each one that moved.
+- A merge is refused, with the reason, if it's into the same bug or another library's, if a removed
+  workaround has the duplicate, or if either bug has been edited or deleted since the question
+  opened. An edit counts if it has left the bug with another summary, link, library or list of
+  fixes. So one that was undone doesn't, and nor does a library's new name or version.
+- The question's count follows teammates' changes, and the merge moves the workarounds that have
+  the duplicate at that moment.
 
 Statuses and suggestions:
 - A bug that isn't fixed for us is "Fix released" if it has a fix later than our version, and
