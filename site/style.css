@@ -35,7 +35,7 @@ a.tag { text-decoration: none }
 
 .fixes { display: grid; gap: .1rem; margin: 0; padding: .2rem 0; list-style: none }
 .fixes > li { margin: 0 }
-.causes .fixes { font-size: .92em }
+.labeled-fixes { display: grid; grid-template-columns: auto minmax(0, 1fr); gap: .6rem; align-items: baseline; font-size: .92em }
 .causes .version { white-space: normal }
 
 .bug-icon { display: inline-flex; flex: none }

@@ -12,10 +12,15 @@ pub view BugRow(bug: Bug, on.edit) {
       <small><BugVersions bug={bug}/></small>
 
       // Without an end there's at most one fix, which that line has named.
-      if bug.fixes.any(fix => fix.end is not none) { <FixList fixes={bug.fixes}/> }
+      if bug.fixes.any(fix => fix.end is not none) { <LabeledFixes fixes={bug.fixes}/> }
     </div>
     <EditBugButton bug={bug} on.click={on.edit()}/>
   </li>
+}
+
+// For where no column's heading says what the numbers are.
+view LabeledFixes(fixes: [Fix]) {
+  <div class="labeled-fixes"><span class="muted">"Fixes"</span> <FixList fixes={fixes}/></div>
 }
 
 pub view FixList(fixes: [Fix]) {

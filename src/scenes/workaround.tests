@@ -1,6 +1,7 @@
 import test_tabs { css }
 import server/scenarios
 import ../../share/workaround { WorkaroundId }
+import ../bugs { note_fix }
 import ../libraries { set_version }
 import ../main { play }
 import ../workarounds { remove }
@@ -82,5 +83,14 @@ test "only its author is offered Delete, after which its address says that it ha
     expect tab.address() == "/workarounds" and tab.count(css("tbody tr")) == 9
     tab.visit("/workarounds/3")
     expect tab.is_visible("W-3 isn't in the register.")
+  })
+}
+
+test "a bug's list of fixes is labeled, and a bug with no list has no label" {
+  play(() => {
+    team = sample_team()
+    note_fix(team.bo, "Focus is lost when a portal remounts", "18.2.5 until 18.3; 19.0.0")
+    tab = team.bo.open_tab("/workarounds/4")
+    expect tab.texts(css(".causes .labeled-fixes")) == ["Fixes 18.2.5 until 18.3 19.0.0"]
   })
 }
