@@ -2,9 +2,9 @@
 import ./preview { Effect }
 import ./workaround { WorkaroundId }
 
-pub type Topic = workaround | removal | comeback | bug | fix | library | version
+pub type Topic = workaround | removal | comeback | bug | fix | library | version | merge
 
-// What a change of a version or a fix did to one workaround.
+// What a merge, or a change of a version or a fix, did to one workaround.
 pub data Consequence { key id: WorkaroundId, title: Text, effect: Effect }
 
 // `text` follows the person's name, as in "removed W-3". It's written when the change is made, so

@@ -28,6 +28,19 @@ pub data Details {
 // The location without a line number, as "src/app.ts" is for "src/app.ts:40".
 pub fn Details.file(self) -> Str { @location.cut(':').0.trim() }
 
+// The kept bug takes the duplicate's place, unless it has a place of its own.
+pub fn Details.merged(self, duplicate: BugId, kept: BugId) -> Details {
+  require duplicate != kept
+
+  bug_ids = if @bug_ids.has(kept) {
+    @bug_ids.filter(id => id != duplicate)
+  } else {
+    @bug_ids.map(id => if id == duplicate { kept } else { id })
+  }
+
+  Details { ..self, bug_ids }
+}
+
 // Its number goes up whenever the workaround is edited, removed or put back.
 pub data Revision { id: WorkaroundId, number: Int }
 

@@ -169,6 +169,11 @@ pub fn State.has_workarounds_for(self, _viewer: Viewer, bug_id: BugId) -> Bool {
   @workarounds.count_by(it => it.bug, bug_id) > 0
 }
 
+pub fn State.removed_workarounds_for(self, _viewer: Viewer, bug_id: BugId) -> List<WorkaroundId> {
+  ids = @workarounds.all_with_key(it => it.bug, bug_id).keys()
+  ids.filter(id => @workarounds.get(id)?.removal is not none)
+}
+
 // If a removed one could be edited, it might lose the bug that should raise it again.
 pub fn State.workaround_to_edit(self, viewer: Viewer, id: WorkaroundId) -> SavedWorkaround {
   saved = @saved_workaround(viewer, id)

@@ -9,6 +9,7 @@ import ./bugs { add_bug, bug_titled, note_fix }
 import ./history
 import ./libraries { move_to }
 import ./main { play }
+import ./merging { merge }
 import ./people { invited, invited_at }
 import ./scenes/team { sample_team }
 import ./workarounds { add_workaround, as_seen }
@@ -83,17 +84,21 @@ test "nothing that someone does, or that's refused because of it, gives away the
       )
 
       (gone, in_code) = (as_seen(bo, WorkaroundId(1)), as_seen(bo, WorkaroundId(2)))
+      (duplicate, kept) = (Seen.of(bug_titled(bo, "Flicker")), Seen.of(bug_titled(bo, "Leak")))
       refusals = [
         bo.post_call(Server.workarounds.mark_removed(gone, "")),
         bo.post_call(Server.workarounds.delete(in_code)),
         bo.post_call(Server.account.rename(Edit.of("bo", "Ann"))),
         bo.post_call(Server.bugs.delete(Seen.of(bug_titled(bo, "Flicker")))),
         bo.post_call(Server.libraries.set_versions([move_to(bo, "react", "17")])),
+        bo.post_call(Server.bugs.merge(duplicate, kept)),
       ]
 
-      expect refusals.map(it => it.status()) == [400, 403, 400, 400, 403]
+      expect refusals.map(it => it.status()) == [400, 403, 400, 400, 403, 400]
       note_fix(bo, "Flicker", "18.1")
       bo.send(Server.bugs.delete(Seen.of(bug_titled(bo, "Leak"))))
+      _ = add_bug(bo, "react", "Blinks", "")
+      merge(bo, "Blinks", "Flicker")
     },
     except: ["POST /_calls/account/sign_in"],
   )

@@ -3,7 +3,8 @@ import calls { Edit, Seen }
 import server/backend { Tx, User }
 import ../share/entry { Topic }
 import ../share/fix { from_typed, in_words }
-import ../share/register { Bug, BugDetails, BugId }
+import ../share/register { Bug, BugDetails, BugId, Library }
+import ../share/workaround { tag }
 import ./history
 import ./libraries
 import ./spelling { as_read, name_key }
@@ -57,6 +58,60 @@ export mutation delete(user: User, edit db: State, edit tx: Tx, seen: Seen<Bug>)
 
   db.delete_bug(bug.id)
   history.note(edit db, tx, :bug, "deleted {describe(bug)}")
+}
+
+// Each bug is as the question showed it.
+export mutation merge(
+  user: User,
+  edit db: State,
+  edit tx: Tx,
+  seen_duplicate: Seen<Bug>,
+  seen_kept: Seen<Bug>,
+) {
+  viewer = Viewer(user)
+  duplicate = unedited_bug(db, viewer, seen_duplicate)
+  kept = unedited_bug(db, viewer, seen_kept)
+  if duplicate.id == kept.id { fail calls.invalid("A bug can't be merged into itself.") }
+  if duplicate.library.id != kept.library.id {
+    fail calls.invalid("A bug can only be merged into another in the same library.")
+  }
+
+  if merge_obstacle(db, viewer, duplicate.id) is some(reason) { fail calls.invalid(reason) }
+
+  needs = db.needs(viewer, it => it.has_bug(duplicate.id))
+  db.merge_bug(duplicate.id, kept.id)
+  text = "merged {describe(duplicate)} into “{kept.title}”"
+  history.note_with_effects(edit db, tx, viewer, :merge, text, needs)
+}
+
+fn unedited_bug(db: State, viewer: Viewer, seen: Seen<Bug>) -> Bug {
+  was = seen.value
+  if not db.has_bug(viewer, was.id) {
+    fail calls.not_found("“{was.title}” has been deleted, so nothing was merged.")
+  }
+
+  // A new name or version for its library isn't an edit of the bug.
+  bug = db.bug(viewer, was.id)
+  seen.check_unchanged(
+    Bug { ..bug, library: Library { ..was.library, id: bug.library.id } },
+    message: "Someone has edited “{was.title}”, so nothing was merged. Begin again to see how.",
+  )
+
+  bug
+}
+
+// A merge would change a removed workaround's record, which could then lose the bug that should
+// raise it again.
+fn merge_obstacle(db: State, viewer: Viewer, duplicate: BugId) -> Text? {
+  removed = db.removed_workarounds_for(viewer, duplicate)
+  first = tag(try removed.first())
+  which = if removed.size == 1 {
+    "{first}, which has been removed"
+  } else {
+    "{first} and {removed.size - 1} more that have been removed"
+  }
+
+  "The duplicate is behind {which}. A removed workaround can't be moved until it's put back."
 }
 
 fn to_save(edit db: State, viewer: Viewer, details: BugDetails) -> SavedBug {

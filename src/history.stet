@@ -34,8 +34,8 @@ pub fn note_about(
   db.add_entry(tx, Change { topic, text: "{verb} {tag(id)} “{title}”{ending}", subject: id }, [id])
 }
 
-// For a change to a bug or a version. `before` has each workaround that it concerns, and whether
-// that was needed.
+// For a merge, or a change to a bug or a version. `before` has each workaround that it concerns,
+// and whether that was needed.
 pub fn note_with_effects(
   edit db: State,
   tx: Tx,

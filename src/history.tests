@@ -12,7 +12,7 @@ import ./workarounds { add_workaround, as_seen, remove, set_bugs }
 
 with scenarios
 
-fn lines(entries: [Entry]) -> List<Text> {
+pub fn lines(entries: [Entry]) -> List<Text> {
   entries.reversed().map(entry => {
     effects = entry.change.consequences.map(it => " [{it.effect.name} {tag(it.id)}]")
     "{entry.person} {entry.change.text}{effects.join("")}"

@@ -55,6 +55,7 @@ type Choice =
   | note_fix(Pick, Fixes)
   | move_bug(Pick, Name)
   | delete_bug(Pick)
+  | merge_bug(Pick, Pick)
   | add_workaround(Picks)
   | set_bugs(Pick, Picks)
   | delete_workaround(Pick)
@@ -91,6 +92,8 @@ fn action_for(screen: Model, choice: Choice) -> Action? {
       :edit_bug(id, name, screen.bug(id).fixes)
     }
     :delete_bug(at) => :delete_bug(try pick(screen.bugs.keys(), at))
+    :merge_bug(duplicate, kept) =>
+      :merge_bug(try pick(screen.bugs.keys(), duplicate), try pick(screen.bugs.keys(), kept))
     :add_workaround(picks) => :add_workaround(try pick_bugs(screen, picks))
     :set_bugs(at, picks) =>
       :set_bugs(try pick(screen.workarounds.keys(), at), try pick_bugs(screen, picks))
@@ -167,6 +170,9 @@ fn send(client: TestClient, screen: Model, action: Action, next_bug: Int) -> Rep
       client.post_call(Server.bugs.update(BugId(id), change))
     }
     :delete_bug(id) => client.post_call(Server.bugs.delete(Seen.of(bug_of(screen, id))))
+    :merge_bug(duplicate, kept) => client.post_call(
+      Server.bugs.merge(Seen.of(bug_of(screen, duplicate)), Seen.of(bug_of(screen, kept)))
+    )
     :add_workaround(bug_ids) => client.post_call(Server.workarounds.add(details_with(bug_ids)))
     :set_bugs(id, bug_ids) => {
       change = Edit.of(details_with(screen.workaround(id).bugs), details_with(bug_ids))
@@ -206,7 +212,7 @@ fn Game.act(edit self, who: Person, age: Int, action: Action) {
   latest = copy client.send(Server.history.page(none)).entries[0]
   expect latest.number == @past.size - 1
   if model != before {
-    has_effects = action is :use_versions(_) | :edit_bug(_, _, _)
+    has_effects = action is :use_versions(_) | :edit_bug(_, _, _) | :merge_bug(_, _)
     expect latest.person == who.name
     expect latest.change.consequences.map(it => (Int(it.id), it.effect))
       == if has_effects { model.effects_since(before) } else { [] }
@@ -214,12 +220,13 @@ fn Game.act(edit self, who: Person, age: Int, action: Action) {
   }
 }
 
-// A change to a bug or a version is in the history of just the workarounds whose bugs it changed,
-// and says there only what it did to that one.
+// A merge, or a change to a bug or a version, is in the history of just the workarounds whose bugs
+// it changed, and says there only what it did to that one.
 fn expect_own_histories(client: TestClient, before: Model, model: Model, number: Int) {
   for id, workaround in model.workarounds {
     newest = copy client.send(Server.history.of_workaround(WorkaroundId(id)))[0]
-    is_concerned = workaround.bugs.any(bug => bug_of(model, bug) != bug_of(before, bug))
+    is_concerned = workaround.bugs.map(bug => bug_of(model, bug))
+      != before.workaround(id).bugs.map(bug => bug_of(before, bug))
     expect (newest.number == number) == is_concerned
     if is_concerned {
       expect newest.change.consequences.map(it => (Int(it.id), it.effect))
@@ -316,6 +323,9 @@ const rivals: List<Action> = [
   :edit_bug(2, :react, []),
   :edit_bug(4, :vite, fix_in(0)),
   :delete_bug(4),
+  :merge_bug(2, 1),
+  :merge_bug(3, 4),
+  :merge_bug(4, 3),
   :add_workaround([4]),
   :set_bugs(2, [1]),
   :set_bugs(2, [1, 4]),

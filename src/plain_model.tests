@@ -44,6 +44,7 @@ pub type Action =
   | add_bug(Name, List<PlainFix>)
   | edit_bug(Int, Name, List<PlainFix>)
   | delete_bug(Int)
+  | merge_bug(duplicate: Int, kept: Int)
   | add_workaround(List<Int>)
   | set_bugs(Int, List<Int>)
   | delete_workaround(Int)
@@ -82,7 +83,8 @@ pub fn Model.standing(self, id: Int) -> Standing {
   }
 }
 
-// What a change of versions or of a bug has done to the workarounds since `earlier`, newest first.
+// What a merge, or a change of versions or of a bug, has done to the workarounds since `earlier`,
+// newest first.
 pub fn Model.effects_since(self, earlier: Model) -> List<(Int, Effect)> {
   var effects = List<(Int, Effect)>()
   for id in @workarounds.keys().reversed() {
@@ -119,6 +121,16 @@ pub fn Model.play(edit self, who: Person, screen: Model, action: Action) -> Bool
       @bugs[id] = PlainBug { library, fixes: fixes.sorted_by(it => it.start) }
     }
     :delete_bug(id) => @bugs.retain((other, _) => other != id)
+    :merge_bug(duplicate, kept) => {
+      for id in @workarounds.keys() {
+        var bugs = @workaround(id).bugs
+        place = bugs.find(duplicate) else continue
+        if bugs.has(kept) { _ = bugs.remove(place) } else { bugs[place] = kept }
+        @revise(id, PlainWorkaround { ..@workaround(id), bugs })
+      }
+
+      @bugs.retain((other, _) => other != duplicate)
+    }
     :add_workaround(bugs) => {
       @workarounds_made += 1
       @workarounds[@workarounds_made] = PlainWorkaround { bugs, author: who }
@@ -145,6 +157,7 @@ fn Model.is_as_seen(self, screen: Model, action: Action) -> Bool {
       seen = screen.bug(id)
       @bugs.get(id) == seen and @library(seen.library) == screen.library(seen.library)
     }
+    :merge_bug(duplicate, kept) => [duplicate, kept].all(id => @bugs.get(id) == screen.bug(id))
     :add_workaround(bugs) => bugs.all(bug => @bugs.has(bug))
     :set_bugs(id, bugs) =>
       @workarounds.get(id)?.bugs == screen.workaround(id).bugs and bugs.all(bug => @bugs.has(bug))
@@ -166,6 +179,9 @@ fn Model.allows(self, who: Person, action: Action) -> Bool {
     :delete_library(id) => who is :max and not @bugs.any((_, bug) => bug.library == id)
     :add_bug(_, fixes) | :edit_bug(_, _, fixes) => may_be_saved(fixes)
     :delete_bug(id) => not @workarounds.any((_, workaround) => workaround.bugs.has(id))
+    :merge_bug(duplicate, kept) => duplicate != kept
+      and @bug(duplicate).library == @bug(kept).library
+      and not @workarounds.any((_, it) => it.remover is not none and it.bugs.has(duplicate))
     :add_workaround(bugs) => has_no_repeats(bugs)
     :set_bugs(id, bugs) => @workaround(id).remover is none and has_no_repeats(bugs)
     :delete_workaround(id) =>

@@ -34,6 +34,16 @@ pub fn State.add_bug(edit self, take bug: SavedBug) -> BugId {
 pub fn State.put_bug(edit self, id: BugId, take bug: SavedBug) { @bugs.put(id, bug) }
 pub fn State.delete_bug(edit self, id: BugId) { @bugs.remove(id) }
 
+pub fn State.merge_bug(edit self, duplicate: BugId, kept: BugId) {
+  for id in @workarounds.all_with_key(it => it.bug, duplicate).keys() {
+    saved = @workarounds.get(id) else never
+    details = saved.details.merged(duplicate, kept)
+    @revise_workaround(id, SavedWorkaround { ..saved, details })
+  }
+
+  @delete_bug(duplicate)
+}
+
 pub fn State.add_workaround(edit self, take saved: SavedWorkaround) -> WorkaroundId {
   @last_workaround_id += 1
   id = WorkaroundId(@last_workaround_id)

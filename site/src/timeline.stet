@@ -12,9 +12,9 @@ pub view Timeline(entries: [Entry], has_links: Bool = true) {
       <li>
         <span class="dot"><TopicIcon topic={entry.change.topic}/></span>
         <div>
-          // A narrow column cuts a long entry short, but not a put-back's commit or a list of
-          // fixes.
-          <p class.whole={entry.change.topic is :comeback | :fix}>
+          // A narrow column cuts a long entry short, but not a put-back's commit, a list of fixes
+          // or the bug that a merge kept.
+          <p class.whole={entry.change.topic is :comeback | :fix | :merge}>
             <b>{entry.person}</b>
             " "
             if entry.change.subject is some(id) and has_links {
@@ -71,5 +71,6 @@ view TopicIcon(topic: Topic) {
     :fix => <Icon name={icons.wrench}/>
     :library => <Icon name={icons.package}/>
     :version => <Icon name={icons.arrow_up_down}/>
+    :merge => <Icon name={icons.merge}/>
   }
 }
