@@ -36,7 +36,7 @@ a.tag { text-decoration: none }
 .fixes { display: grid; gap: .1rem; margin: 0; padding: .2rem 0; list-style: none }
 .fixes > li { margin: 0 }
 .labeled-fixes { display: grid; grid-template-columns: auto minmax(0, 1fr); gap: .6rem; align-items: baseline; font-size: .92em }
-.causes .version { white-space: normal }
+.labeled-fixes .version, .causes .version { white-space: normal }
 
 .bug-icon { display: inline-flex; flex: none }
 .bug-icon.neutral { color: var(--muted-foreground) }
@@ -95,6 +95,12 @@ a.tag { text-decoration: none }
 .fix-row > label { margin: 0 }
 .fix-row > :not(label, button) { order: 1; grid-column: 1 / -1; overflow-wrap: anywhere }
 form[aria-busy] .their-fixes { display: none } /* Your own save changes the fixes too. */
+
+/* Merging two bugs */
+.merge { overflow-wrap: anywhere }
+.merge [role=option] { height: auto; padding-block: .4rem; white-space: normal }
+.merge .card { padding: .75rem 1rem }
+.merge form > * { margin-block: 0 }
 
 /* Lists */
 .list > li { align-items: center; column-gap: .75rem }

@@ -165,8 +165,8 @@ pub fn State.saved_workaround(self, _viewer: Viewer, id: WorkaroundId) -> SavedW
   @workarounds.get(id) else fail calls.not_found("{tag(id)} isn't in the register.")
 }
 
-pub fn State.has_workarounds_for(self, _viewer: Viewer, bug_id: BugId) -> Bool {
-  @workarounds.count_by(it => it.bug, bug_id) > 0
+pub fn State.count_workarounds_for(self, _viewer: Viewer, bug_id: BugId) -> Int {
+  @workarounds.count_by(it => it.bug, bug_id)
 }
 
 pub fn State.removed_workarounds_for(self, _viewer: Viewer, bug_id: BugId) -> List<WorkaroundId> {

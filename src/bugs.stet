@@ -52,12 +52,23 @@ export mutation delete(user: User, edit db: State, edit tx: Tx, seen: Seen<Bug>)
   viewer = Viewer(user)
   bug = db.bug(viewer, seen.value.id)
   seen.check_unchanged(bug)
-  if db.has_workarounds_for(viewer, bug.id) {
+  if db.count_workarounds_for(viewer, bug.id) > 0 {
     fail calls.invalid("This bug is behind a workaround, so it can't be deleted.")
   }
 
   db.delete_bug(bug.id)
   history.note(edit db, tx, :bug, "deleted {describe(bug)}")
+}
+
+// How many workarounds would move if a bug were merged into another, and why they can't, if so.
+pub data MergeOutlook { moving: Int, obstacle: Text? }
+
+export query merge_outlook(user: User, db: State, duplicate: BugId) -> MergeOutlook {
+  viewer = Viewer(user)
+  MergeOutlook {
+    moving: db.count_workarounds_for(viewer, duplicate),
+    obstacle: merge_obstacle(db, viewer, duplicate),
+  }
 }
 
 // Each bug is as the question showed it.

@@ -10,6 +10,7 @@ import ../../share/register { Bug, BugDetails, BugId, LibraryName }
 import ../../src/bugs
 import ../../src/libraries
 import ./layout { Field }
+import ./merging { MergeButton }
 
 pub view NewBugDialog(library: LibraryName? = none, on.add: BugId, on.close) {
   var draft = Draft<BugDetails>.blank().preset((edit new) => {
@@ -70,10 +71,11 @@ pub view EditBugDialog(bug: Bug, may_delete: Bool, on.close) {
       <footer>
         <button class="primary">"Save"</button>
         <button type="button" on.click={on.close()}>"Cancel"</button>
+        <MergeButton bug={bug}/>
         if may_delete {
           <button
             type="button"
-            class="ghost danger end"
+            class="ghost danger"
             on.click={
               if await dialog.confirm(
                 "Delete “{bug.title}”?",

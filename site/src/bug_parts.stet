@@ -19,7 +19,7 @@ pub view BugRow(bug: Bug, on.edit) {
 }
 
 // For where no column's heading says what the numbers are.
-view LabeledFixes(fixes: [Fix]) {
+pub view LabeledFixes(fixes: [Fix]) {
   <div class="labeled-fixes"><span class="muted">"Fixes"</span> <FixList fixes={fixes}/></div>
 }
 

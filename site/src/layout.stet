@@ -8,6 +8,7 @@ import widgets/toasts
 import widgets/tooltips
 import ../../src/account
 import ../../src/workarounds
+import ./merging { MergeDialog }
 import ./removal { RemovalDialog }
 import ./sign_in { SignInAgain }
 
@@ -85,6 +86,7 @@ pub view Shell(children: view()) in Layout {
     </main>
   </div>
   <RemovalDialog/>
+  <MergeDialog/>
 }
 
 // It's marked as current on every screen whose address begins with `section`.
