@@ -77,6 +77,16 @@ def play():
     assert len(call("bugs/list")) == BUGS
     call("workarounds/delete", seen=call("workarounds/get", id=2)["workaround"]["revision"])
 
+    # One merge moves and frees all the rest, once the removed one has been put back.
+    assert "W-1" in call("bugs/merge_outlook", duplicate=bug_ids[0])["obstacle"]
+    call("workarounds/put_back", seen={"id": 1, "number": 2})
+    assert call("bugs/merge_outlook", duplicate=bug_ids[0])["moving"] == WORKAROUNDS - 1
+    kept = call("bugs/add", details=bug(BUGS, "2"))
+    listed = {it["id"]: it for it in call("bugs/list")}
+    call("bugs/merge", seen_duplicate=listed[bug_ids[0]], seen_kept=listed[kept])
+    assert len(call("history/page")["entries"][0]["change"]["consequences"]) == WORKAROUNDS - 1
+    assert call("workarounds/get", id=WORKAROUNDS)["details"]["bug_ids"] == [kept] + bug_ids[1:]
+
 
 settings = dict(os.environ, ADMIN_EMAIL=EMAIL, ADMIN_PASSWORD=PASSWORD)
 with open("server.log", "w") as log:
