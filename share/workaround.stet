@@ -30,7 +30,10 @@ pub fn Details.file(self) -> Str { @location.cut(':').0.trim() }
 
 // The kept bug takes the duplicate's place, unless it has a place of its own.
 pub fn Details.merged(self, duplicate: BugId, kept: BugId) -> Details {
-  require duplicate != kept
+  require duplicate != kept, @bug_ids.has(duplicate)
+  claim every id: BugId {
+    result.bug_ids.has(id) == (id == kept or (id != duplicate and @bug_ids.has(id)))
+  }
 
   bug_ids = if @bug_ids.has(kept) {
     @bug_ids.filter(id => id != duplicate)

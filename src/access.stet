@@ -135,6 +135,11 @@ pub fn State.needs(
 ) -> List<(WorkaroundId, Bool)> {
   claim every it in result { @has_workaround(it.0) }
 
+  // It has looked up every workaround's bugs, so none is missing.
+  claim every id: WorkaroundId {
+    every bug_id: BugId { not @is_behind(bug_id, id) or @bugs.row(bug_id) is not none }
+  }
+
   var found = List<(WorkaroundId, Bool)>()
   for row in @workarounds.all().reversed() {
     shown = @shown_workaround(row.key(), row.value())
@@ -170,6 +175,10 @@ pub fn State.count_workarounds_for(self, _viewer: Viewer, bug_id: BugId) -> Int 
 }
 
 pub fn State.removed_workarounds_for(self, _viewer: Viewer, bug_id: BugId) -> List<WorkaroundId> {
+  claim every id: WorkaroundId {
+    result.has(id) == (@is_behind(bug_id, id) and @is_removed(id))
+  }
+
   ids = @workarounds.all_with_key(it => it.bug, bug_id).keys()
   ids.filter(id => @workarounds.get(id)?.removal is not none)
 }

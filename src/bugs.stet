@@ -4,7 +4,7 @@ import server/backend { Tx, User }
 import ../share/entry { Topic }
 import ../share/fix { from_typed, in_words }
 import ../share/register { Bug, BugDetails, BugId, Library }
-import ../share/workaround { tag }
+import ../share/workaround { WorkaroundId, tag }
 import ./history
 import ./libraries
 import ./spelling { as_read, name_key }
@@ -79,6 +79,20 @@ export mutation merge(
   seen_duplicate: Seen<Bug>,
   seen_kept: Seen<Bug>,
 ) {
+  claim succeeds == (old db).may_merge(seen_duplicate.value, seen_kept.value)
+  claim if succeeds {
+    db.has_merged(seen_duplicate.value.id, seen_kept.value.id, old db)
+  }
+
+  claim if fails { identical(db, old db) }
+
+  // Nobody is told to remove a moved workaround while the kept bug isn't fixed for us.
+  claim every id: WorkaroundId {
+    if succeeds and (old db).is_behind(seen_duplicate.value.id, id) and db.has_every_fix(id) {
+      db.has_fixed(seen_kept.value.id)
+    }
+  }
+
   viewer = Viewer(user)
   duplicate = unedited_bug(db, viewer, seen_duplicate)
   kept = unedited_bug(db, viewer, seen_kept)

@@ -39,6 +39,66 @@ pub spec fn State.has_recorded(self, moves: [Move], before: State) -> Bool {
     }
 }
 
+// ## Merging bugs
+
+// It's still there, with the summary, link, fixes and library that the person saw.
+spec fn State.is_unedited(self, seen: Bug) -> Bool {
+  Bug { id, library, title, link, fixes } = seen
+  @bugs.row(id) == SavedBug { library_id: library.id, title, link, fixes }
+}
+
+pub spec fn State.has_fixed(self, id: BugId) -> Bool { @is_fixed(id) }
+
+pub spec fn State.is_behind(self, bug_id: BugId, id: WorkaroundId) -> Bool {
+  @workarounds.row(id) is some(row) and row.details.bug_ids.has(bug_id)
+}
+
+pub spec fn State.may_merge(self, duplicate: Bug, kept: Bug) -> Bool {
+  @is_unedited(duplicate)
+    and @is_unedited(kept)
+    and duplicate.id != kept.id
+    and duplicate.library.id == kept.library.id
+    and every id: WorkaroundId { not (@is_behind(duplicate.id, id) and @is_removed(id)) }
+}
+
+// The duplicate is gone, each of its workarounds has moved, and the rest of the register is the
+// same.
+pub spec fn State.has_merged(self, duplicate: BugId, kept: BugId, before: State) -> Bool {
+  identical(self, State { ..before, bugs: @bugs, workarounds: @workarounds, history: @history })
+    and @bugs.row(duplicate) is none
+    and (every id: BugId { id == duplicate or @bugs.row(id) == before.bugs.row(id) })
+    and every id: WorkaroundId {
+      if before.is_behind(duplicate, id) {
+        @has_moved(id, duplicate, kept, before)
+      } else {
+        @workarounds.row(id) == before.workarounds.row(id)
+      }
+    }
+}
+
+// It has the kept bug instead of the duplicate, and has neither lost nor gained any other.
+spec fn State.has_moved(
+  self,
+  id: WorkaroundId,
+  duplicate: BugId,
+  kept: BugId,
+  before: State,
+) -> Bool {
+  was = before.workarounds.row(id) else return false
+  now = @workarounds.row(id) else return false
+  bug_ids = now.details.bug_ids
+  now == SavedWorkaround { ..was, details: now.details, revision: now.revision }
+    and now.revision > was.revision
+    and now.details.title == was.details.title
+    and now.details.location == was.details.location
+    and now.details.notes == was.details.notes
+    and now.details.code == was.details.code
+    and every bug_id: BugId {
+      bug_ids.has(bug_id)
+        == (bug_id == kept or (bug_id != duplicate and was.details.bug_ids.has(bug_id)))
+    }
+}
+
 // ## What's shown
 
 // Whether all that's shown of a workaround is what's saved.

@@ -35,7 +35,21 @@ pub fn State.put_bug(edit self, id: BugId, take bug: SavedBug) { @bugs.put(id, b
 pub fn State.delete_bug(edit self, id: BugId) { @bugs.remove(id) }
 
 pub fn State.merge_bug(edit self, duplicate: BugId, kept: BugId) {
-  for id in @workarounds.all_with_key(it => it.bug, duplicate).keys() {
+  require duplicate != kept
+  claim @has_merged(duplicate, kept, old self) and identical(@history, old @history)
+  claim @workarounds.rows_with(it => it.bug, duplicate).size() == 0
+
+  ids = @workarounds.all_with_key(it => it.bug, duplicate).keys()
+  for done, id in ids {
+    invariant identical(self, State { ..old self, workarounds: @workarounds })
+    invariant every other: WorkaroundId {
+      if ids[..done].has(other) {
+        @has_moved(other, duplicate, kept, old self)
+      } else {
+        @workarounds.row(other) == (old @workarounds).row(other)
+      }
+    }
+
     saved = @workarounds.get(id) else never
     details = saved.details.merged(duplicate, kept)
     @revise_workaround(id, SavedWorkaround { ..saved, details })
