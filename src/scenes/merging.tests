@@ -119,8 +119,8 @@ test "the choices are the library's other bugs, and canceling keeps what was typ
     tab.type("Fixed in version", "5")
     tab.click("Merge into…")
     expect choices(tab) == [] and tab.is_visible("There's no other bug in vite to merge it into.")
-    cancel(tab)
-    expect tab.value("Fixed in version") == "5"
+    tab.press("escape")
+    expect tab.count(css("dialog")) == 1 and tab.value("Fixed in version") == "5"
     tab.click("Cancel")
 
     begin(tab, "B")
@@ -182,6 +182,25 @@ test "the question follows a teammate's new workaround, and says when a removed 
     remove(bo, id)
     expect becomes_true(15s, () => tab.is_disabled("Merge"))
     expect question(tab)[3].starts_with("The duplicate is behind W-1, which has been removed.")
+  })
+}
+
+test "a workaround's form that was open during a merge doesn't bring the duplicate back" {
+  delay = each(0s, 20s)
+  play(() => {
+    ann = developer("ann")
+    (_, b, c) = add_react_bugs(ann)
+    _ = add_workaround(ann, "Shim", [b, c])
+    tab = ann.open_tab("/workarounds/1/edit")
+    tab.type("What it does", "Patch")
+    merge(developer("bo"), "B", "A")
+    wait(delay)
+
+    // The first press tells them that the bugs have changed.
+    tab.click("Save")
+    wait(1s)
+    tab.click("Save")
+    expect tab.texts(css("h1, .causes b")) == ["Patch", "A", "C"]
   })
 }
 
