@@ -12,29 +12,33 @@ Open http://127.0.0.1:8081 and sign in with those, as the first maintainer. Invi
 `stet test` runs the tests. They need Node 22.15 or later, as `--watch` does, and some need Chromium. `--scripts` adds those in test/, one of which needs Python 3.
 
 ## What's proved, and what's tested
-`stet prove` proves what's in the first two lists. The proofs take Stet's word for its store and for who is signed in, and say nothing of a call that panics, never ends or isn't saved. They stop at the server's replies and the functions in share/, so all that the page draws is only tested.
+`stet prove` proves what's in the first two lists, within these bounds:
+- The proofs cover the server and the functions in share/. What the page draws, and what it sends when someone presses a button, are only tested.
+- They take Stet's word for its store and for who is signed in. They say nothing of a call that panics, never ends or is too large to save (see "How large it can get").
+- "Fixed" means that a bug has a recorded fix that covers the version in use. Any teammate can change a bug's fixes, or take a bug off a workaround that's in the code, and so make that workaround ready.
+- That each change gets an entry in the history, and what the entry says, are only tested.
 
-**For every mutation,** including any that's added later:
-- A workaround is only marked as removed when each of its bugs has a fix that covers the version in use at that moment, and it keeps all of those bugs.
-- No bug is saved with more than ten fixes, a fix that covers nothing, or two that cover a common version. Bugs from an earlier release are checked for that as the server first starts. That every other list is accepted as typed and put oldest first, and what a refusal says, are only tested.
+**For every change to the data,** including kinds that are added later:
+- A workaround is only marked as removed when all of its bugs are fixed at that moment, and it keeps all of those bugs.
+- No bug is saved with more than ten fixes, a fix that covers nothing, or two that cover a common version. Bugs from an earlier release are checked for that as the server first starts. That any other list of fixes is saved as typed, oldest first, is only tested.
 - Only a maintainer sets a version in use, or renames or deletes a library.
-- A removed workaround's record can only be put back. Only its author or a maintainer deletes any other.
-- No bug loses its library, and no workaround's bug is deleted.
+- A removed workaround can't be edited or deleted until it's put back. Only its author or a maintainer deletes any other.
+- A library isn't deleted while it has a bug, nor a bug while a workaround has it.
 - The number of a deleted workaround, bug or library is never given to another.
-- Each change to a workaround raises its revision, which is how an old screen is noticed.
-- A workaround, a removal and an entry in the history are saved under the account that made them, and no entry is ever changed. That each change gets an entry, and what it says, are only tested.
-- Nobody is given a name that a teammate has, and no library is given another's. Which spellings count as one name, and that a free name is accepted, are only tested. A pair who shared a name under an earlier release aren't separated.
+- Each change to a workaround raises its revision, a counter by which an old screen is noticed.
+- A workaround, a removal and an entry in the history are saved under the account that made them, and no entry is ever changed.
+- Nobody is given a teammate's name, and no library is given another's, though a pair from an earlier release stays. Which spellings count as one name, and that a free name is accepted, are only tested.
 
-**For today's queries and mutations:**
-- The list has every workaround once, with its bugs and their versions as they're saved. Its order is only tested.
-- A status is "Ready to remove" exactly when the workaround is in the code and all of its bugs are fixed, and "Needed again" exactly when it was removed and one isn't, whatever made it so. The count of those needed again is exact. One that's in the code and still needed is "Needs an upgrade" exactly when each of its libraries has a version, no older than ours, that fixes all of its bugs there.
-- A removal is accepted exactly when the workaround is in the code, has every fix, and is at the revision that the person saw. Putting one back is accepted exactly when it's removed and at that revision. Each then takes effect, and changes no library, bug or other workaround.
-- A merge is accepted exactly when it's of two different bugs in one library, each with the summary, link, fixes and library that the person saw, and no removed workaround has the duplicate. The duplicate is then gone, and each workaround that had it has the kept bug and all of its other bugs, and can't be ready unless the kept bug is fixed for us. No other bug, library or workaround changes, and a refused merge changes nothing. The kept bug's place in each list, the question's count and the history's entry are only tested, and so is a crash during a merge.
-- Versions are accepted exactly when a maintainer sends them, one for each library, and those libraries are as the maintainer saw them. All are then recorded, and no other library, bug or workaround changes.
-- After versions are recorded, for any number of libraries, every workaround is listed just as the preview showed it. That's for a preview of the register as it was just before, and not one that has missed a teammate's change.
-- A preview reports a workaround as raised, no longer ready, freed or able to stay removed exactly when it would be, and each of those four lists has just those workarounds. So a preview warns of any move, down or up, out of the fixes that a removal relies on, and never frees a workaround that has a bug with no fix. A removal that's made after the maintainer presses the button isn't in the warning, and doesn't stop the versions being recorded.
-- The upgrade that's suggested for a library never brings back a removed or a ready workaround. That one is suggested when it should be, and is the smallest that frees the most, is only tested.
-- Versions are ordered by the first part that differs, and a fix covers just those from its own up to its end, without the pre-releases of an end that's a plain release. Reading the parts from what was typed is only tested.
+**For the app as it is today:**
+- **The list** has every workaround once, with its bugs and their versions as they're saved. Its order is only tested.
+- **Statuses.** A workaround is "Ready to remove" exactly when it's in the code and all of its bugs are fixed. It's "Needed again" exactly when it was removed and one isn't, and the count of those is exact. One that's in the code and still needed is "Needs an upgrade" exactly when each of its libraries has a version, no older than ours, that fixes all of its bugs there.
+- **A removal** is accepted exactly when the workaround is in the code, all of its bugs are fixed, and it hasn't changed since the person saw it. Putting one back is accepted exactly when it's removed and hasn't changed. Each then takes effect, and changes no library, bug or other workaround. That an old screen can't edit or delete a workaround over a teammate's change is only tested.
+- **A merge** is accepted exactly when the two bugs are different, are in one library and are as the person saw them, and no removed workaround has the duplicate. A refused merge changes nothing.
+- **After a merge,** the duplicate is gone. Each saved workaround that had it has the kept bug instead, and all of its other bugs. The kept bug and the rest of the register are unchanged. That the kept bug is in each list just once and in the right place, the question's count, and a crash during a merge are only tested. A form or a draft that still has the duplicate isn't updated.
+- **New versions** are accepted exactly when a maintainer sends them, no library is in them twice, and those libraries are as the maintainer saw them. All are then recorded, and no other library, bug or workaround changes.
+- **A preview** shows just what recording its versions would do. It lists exactly the workarounds that would be needed again, no longer ready, freed or able to stay removed, for an upgrade or a downgrade. That holds for the register as it was when the preview was made. A removal or a fix that's noted after the maintainer presses the button isn't in the warning, and doesn't stop the versions being recorded.
+- **An upgrade that the overview or Libraries suggests** never brings back a removed or a ready workaround. Those that other screens offer can. That one is suggested when it should be, and is the smallest that frees the most, is only tested.
+- **Versions** are ordered by the first number that differs. A fix covers just the versions from its own up to, but not including, its end. An end such as 5.0 also leaves out 5.0-rc.1. Reading a typed version, and that alpha, beta and rc come in that order before their release, are only tested.
 
 **Checked as the server runs,** and tested: a workaround has from 1 to 50 bugs, and only a maintainer sets someone else's name.
 
