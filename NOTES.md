@@ -34,6 +34,7 @@ The register:
 13. An upgrade that the overview suggests never brings a workaround back.
 14. A merge happens whole or not at all.
 15. A merge changes no other bug, no library, and no workaround that didn't have the duplicate.
+16. An invitation stops working once its sender is disabled or demoted.
 
 ## Other rules that a user would notice
 Fixes:
@@ -84,8 +85,14 @@ Statuses and suggestions:
 - A library's screen lists a bug under each of its fixes, and marks those that have ended. A bug
   whose fixes have all ended is under "No fix yet" as well.
 
-The rest:
+Invitations:
 - A team can have several maintainers. They invite people, and can demote or disable each other.
+- An unaccepted invitation belongs to whoever sent it last, and People says who. Asking for a new
+  link by "Forgot your password?" doesn't change that.
+- Disabling or demoting a maintainer withdraws all of theirs, whatever the role, as "Withdraw" does.
+  Enabling or promoting them again restores none. Those who have accepted stay.
+
+The rest:
 - A version is one to six numbers with dots between, and may have a "v" in front. It may end in
   alpha, beta or rc, with a number, which come before the release in that order. Any other label,
   such as "-jre", is refused, since its order would be a guess.

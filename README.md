@@ -26,7 +26,7 @@ Open http://127.0.0.1:8081 and sign in with those, as the first maintainer. Invi
 - A library isn't deleted while it has a bug, nor a bug while a workaround has it.
 - The number of a deleted workaround, bug or library is never given to another.
 - Each change to a workaround raises its revision, a counter by which an old screen is noticed.
-- A workaround, a removal and an entry in the history are saved under the account that made them, and no entry is ever changed.
+- A workaround, a removal, an invitation and an entry in the history are saved under the account that made them, and no entry is ever changed.
 - Nobody is given a teammate's name, and no library is given another's, though a pair from an earlier release stays. Which spellings count as one name, and that a free name is accepted, are only tested.
 
 **For the app as it is today:**
@@ -40,7 +40,7 @@ Open http://127.0.0.1:8081 and sign in with those, as the first maintainer. Invi
 - **An upgrade that the overview or Libraries suggests** never brings back a removed or a ready workaround. Those that other screens offer can. That one is suggested when it should be, and is the smallest that frees the most, is only tested.
 - **Versions** are ordered by the first number that differs. A fix covers just the versions from its own up to, but not including, its end. An end such as 5.0 also leaves out 5.0-rc.1. Reading a typed version, and that alpha, beta and rc come in that order before their release, are only tested.
 
-**Checked as the server runs,** and tested: a workaround has from 1 to 50 bugs, and only a maintainer sets someone else's name.
+**Checked as the server runs,** and tested: a workaround has from 1 to 50 bugs, only a maintainer sets someone else's name, and no change leaves an invitation whose recorded sender is disabled or demoted.
 
 **Only tested:**
 - That the server agrees with a plain model of the brief. Three people add, edit, move, merge and delete rows in generated steps, from fresh screens and old ones, with crashes between. Each pair of 22 overlapping changes is also tried, the second from a screen that missed the first.
@@ -48,6 +48,7 @@ Open http://127.0.0.1:8081 and sign in with those, as the first maintainer. Invi
 - A bug's own status, and which fix its line names.
 - That a register saved when bugs had one fix opens as it was, and that two people's lists of fixes are never mixed.
 - That visitors and disabled accounts get nothing, and that only maintainers manage people.
+- That each invitation's sender is recorded, that a withdrawn one's link fails, and that no other is withdrawn, against a plain model of the team.
 - That only maintainers learn email addresses. Scenes are played twice with one address changed, and nobody else may get a different reply.
 - That People, History, a workaround's own screen and the mutations get their answers from the built server when the whole list is too large to send.
 - People acting at once, lost replies, crashes and restarts.
@@ -76,7 +77,9 @@ A merge is one change to the store, which may write 64 MiB. One that moved 100,0
 The page uses Stet's look, data table, code view, combobox, dialogs, toasts and tooltips. It leaves out tabs and menus, since each screen has an address and few enough buttons to show them all, and shortcuts, since no action is repeated often enough to need a key. The planner and People are lists and not data tables, since their rows are controls, with nothing to sort or filter by.
 
 ## Putting it online
-Stet's pages are experimental. After changing a saved type, run `stet accept`. Take a backup before you replace a release in which a bug had only one fix, or in which bugs couldn't be merged, since going back to it needs one.
+Stet's pages are experimental. After changing a saved type, run `stet accept`. Take a backup before you replace a release in which a bug had only one fix, bugs couldn't be merged or People didn't say who sent an invitation, since going back to it needs one.
+
+Disabling or demoting a maintainer withdraws their unaccepted invitations. **An invitation that was sent before senders were recorded stays, and its link goes on working.** People shows it with no "Invited by". Withdraw it by hand, or send it again to make it yours.
 
 For a hosting service, run `stet release --verify --target x86_64-linux-gnu` and then `stet deploy docker`, which adds a Dockerfile and out/backup. Ship everything in out/, and give it these settings. `stet doc DEPLOY BACKUPS` has the rest.
 - HOST=0.0.0.0 serves other machines, and PORT is 8080 by default. HOSTS lists the names that people call it by, separated by commas, such as notes.example.com or a router's nas.lan or nas.fritz.box. The server refuses any other, apart from an address or a local name such as localhost.

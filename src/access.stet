@@ -19,6 +19,17 @@ pub fn State.may_have_name(self, user_id: Str, name: Str) -> Bool {
     or @names.count_by(it => it.name, key) == 0
 }
 
+// ## Invitations
+
+pub fn State.sender_of(self, invitee_id: Str) -> UserName? {
+  @name_of((try @invitations.get(invitee_id)).sender_id)
+}
+
+// The ids of those who haven't accepted yet.
+pub fn State.invitees_of(self, sender_id: Str) -> List<Text> {
+  @invitations.all_with_key(it => it.sender, sender_id).keys()
+}
+
 // ## Libraries
 
 pub fn Viewer.check_manages_libraries(self) {

@@ -1,12 +1,14 @@
 // An invitation lasts only while whoever sent it last is a maintainer who can sign in.
-import server/scenarios { TestClient, anonymous, checkpoint, kill, start }
+import tasks
+import test_tabs { css }
+import server/scenarios { TestClient, anonymous, checkpoint, kill, start, wait }
 import ./account { UserName, mailed_code, maintainer, signed_in }
 import ./main { play }
-import ./people { id_of, invited }
+import ./people { id_of, invited, names }
 import ./reset
 import ./roles { Role }
 
-with scenarios
+with scenarios, test_tabs
 
 fn address_of(name: Str) -> Text { "{name.lower_ascii()}@example.com" }
 
@@ -32,6 +34,84 @@ test "a maintainer who has been disabled or demoted can't get back in by invitin
       each(Server.people.set_disabled(eve_id, true), Server.people.set_role(eve_id, :developer))
     )
     expect not accepts(code)
+  })
+}
+
+test "disabling a maintainer withdraws just their unaccepted invitations, and for good" {
+  play(() => {
+    ((max, _), (eve, eve_id)) = (invited("Max", :maintainer), invited("Eve", :maintainer))
+    (fay, gus) = (invite(eve, "Fay", :maintainer), invite(eve, "Gus"))
+    (hal, ivy) = (invite(eve, "Hal"), invite(max, "Ivy"))
+    expect accepts(hal)
+    kill()
+    start([])
+
+    (tab, pending) = (max.open_tab("/people"), css(".titled", showing: "nvited"))
+    expect tab.texts(pending) == [
+      "Fay maintainer invited fay@example.com Invited by Eve",
+      "Gus developer invited gus@example.com Invited by Eve",
+      "Ivy developer invited ivy@example.com Invited by Max",
+    ]
+    tab.click("Disable eve@example.com")
+    expect tab.texts(css(".titled b")) == ["Maintainer", "Max", "Eve", "Hal", "Ivy"]
+    expect not accepts(fay) and not accepts(gus)
+
+    // Nobody is mailed twice in ten minutes anyway.
+    wait(11m)
+    since = checkpoint()
+    for name in ["Fay", "Gus"] { anonymous().send(Server.reset.send_link(address_of(name))) }
+    wait(1m)
+    expect since.outgoing_calls("MAIL").is_empty()
+    expect signed_in("hal").send(Server.account.my_name()) == "Hal" and accepts(ivy)
+
+    max.send(Server.people.set_disabled(eve_id, false))
+    expect not accepts(fay) and accepts(invite(max, "Fay", :maintainer))
+  })
+}
+
+test "an invitation belongs to whoever sent it last" {
+  play(() => {
+    ((max, _), (eve, eve_id)) = (invited("Max", :maintainer), invited("Eve", :maintainer))
+    (fay, older, newer) = (invite(eve, "Fay"), invite(eve, "Gus"), invite(max, "Gus"))
+    max.send(Server.people.set_role(eve_id, :developer))
+    max.send(Server.people.set_role(eve_id, :maintainer))
+    expect not accepts(fay) and not accepts(older) and accepts(newer)
+  })
+}
+
+test "an invitation that's sent as its sender is shut out is refused or withdrawn" {
+  is_demoted = each(false, true)
+  play(() => {
+    ((max, _), (eve, eve_id)) = (invited("Max", :maintainer), invited("Eve", :maintainer))
+    shutting_out = if is_demoted {
+      Server.people.set_role(eve_id, :developer)
+    } else {
+      Server.people.set_disabled(eve_id, true)
+    }
+
+    racers = [
+      (copy max, shutting_out),
+      (eve, Server.people.invite("Fay", "fay@example.com", :maintainer)),
+    ]
+    simulate(only: [], () => {
+      statuses = tasks.map_index(2, i => racers[i].0.post_call(racers[i].1).status())
+      expect statuses[0] == 200 and statuses[1] is 200 | 401 | 403
+      expect names(max) == ["Eve", "Maintainer", "Max"]
+    })
+  })
+}
+
+test "an invitation that's accepted as its sender is disabled either stays or sets no password" {
+  play(() => {
+    ((max, _), (eve, eve_id)) = (invited("Max", :maintainer), invited("Eve", :maintainer))
+    racers = [
+      (copy max, Server.people.set_disabled(eve_id, true)),
+      (anonymous(), Server.reset.set_password(invite(eve, "Fay"), "a-password")),
+    ]
+    simulate(only: [], () => {
+      statuses = tasks.map_index(2, i => racers[i].0.post_call(racers[i].1).status())
+      expect statuses[0] == 200 and names(max).has("Fay") == (statuses[1] == 200)
+    })
   })
 }
 
@@ -132,8 +212,15 @@ test "whatever is done to the team, just the invitations of those still in charg
       listed = watcher.send(Server.people.list())
       for name in Name.all {
         person = listed.first_where(it => it.email == address_of(name.name))
-        expect person.map(it => (it.role, it.is_disabled, it.is_invited))
-          == team.accounts.get(name).map(it => (it.role, it.is_disabled, it.sender is not none))
+        expect person.map(it => (it.role, it.is_disabled, it.is_invited, it.invited_by))
+          == team.accounts.get(name).map(
+            it => (
+              it.role,
+              it.is_disabled,
+              it.sender is not none,
+              it.sender.map(by => Text(by.name)),
+            )
+          )
       }
     }
 

@@ -115,7 +115,7 @@ test "of two maintainers who shut each other out at once, one is left" with scen
 
 // ## Names
 
-fn names(staff: TestClient) -> List<Text> {
+pub fn names(staff: TestClient) -> List<Text> {
   staff.send(Server.people.list()).map(it => Text(it.name)).sorted()
 }
 

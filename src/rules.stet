@@ -8,7 +8,7 @@ pub State is saved_state.Stored {
   staff_role = Role.maintainer.rank()  // The lowest rank for an export that takes `Staff`.
 
   fn rules(before: State, after: State, edit tx: saved_state.Tx) {
-    State { names, libraries, workarounds, history, .. } = after
+    State { names, invitations, libraries, workarounds, history, .. } = after
     is_maintainer = tx.role >= Role.maintainer.rank()
 
     only_own_name = names.all_changes(before.names, (user_id, _, _) => user_id == tx.user_id)
@@ -21,6 +21,18 @@ pub State is saved_state.Stored {
     )
     kept_names = tx.keeps_rule("nobody is given a teammate's name", has_own_name)
     proved require kept_names
+
+    has_true_sender = invitations.all_changes(
+      before.invitations,
+      (_, _, new_row) => new_row is none or new_row?.sender_id == tx.user_id,
+    )
+    kept_senders = tx.keeps_rule("an invitation is saved under whoever sent it", has_true_sender)
+    proved require kept_senders
+
+    tx.guard_rule(
+      "no invitation outlasts its sender's being disabled or demoted",
+      after.are_senders_in_charge(tx.members),
+    )
 
     has_own_library_name = libraries.all_new_values(
       before.libraries,
@@ -178,6 +190,17 @@ pub State is saved_state.Stored {
       counters_advance and fresh_libraries and fresh_bugs and fresh_workarounds,
     )
     proved require kept_numbers
+  }
+}
+
+// This runs after every change, so it looks at just one of each sender's invitations.
+fn State.are_senders_in_charge(self, accounts: members.Members) -> Bool {
+  var sender_id = ""
+  loop {
+    next = @invitations.all_by(it => it.sender).after(sender_id).limit(1).values()
+    sender_id = copy (next.first() else return true).sender_id
+    sender = accounts.get(sender_id) else return false
+    if sender.disabled or sender.role < Role.maintainer.rank() { return false }
   }
 }
 

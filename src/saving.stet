@@ -1,6 +1,12 @@
 // The only ways to change the tables. The mutations decide whether to, and rules.stet checks them.
 part of state
 
+pub fn State.put_invitation(edit self, tx: Tx, invitee_id: Str) {
+  @invitations.put(invitee_id, SavedInvitation { sender_id: tx.user_id })
+}
+
+pub fn State.delete_invitation(edit self, invitee_id: Str) { @invitations.remove(invitee_id) }
+
 pub fn State.add_library(edit self, take library: SavedLibrary) -> LibraryId {
   @last_library_id += 1
   id = LibraryId(@last_library_id)

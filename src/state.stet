@@ -28,6 +28,17 @@ pub NameIndexes is store.Indexes<Text, UserName> {
   fn add_keys(edit self, _user_id: Text, name: UserName) { @name.add(name_key(name)) }
 }
 
+// `sender_id` is whoever sent it last.
+data SavedInvitation { sender_id: Text }
+
+data InvitationIndexes { sender: store.Index<Text> }
+
+InvitationIndexes is store.Indexes<Text, SavedInvitation> {
+  fn add_keys(edit self, _invitee_id: Text, invitation: SavedInvitation) {
+    @sender.add(invitation.sender_id)
+  }
+}
+
 pub data SavedLibrary { name: LibraryName, in_use: Version? }
 
 pub data LibraryIndexes { name: store.Index<Text> }
@@ -97,6 +108,10 @@ EntryIndexes is store.Indexes<Int, SavedEntry> {
 pub type State {
   // by user id
   pub names: store.Table<Text, UserName, store.InMemory, NameIndexes> = store.Table(),
+
+  // The unaccepted ones, by the invitee's id. One from before senders were recorded has no row.
+  invitations: store.Table<Text, SavedInvitation, store.InMemory, InvitationIndexes> =
+    store.Table(),
   libraries: store.Table<LibraryId, SavedLibrary, store.InMemory, LibraryIndexes> = store.Table(),
   bugs: store.Table<BugId, SavedBug, store.InMemory, BugIndexes> = store.Table(),
   workarounds: store.Table<WorkaroundId, SavedWorkaround, store.InMemory, WorkaroundIndexes> =

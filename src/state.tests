@@ -113,6 +113,41 @@ test "someone who already shares a name can respell it or change it, but nobody 
   expect not sample_state().may_have_name(each("ann", "cy"), "Bo")
 }
 
+test "an invitation is saved under whoever sent it" {
+  rule = "an invitation is saved under whoever sent it"
+  expect breaks(rule, "max", db => db.invitations.put("cy", SavedInvitation { sender_id: "ann" }))
+}
+
+test "no invitation outlasts its sender's being disabled or demoted" {
+  (shut_out, how) = (each(0..3), each("stays", "demoted", "disabled", "removed"))
+  var db = sample_state(), tx = saved_state.fake_tx("max", Moment.epoch(), Role.maintainer.rank())
+  anyone = members.allowed_by_app()
+  for number in 0..3 {
+    id = members.add_account(edit tx, "m{number}@example.com", members.no_password(), database).id
+    members.set_role(edit tx, id, Role.maintainer.rank(), anyone, database)
+    for invitee in ["cy", "di"] {
+      db.invitations.put("{invitee}{number}", SavedInvitation { sender_id: id })
+    }
+
+    if number != shut_out { continue }
+    if how == "demoted" {
+      members.set_role(edit tx, id, Role.developer.rank(), anyone, database)
+    }
+
+    if how == "disabled" { members.disable(edit tx, id, anyone, database) }
+    if how == "removed" { members.remove_account(edit tx, id, anyone, database) }
+  }
+
+  saved_state.run_rules(db, db, edit tx)
+  expected: Text? = if how == "stays" {
+    none
+  } else {
+    "no invitation outlasts its sender's being disabled or demoted"
+  }
+
+  expect tx.broken_rule.map(it => "{it.text()}") == expected
+}
+
 test "no library is given another's name" {
   rule = "no library is given another's name"
   expect is_allowed("max", db => set_library(edit db, lodash, each("Lodash", "vite"), none))

@@ -60,6 +60,7 @@ view PersonRow(person: Person) {
         if person.is_disabled { <span class="badge danger">"disabled"</span> }
       </span>
       <small>{person.email}</small>
+      if person.invited_by is some(sender) { <small>"Invited by {sender}"</small> }
     </div>
     if person.may_change { <PersonButtons person={person}/> }
   </li>

@@ -5,6 +5,7 @@ import server/scenarios
 import ../../share/fix { one_in_each_line }
 import ../account { maintainer }
 import ../main { play }
+import ../people
 import ./fixes { type_fix }
 
 with scenarios, test_tabs
@@ -77,5 +78,35 @@ test "one of its bugs is given ten fixes on a phone, and nothing scrolls sideway
     tab.click("Save")
     expect tab.texts(css(".fixes li")) == one_in_each_line(10)
     expect not tab.overflows_horizontally(css("html, .causes, .fixes"))
+  })
+}
+
+// no_senders/ is from the last release that kept neither who sent an invitation nor what a bug was
+// merged into. Eve, its first maintainer, invited Fay, recorded the react bugs A, B and C, and
+// merged B into A.
+const no_senders_empty_journal: [u8] = embed "no_senders/state.0"
+const no_senders_journal: [u8] = embed "no_senders/state.1"
+const no_senders_journal_end: [u8] = embed "no_senders/state.end"
+
+fn play_without_senders(scene: fn()) {
+  play(
+    files: [
+      ("data/state.0", no_senders_empty_journal),
+      ("data/state.1", no_senders_journal),
+      ("data/state.end", no_senders_journal_end),
+    ],
+    scene,
+  )
+}
+
+test "an invitation from before senders were recorded stays, and has none until it's sent again" {
+  play_without_senders(() => {
+    max = maintainer()
+    (tab, pending) = (max.open_tab("/people"), css(".titled", showing: "invited"))
+    tab.click("Disable eve@example.com")
+    expect tab.texts(pending) == ["Fay developer invited fay@example.com"]
+    max.send(Server.people.invite("Fay", "fay@example.com", :developer))
+    tab.reload()
+    expect tab.texts(pending) == ["Fay developer invited fay@example.com Invited by Maintainer 2"]
   })
 }

@@ -1,0 +1,2 @@
+
+57205472 8554 15 2 5463
