@@ -69,10 +69,113 @@ test "an edit isn't saved during a search, and a new bug clears the search and i
   })
 }
 
+test "each way of adding a bug clears the search, and whichever message the field has" {
+  set_time_limit(2m)
+  (words, way) = (each("", "react: b"), each("keys", "click", "new bug"))
+  play(() => {
+    ann = developer("ann")
+    _ = add_react_bugs(ann)
+    tab = begin_workaround(ann)
+    tab.type(search, words)
+    tab.focus("Record workaround")
+    tab.click("Record workaround")
+    expect messages(tab) == [
+      if words.is_empty() {
+        "Choose the bugs that make it necessary, up to 50."
+      } else {
+        pick_or_clear
+      },
+    ]
+
+    tab.press_in(search, "down")
+    match way {
+      "keys" => tab.press("enter")
+      "click" => tab.click(css("[role=option]", text: "react: B"))
+      else => record_bug(tab, "D")
+    }
+
+    expect tab.count(css(".chip")) == 1 and messages(tab) == [] and tab.value(search) == ""
+  })
+}
+
 // It's in react, and has no fix.
 fn record_bug(tab: BrowserTab, title: Str) {
   tab.click("New bug")
   tab.type(css("#bug-library"), "react")
   tab.type("What goes wrong", title)
   tab.click("Record bug")
+}
+
+// ## Whatever is typed and pressed
+
+table Words | text: Str {
+  nothing   | ""
+  blank     | " "
+  one_match | "react: b"
+  several   | "react"
+  no_match  | "zzz"
+}
+
+table Key       | name_of_key: Str {
+  enter         | "enter"
+  shift_enter   | "shift+enter"
+  control_enter | "ctrl+enter"
+  down          | "down"
+  tab           | "tab"
+}
+
+type Gesture = search_for(Words) | press(Key) | click_match | go_elsewhere | new_bug | save
+type Gestures = List<Gesture> where it.size <= 10
+
+fn chips(tab: BrowserTab) -> List<Text> {
+  tab.texts(css(".chip")).map(it => it.replace("react: ", "").replace(" ×", ""))
+}
+
+test "only the button saves, with every bug that's shown and no search left over" (
+  is_edit: Bool,
+  gestures: Gestures,
+) {
+  set_time_limit(5m)
+  play(() => {
+    ann = developer("ann")
+    (_, _, c) = add_react_bugs(ann)
+    if is_edit { _ = add_workaround(ann, "Shim", [c]) }
+    tab = if is_edit { ann.open_tab("/workarounds/1/edit") } else { begin_workaround(ann) }
+    (form_address, button) = (tab.address(), if is_edit { "Save" } else { "Record workaround" })
+    var typed = ""
+    for number, gesture in gestures + [Gesture.save] {
+      before = chips(tab)
+      match gesture {
+        :search_for(words) => {
+          tab.type(search, words.text)
+          typed = words.text
+        }
+        :press(key) => tab.press_in(search, key.name_of_key)
+        :click_match => if tab.is_visible(css("[role=option]")) {
+          tab.click(css("[role=option]:first-child"))
+        }
+        :go_elsewhere => tab.focus("Where it is")
+        :new_bug => record_bug(tab, "D{number}")
+        :save => {
+          // An open list may be over the button.
+          tab.focus(button)
+          tab.click(button)
+          if typed.is_blank() and not before.is_empty() {
+            expect tab.address() == "/workarounds/1" and causes(ann) == [before.join(" ")]
+            return
+          }
+
+          expect typed.is_blank() or messages(tab).has(pick_or_clear)
+        }
+      }
+
+      expect tab.address() == form_address
+      if chips(tab) != before {
+        typed = ""
+        expect chips(tab)[..before.size] == before and messages(tab) == []
+      }
+
+      expect tab.value(search).trim() == typed.trim()
+    }
+  })
 }
