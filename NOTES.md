@@ -67,6 +67,11 @@ Merging a bug that was recorded twice:
 - The question's count follows teammates' changes, and the merge moves the workarounds that have
   the duplicate at that moment.
 
+A workaround's form:
+- Enter in "Bugs behind it" picks a bug, and never saves.
+- While the search there isn't blank, saving is refused, with a message to pick a bug or clear the
+  search. Picking a bug, or adding one by "New bug", clears the search and the field's message.
+
 Statuses and suggestions:
 - A bug that isn't fixed for us is "Fix released" if it has a fix later than our version, and
   otherwise "No fix yet". A workaround that's in the code and still needed is "Needs an upgrade" if

@@ -91,6 +91,7 @@ a.tag { text-decoration: none }
 .bare { display: contents }
 .picker { display: flex; align-items: start; gap: .5rem }
 .picker > :first-child { flex: 1; min-width: 0 }
+.picker .field-error { flex-basis: 100% }
 .fix-row { display: grid; grid-template-columns: minmax(0, 1fr) minmax(0, 1fr) auto; align-items: end; gap: .25rem .5rem }
 .fix-row > label { margin: 0 }
 .fix-row > :not(label, button) { order: 1; grid-column: 1 / -1; overflow-wrap: anywhere }

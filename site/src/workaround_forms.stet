@@ -17,6 +17,7 @@ view NewWorkaround() at "/workarounds/new" in Shell {
   live known_bugs = await Server.bugs.list()
   var draft = Draft<Details>.blank()
   var is_adding_bug = false
+  var bugs_added = 0
 
   <title>"Record a workaround"</title>
   <h1>"Record a workaround"</h1>
@@ -30,7 +31,12 @@ view NewWorkaround() at "/workarounds/new" in Shell {
       router.push("/workarounds/{Int(id)}")
     }
   >
-    <Fields draft={edit @draft} known_bugs={@known_bugs} on.new_bug={@is_adding_bug = true}/>
+    <Fields
+      draft={edit @draft}
+      known_bugs={@known_bugs}
+      bugs_added={@bugs_added}
+      on.new_bug={@is_adding_bug = true}
+    />
     <drafts.Autosave name="new workaround"/>
     <footer>
       <button class="primary">"Record workaround"</button>
@@ -46,7 +52,13 @@ view NewWorkaround() at "/workarounds/new" in Shell {
     </footer>
   </form>
   if @is_adding_bug {
-    <NewBugDialog on.add={@draft.bug_ids.push(Draft.of(value))} on.close={@is_adding_bug = false}/>
+    <NewBugDialog
+      on.add={
+        @draft.bug_ids.push(Draft.of(value))
+        @bugs_added += 1
+      }
+      on.close={@is_adding_bug = false}
+    />
   }
 }
 
@@ -55,6 +67,7 @@ view EditWorkaround(id: WorkaroundId) at "/workarounds/{id}/edit" in Shell {
   live known_bugs = await Server.bugs.list()
   var draft = Draft.of(@record.details)
   var is_adding_bug = false
+  var bugs_added = 0
 
   <title>"Edit {tag(id)}"</title>
   <h1>"Edit {tag(id)}"</h1>
@@ -67,7 +80,12 @@ view EditWorkaround(id: WorkaroundId) at "/workarounds/{id}/edit" in Shell {
       router.push("/workarounds/{Int(id)}")
     }
   >
-    <Fields draft={edit @draft} known_bugs={@known_bugs} on.new_bug={@is_adding_bug = true}/>
+    <Fields
+      draft={edit @draft}
+      known_bugs={@known_bugs}
+      bugs_added={@bugs_added}
+      on.new_bug={@is_adding_bug = true}
+    />
     <drafts.Autosave name="workaround {Int(id)}"/>
     <footer>
       <button class="primary">"Save"</button>
@@ -83,11 +101,18 @@ view EditWorkaround(id: WorkaroundId) at "/workarounds/{id}/edit" in Shell {
     </footer>
   </form>
   if @is_adding_bug {
-    <NewBugDialog on.add={@draft.bug_ids.push(Draft.of(value))} on.close={@is_adding_bug = false}/>
+    <NewBugDialog
+      on.add={
+        @draft.bug_ids.push(Draft.of(value))
+        @bugs_added += 1
+      }
+      on.close={@is_adding_bug = false}
+    />
   }
 }
 
-view Fields(edit draft: Draft<Details>, known_bugs: [Bug], on.new_bug) {
+// `bugs_added` counts those that "New bug" has added, each of which ends the search.
+view Fields(edit draft: Draft<Details>, known_bugs: [Bug], bugs_added: Int, on.new_bug) {
   <Field
     label="What it does"
     value={edit @draft.title}
@@ -102,7 +127,14 @@ view Fields(edit draft: Draft<Details>, known_bugs: [Bug], on.new_bug) {
     class="path"
     required
   />
-  <BugPicker chosen={edit @draft.bug_ids} known_bugs={known_bugs} on.new_bug={on.new_bug()}/>
+  <div class="field">
+    <label for="bugs">"Bugs behind it"</label>
+    <div class="picker">
+      <BugPicker key={bugs_added} chosen={edit @draft.bug_ids} known_bugs={known_bugs}/>
+      <button type="button" on.click={on.new_bug()}><Icon name={icons.plus}/>"New bug"</button>
+    </div>
+    <small>"It can be removed once all of these are fixed in the versions we use."</small>
+  </div>
   <div>
     <label>
       "Notes"
@@ -119,30 +151,30 @@ view Fields(edit draft: Draft<Details>, known_bugs: [Bug], on.new_bug) {
 
 const max_suggestions = 50
 
-view BugPicker(edit chosen: Draft<List<BugId>>, known_bugs: [Bug], on.new_bug) {
+// Words that are left in the search are a bug that the person meant to add, so they stop the form.
+// The form drops a field's message when its `form-value` changes, so a pick has to change that too.
+view BugPicker(edit chosen: Draft<List<BugId>>, known_bugs: [Bug]) {
   var search = ""
   live options = known_bugs.map(bug => option_for(bug.id, known_bugs))
   live matches =
     @options.filter(option => @search.words().all(word => text_search.contains(option.label, word)))
 
-  <div class="field">
-    <label for="bugs">"Bugs behind it"</label>
-    <div class="picker">
-      <combobox.MultiSelect
-        id="bugs"
-        placeholder="Search the recorded bugs"
-        chosen={@chosen.filter_map(id => id.value()).map(id => option_for(id, known_bugs))}
-        options={@matches[..min(@matches.size, max_suggestions)]}
-        no_options="No recorded bug matches. Add it with New bug."
-        form-part={edit @chosen}
-        on.search={@search = value}
-        on.change={@chosen.set(
-          value.filter_map(option => option.value.to_int()).map(number => BugId(number))
-        )}
-      />
-      <button type="button" on.click={on.new_bug()}><Icon name={icons.plus}/>"New bug"</button>
-    </div>
-    <small>"It can be removed once all of these are fixed in the versions we use."</small>
+  // Enter picks a bug. When there's none to pick, the browser would send the form.
+  <div on.keydown={if event.key == "Enter" and event.in_text_field { event.prevent_default() }}>
+    <combobox.MultiSelect
+      id="bugs"
+      placeholder="Search the recorded bugs"
+      chosen={@chosen.filter_map(id => id.value()).map(id => option_for(id, known_bugs))}
+      options={@matches[..min(@matches.size, max_suggestions)]}
+      no_options="No recorded bug matches. Add it with New bug."
+      form-part={edit @chosen}
+      form-value="{@chosen.size} {@search}"
+      form-problem={if not @search.is_blank() { "Pick a bug from the list, or clear the search." }}
+      on.search={@search = value}
+      on.change={@chosen.set(
+        value.filter_map(option => option.value.to_int()).map(number => BugId(number))
+      )}
+    />
   </div>
 }
 
