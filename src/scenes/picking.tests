@@ -19,6 +19,12 @@ pub fn begin_workaround(client: TestClient) -> BrowserTab {
   tab
 }
 
+// `title` is that of a react bug.
+pub fn choose(tab: BrowserTab, title: Str) {
+  tab.type(search, title)
+  tab.click(css("[role=option]", text: "react: {title}"))
+}
+
 fn messages(tab: BrowserTab) -> List<Text> { tab.texts(css(".field-error, .form-error")) }
 
 test "neither Enter nor the button records a workaround without the bug that's being searched for" {
@@ -127,7 +133,7 @@ table Key       | name_of_key: Str {
 type Gesture = search_for(Words) | press(Key) | click_match | go_elsewhere | new_bug | save
 type Gestures = List<Gesture> where it.size <= 10
 
-fn chips(tab: BrowserTab) -> List<Text> {
+pub fn chips(tab: BrowserTab) -> List<Text> {
   tab.texts(css(".chip")).map(it => it.replace("react: ", "").replace(" ×", ""))
 }
 
