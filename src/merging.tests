@@ -1,17 +1,17 @@
 // Merging a bug that was recorded twice, as the server does it.
 import calls { Edit, Seen }
 import tasks
-import server/scenarios { TestClient }
+import server/scenarios { TestClient, kill, start }
 import ../share/entry { Entry }
 import ../share/fix { typed }
-import ../share/register { Bug, BugDetails, BugId, Library }
+import ../share/register { Bug, BugDetails, BugId, Library, Title }
 import ../share/workaround { Details, Workaround, WorkaroundId }
 import ./account { developer, maintainer }
 import ./bugs { add_bug, bug_titled, move_bug, note_fix }
 import ./history { lines }
 import ./libraries { library_named, set_version }
 import ./main { play }
-import ./workarounds { add_workaround, as_seen, remove, standing_of }
+import ./workarounds { add_workaround, as_seen, remove, set_bugs, standing_of }
 
 with scenarios
 
@@ -204,6 +204,40 @@ test "a removed workaround that has only the kept bug is left as it is" {
     before = ann.send(Server.workarounds.get(shim))
     merge(ann, "B", "C")
     expect causes(ann) == ["C", "C"] and ann.send(Server.workarounds.get(shim)) == before
+  })
+}
+
+type Letter = a | b | c | d | e
+type Letters = List<Letter> where 1 <= it.size <= 6
+type Merges = List<(Letter, Letter)> where it.size <= 8
+
+test "a list of bugs ends up the same whether it's saved before some merges or after them" (
+  letters: Letters,
+  merges: Merges,
+) {
+  set_time_limit(2m)
+  play(() => {
+    ann = developer("ann")
+    ids = Letter.all.map(it => add_bug(ann, "react", Title.of(it.name) else never, ""))
+    var chosen = List<BugId>()
+    for letter in letters {
+      if not chosen.has(ids[Int(letter)]) { chosen.push(ids[Int(letter)]) }
+    }
+
+    _ = add_workaround(ann, "Early", chosen)
+    var gone = List<Letter>()
+    for (duplicate, kept) in merges {
+      if duplicate == kept or gone.has(duplicate) or gone.has(kept) { continue }
+      merge(ann, duplicate.name, kept.name)
+      gone.push(duplicate)
+    }
+
+    kill()
+    start([])
+    _ = add_workaround(ann, "Late", chosen)
+    set_bugs(ann, add_workaround(ann, "Edited", [add_bug(ann, "vite", "V", "")]), chosen)
+    saved = causes(ann)
+    expect saved[1] == saved[0] and saved[2] == saved[0]
   })
 }
 

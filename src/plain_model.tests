@@ -55,6 +55,7 @@ pub data Model {
   libraries: Map<Int, PlainLibrary> = Map(),
   bugs: Map<Int, PlainBug> = Map(),
   workarounds: Map<Int, PlainWorkaround> = Map(),
+  merges: List<(Int, Int)> = [],  // each duplicate and the bug that was kept, oldest first
   libraries_made: Int = 0,
   bugs_made: Int = 0,
   workarounds_made: Int = 0,
@@ -123,25 +124,41 @@ pub fn Model.play(edit self, who: Person, screen: Model, action: Action) -> Bool
     :delete_bug(id) => @bugs.retain((other, _) => other != id)
     :merge_bug(duplicate, kept) => {
       for id in @workarounds.keys() {
-        var bugs = @workaround(id).bugs
-        place = bugs.find(duplicate) else continue
-        if bugs.has(kept) { _ = bugs.remove(place) } else { bugs[place] = kept }
+        bugs = moved(@workaround(id).bugs, duplicate, kept)
         @revise(id, PlainWorkaround { ..@workaround(id), bugs })
       }
 
       @bugs.retain((other, _) => other != duplicate)
+      @merges.push((duplicate, kept))
     }
     :add_workaround(bugs) => {
       @workarounds_made += 1
-      @workarounds[@workarounds_made] = PlainWorkaround { bugs, author: who }
+      @workarounds[@workarounds_made] = PlainWorkaround {
+        bugs: @caught_up(screen, bugs),
+        author: who,
+      }
     }
-    :set_bugs(id, bugs) => @revise(id, PlainWorkaround { ..@workaround(id), bugs })
+    :set_bugs(id, bugs) =>
+      @revise(id, PlainWorkaround { ..@workaround(id), bugs: @caught_up(screen, bugs) })
     :delete_workaround(id) => @workarounds.retain((other, _) => other != id)
     :take_out(id) => @revise(id, PlainWorkaround { ..@workaround(id), remover: who })
     :put_back(id) => @revise(id, PlainWorkaround { ..@workaround(id), remover: none })
   }
 
   true
+}
+
+fn moved(take bugs: List<Int>, duplicate: Int, kept: Int) -> List<Int> {
+  place = bugs.find(duplicate) else return bugs
+  if bugs.has(kept) { _ = bugs.remove(place) } else { bugs[place] = kept }
+  bugs
+}
+
+// The bugs that were chosen on `screen`, after the merges that it has missed.
+fn Model.caught_up(self, screen: Model, chosen: [Int]) -> List<Int> {
+  var bugs: List<Int> = chosen
+  for (duplicate, kept) in @merges[screen.merges.size..] { bugs = moved(bugs, duplicate, kept) }
+  bugs
 }
 
 // Whether the rows that the action names are still there, and what it would overwrite or decide on
@@ -158,9 +175,9 @@ fn Model.is_as_seen(self, screen: Model, action: Action) -> Bool {
       @bugs.get(id) == seen and @library(seen.library) == screen.library(seen.library)
     }
     :merge_bug(duplicate, kept) => [duplicate, kept].all(id => @bugs.get(id) == screen.bug(id))
-    :add_workaround(bugs) => bugs.all(bug => @bugs.has(bug))
-    :set_bugs(id, bugs) =>
-      @workarounds.get(id)?.bugs == screen.workaround(id).bugs and bugs.all(bug => @bugs.has(bug))
+    :add_workaround(bugs) => @caught_up(screen, bugs).all(bug => @bugs.has(bug))
+    :set_bugs(id, bugs) => @workarounds.get(id)?.bugs == screen.workaround(id).bugs
+      and @caught_up(screen, bugs).all(bug => @bugs.has(bug))
     :delete_workaround(id) | :take_out(id) | :put_back(id) =>
       @workarounds.get(id)?.revision == screen.workaround(id).revision
   }
