@@ -1,11 +1,7 @@
 # Notes
 
 ## Open questions
-- **Should a merge move a removed workaround?** The ticket says that each workaround that had the
-  duplicate gets the kept bug, but rules 1 and 5 say that a removed one keeps its bugs and can't be
-  edited. The rules win for now: while a removed workaround has the duplicate, even one that's
-  needed again or that has both bugs, the merge is refused and names it. People can put it back
-  first, or merge the other way. Allowing it would take an exception to both rules.
+None.
 
 ## Rules that always hold
 Who may see and do what:
@@ -35,6 +31,8 @@ The register:
 14. A merge happens whole or not at all.
 15. A merge changes no other bug, no library, and no workaround that didn't have the duplicate.
 16. An invitation stops working once its sender is disabled or demoted.
+17. A workaround is saved with every bug that was chosen for it, or the bug that one was merged
+    into, or it isn't saved.
 
 ## Other rules that a user would notice
 Fixes:
@@ -64,6 +62,9 @@ Merging a bug that was recorded twice:
   workaround has the duplicate, or if either bug has been edited or deleted since the question
   opened. An edit counts if it has left the bug with another summary, link, library or list of
   fixes. So one that was undone doesn't, and nor does a library's new name or version.
+- Rules 1 and 5 have no exception for a merge. While a removed workaround has the duplicate, even
+  one that's needed again or that has both bugs, the refusal names it. People can put it back first,
+  or merge the other way.
 - The question's count follows teammates' changes, and the merge moves the workarounds that have
   the duplicate at that moment.
 
@@ -71,6 +72,12 @@ A workaround's form:
 - Enter in "Bugs behind it" picks a bug, and never saves.
 - While the search there isn't blank, saving is refused, with a message to pick a bug or clear the
   search. Picking a bug, or adding one by "New bug", clears the search and the field's message.
+- A form or a draft shows and saves the kept bug in a duplicate's place, just as the merges would
+  have left a saved workaround. So does a save from a screen that hasn't heard of them.
+- If a merge moves a workaround while someone is changing its bugs, they're asked whose list to
+  keep, as for any teammate's change.
+- A form is refused while it has a bug that was deleted, that was merged into one that was then
+  deleted, or that was merged by a release that kept no record of its merges.
 
 Statuses and suggestions:
 - A bug that isn't fixed for us is "Fix released" if it has a fix later than our version, and

@@ -24,6 +24,7 @@ Open http://127.0.0.1:8081 and sign in with those, as the first maintainer. Invi
 - Only a maintainer sets a version in use, or renames or deletes a library.
 - A removed workaround can't be edited or deleted until it's put back. Only its author or a maintainer deletes any other.
 - A library isn't deleted while it has a bug, nor a bug while a workaround has it.
+- A merge is only noted as its duplicate is deleted, and the note is never changed.
 - The number of a deleted workaround, bug or library is never given to another.
 - Each change to a workaround raises its revision, a counter by which an old screen is noticed.
 - A workaround, a removal, an invitation and an entry in the history are saved under the account that made them, and no entry is ever changed.
@@ -34,7 +35,8 @@ Open http://127.0.0.1:8081 and sign in with those, as the first maintainer. Invi
 - **Statuses.** A workaround is "Ready to remove" exactly when it's in the code and all of its bugs are fixed. It's "Needed again" exactly when it was removed and one isn't, and the count of those is exact. One that's in the code and still needed is "Needs an upgrade" exactly when each of its libraries has a version, no older than ours, that fixes all of its bugs there.
 - **A removal** is accepted exactly when the workaround is in the code, all of its bugs are fixed, and it hasn't changed since the person saw it. Putting one back is accepted exactly when it's removed and hasn't changed. Each then takes effect, and changes no library, bug or other workaround. That an old screen can't edit or delete a workaround over a teammate's change is only tested.
 - **A merge** is accepted exactly when the two bugs are different, are in one library and are as the person saw them, and no removed workaround has the duplicate. A refused merge changes nothing.
-- **After a merge,** the duplicate is gone. Each saved workaround that had it has the kept bug instead, and all of its other bugs. The kept bug and the rest of the register are unchanged. That the kept bug is in each list just once and in the right place, the question's count, and a crash during a merge are only tested. A form or a draft that still has the duplicate isn't updated.
+- **After a merge,** the duplicate is gone. Each saved workaround that had it has the kept bug instead, and all of its other bugs. The kept bug and the rest of the register are unchanged. That the kept bug is in each list just once and in the right place, the question's count, and a crash during a merge are only tested.
+- **A workaround that's recorded or edited** is saved with each bug that the page sent, or the one that the noted merges lead to from it, and with no other. Each merge is noted with its two bugs. That such a save is accepted, the order of its bugs, and what a form or a draft shows after a merge are only tested.
 - **New versions** are accepted exactly when a maintainer sends them, no library is in them twice, and those libraries are as the maintainer saw them. All are then recorded, and no other library, bug or workaround changes.
 - **A preview** shows just what recording its versions would do. It lists exactly the workarounds that would be needed again, no longer ready, freed or able to stay removed, for an upgrade or a downgrade. That holds for the register as it was when the preview was made. A removal or a fix that's noted after the maintainer presses the button isn't in the warning, and doesn't stop the versions being recorded.
 - **An upgrade that the overview or Libraries suggests** never brings back a removed or a ready workaround. Those that other screens offer can. That one is suggested when it should be, and is the smallest that frees the most, is only tested.
@@ -80,7 +82,7 @@ The page uses Stet's look, data table, code view, combobox, dialogs, toasts and 
 ## Putting it online
 Stet's pages are experimental. After changing a saved type, run `stet accept`. Take a backup before you replace a release in which a bug had only one fix, bugs couldn't be merged or People didn't say who sent an invitation, since going back to it needs one.
 
-Disabling or demoting a maintainer withdraws their unaccepted invitations. **An invitation that was sent before senders were recorded stays, and its link goes on working.** People shows it with no "Invited by". Withdraw it by hand, or send it again to make it yours.
+Disabling or demoting a maintainer withdraws their unaccepted invitations. **An invitation that was sent before senders were recorded stays, and its link goes on working.** People shows it with no "Invited by". Withdraw it by hand, or send it again to make it yours. The releases that didn't record senders didn't note their merges either, so a draft that has a bug which one of them merged is refused, as if that bug had been deleted.
 
 For a hosting service, run `stet release --verify --target x86_64-linux-gnu` and then `stet deploy docker`, which adds a Dockerfile and out/backup. Ship everything in out/, and give it these settings. `stet doc DEPLOY BACKUPS` has the rest.
 - HOST=0.0.0.0 serves other machines, and PORT is 8080 by default. HOSTS lists the names that people call it by, separated by commas, such as notes.example.com or a router's nas.lan or nas.fritz.box. The server refuses any other, apart from an address or a local name such as localhost.

@@ -32,6 +32,9 @@ pub fn Move.direction(self) -> Direction {
 // A bug in an outside library. Its oldest fix comes first.
 pub data Bug { key id: BugId, library: Library, title: Title, link: Link?, fixes: List<Fix> }
 
+// The duplicate was deleted, and the kept bug has stood for it since.
+pub data Merge { duplicate: BugId, kept: BugId } where duplicate != kept
+
 // What a person types about a bug. Naming a library that isn't listed yet lists it.
 pub data BugDetails {
   library: LibraryName,

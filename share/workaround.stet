@@ -1,6 +1,6 @@
 // A workaround, and where it stands given the bugs behind it.
 import ./fix { next_fix }
-import ./register { Bug, BugId, Library, LibraryId, Title }
+import ./register { Bug, BugId, Library, LibraryId, Merge, Title }
 import ./version { Version }
 
 pub type WorkaroundId = distinct Int
@@ -29,19 +29,45 @@ pub data Details {
 pub fn Details.file(self) -> Str { @location.cut(':').0.trim() }
 
 // The kept bug takes the duplicate's place, unless it has a place of its own.
-pub fn Details.merged(self, duplicate: BugId, kept: BugId) -> Details {
-  require duplicate != kept, @bug_ids.has(duplicate)
+pub fn merged(bug_ids: [BugId], duplicate: BugId, kept: BugId) -> List<BugId> {
+  require duplicate != kept, bug_ids.has(duplicate)
   claim every id: BugId {
-    result.bug_ids.has(id) == (id == kept or (id != duplicate and @bug_ids.has(id)))
+    result.has(id) == (id == kept or (id != duplicate and bug_ids.has(id)))
   }
 
-  bug_ids = if @bug_ids.has(kept) {
-    @bug_ids.filter(id => id != duplicate)
+  if bug_ids.has(kept) {
+    bug_ids.filter(id => id != duplicate)
   } else {
-    @bug_ids.map(id => if id == duplicate { kept } else { id })
+    bug_ids.map(id => if id == duplicate { kept } else { id })
+  }
+}
+
+// What a form's bugs would be now, if they'd been saved before these merges. The oldest merge comes
+// first, since their order decides each bug's place.
+pub fn after_merges(chosen: [BugId], merges: [Merge]) -> List<BugId> {
+  claim are_heirs(result, chosen, merges)
+
+  var bug_ids: List<BugId> = chosen
+  for done, merge in merges {
+    invariant are_heirs(bug_ids, chosen, merges[..done])
+
+    if bug_ids.has(merge.duplicate) { bug_ids = merged(bug_ids, merge.duplicate, merge.kept) }
   }
 
-  Details { ..self, bug_ids }
+  bug_ids
+}
+
+// The list has each chosen bug, or the one that it ended up merged into, and no other.
+pub spec fn are_heirs(bug_ids: [BugId], chosen: [BugId], merges: [Merge]) -> Bool {
+  (every id in chosen { bug_ids.has(heir(id, merges)) }) and every id in bug_ids {
+    any first in chosen { heir(first, merges) == id }
+  }
+}
+
+spec fn heir(id: BugId, merges: [Merge]) -> BugId {
+  last = merges.last() else return id
+  earlier = heir(id, merges[..merges.size - 1])
+  if earlier == last.duplicate { last.kept } else { earlier }
 }
 
 // Its number goes up whenever the workaround is edited, removed or put back.

@@ -98,6 +98,11 @@ pub fn State.has_bugs_in(self, _viewer: Viewer, library_id: LibraryId) -> Bool {
 
 pub fn State.has_bug(self, _viewer: Viewer, id: BugId) -> Bool { @bugs.has(id) }
 
+// The oldest comes first.
+pub fn State.all_merges(self, _viewer: Viewer) -> List<Merge> {
+  @merges.all().values().map(saved => Merge { duplicate: saved.duplicate, kept: saved.kept })
+}
+
 // ## Workarounds
 // The code belongs to the team, so anyone may edit any of them.
 

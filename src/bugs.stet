@@ -3,7 +3,7 @@ import calls { Edit, Seen }
 import server/backend { Tx, User }
 import ../share/entry { Topic }
 import ../share/fix { from_typed, in_words }
-import ../share/register { Bug, BugDetails, BugId, Library }
+import ../share/register { Bug, BugDetails, BugId, Library, Merge }
 import ../share/workaround { WorkaroundId, tag }
 import ./history
 import ./libraries
@@ -12,6 +12,14 @@ import ./state { SavedBug, State, Viewer }
 
 // The newest comes first.
 export query list(user: User, db: State) -> List<Bug> { db.all_bugs(Viewer(user)) }
+
+// What a workaround's form offers. They come together, so that a merged bug never seems deleted.
+pub data BugChoices { bugs: List<Bug>, merges: List<Merge> }
+
+export query choices(user: User, db: State) -> BugChoices {
+  viewer = Viewer(user)
+  BugChoices { bugs: db.all_bugs(viewer), merges: db.all_merges(viewer) }
+}
 
 export mutation add(user: User, edit db: State, edit tx: Tx, details: BugDetails) -> BugId {
   viewer = Viewer(user)

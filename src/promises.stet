@@ -61,10 +61,17 @@ pub spec fn State.may_merge(self, duplicate: Bug, kept: Bug) -> Bool {
     and every id: WorkaroundId { not (@is_behind(duplicate.id, id) and @is_removed(id)) }
 }
 
-// The duplicate is gone, each of its workarounds has moved, and the rest of the register is the
-// same.
+// The duplicate is gone, each of its workarounds has moved, the merge is noted, and the rest of the
+// register is the same.
 pub spec fn State.has_merged(self, duplicate: BugId, kept: BugId, before: State) -> Bool {
-  identical(self, State { ..before, bugs: @bugs, workarounds: @workarounds, history: @history })
+  identical(self, State {
+    ..before,
+    bugs: @bugs,
+    workarounds: @workarounds,
+    merges: @merges,
+    history: @history,
+  })
+    and @merges.row(before.merges.size() + 1) == SavedMerge { duplicate, kept }
     and @bugs.row(duplicate) is none
     and (every id: BugId { id == duplicate or @bugs.row(id) == before.bugs.row(id) })
     and every id: WorkaroundId {
@@ -97,6 +104,12 @@ spec fn State.has_moved(
       bug_ids.has(bug_id)
         == (bug_id == kept or (bug_id != duplicate and was.details.bug_ids.has(bug_id)))
     }
+}
+
+// The workaround has each chosen bug, or the one that it ended up merged into, and no other.
+pub spec fn State.has_chosen(self, id: WorkaroundId, chosen: [BugId]) -> Bool {
+  merges = @merges.entries().map(it => Merge { duplicate: it.1.duplicate, kept: it.1.kept })
+  @workarounds.row(id) is some(row) and are_heirs(row.details.bug_ids, chosen, merges)
 }
 
 // ## What's shown

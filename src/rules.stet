@@ -8,7 +8,7 @@ pub State is saved_state.Stored {
   staff_role = Role.maintainer.rank()  // The lowest rank for an export that takes `Staff`.
 
   fn rules(before: State, after: State, edit tx: saved_state.Tx) {
-    State { names, invitations, libraries, workarounds, history, .. } = after
+    State { names, invitations, libraries, bugs, workarounds, merges, history, .. } = after
     is_maintainer = tx.role >= Role.maintainer.rank()
 
     only_own_name = names.all_changes(before.names, (user_id, _, _) => user_id == tx.user_id)
@@ -122,6 +122,21 @@ pub State is saved_state.Stored {
     kept_revisions =
       tx.keeps_rule("a workaround's revision goes up whenever it changes", has_new_revision)
     proved require kept_revisions
+
+    // Otherwise a form could be saved with some other bug in the place of one that was chosen.
+    only_adds_true_merges = merges.all_changes(before.merges, (_, old_row, new_row) => {
+      old_row is none
+        and new_row is some(merge)
+        and before.bugs.has(merge.duplicate)
+        and not bugs.has(merge.duplicate)
+        and bugs.has(merge.kept)
+    })
+
+    kept_merges = tx.keeps_rule(
+      "a merge is noted as its duplicate goes, and never changes",
+      only_adds_true_merges,
+    )
+    proved require kept_merges
 
     only_adds_own = history.all_changes(before.history, (_, old_row, new_row) => {
       old_row is none and new_row?.user_id == tx.user_id

@@ -57,11 +57,12 @@ pub fn State.merge_bug(edit self, duplicate: BugId, kept: BugId) {
     }
 
     saved = @workarounds.get(id) else never
-    details = saved.details.merged(duplicate, kept)
+    details = Details { ..saved.details, bug_ids: merged(saved.details.bug_ids, duplicate, kept) }
     @revise_workaround(id, SavedWorkaround { ..saved, details })
   }
 
   @delete_bug(duplicate)
+  @merges.insert(@merges.size() + 1, SavedMerge { duplicate, kept })
 }
 
 pub fn State.add_workaround(edit self, take saved: SavedWorkaround) -> WorkaroundId {

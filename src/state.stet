@@ -11,9 +11,11 @@ import server/store
 import ../share/entry { Change, Entry, HistoryPage }
 import ../share/fix { Fix, are_sound }
 import ../share/preview
-import ../share/register { Bug, BugId, Library, LibraryId, LibraryName, Link, Move, Title }
+import ../share/register { Bug, BugId, Library, LibraryId, LibraryName, Link, Merge, Move, Title }
 import ../share/version { Version }
-import ../share/workaround { Details, Reference, Removal, Revision, Workaround, WorkaroundId, tag }
+import ../share/workaround {
+  Details, Reference, Removal, Revision, Workaround, WorkaroundId, are_heirs, merged, tag,
+}
 import ./roles { Role }
 import ./spelling { name_key }
 
@@ -72,6 +74,9 @@ pub BugIndexes is store.Indexes<BugId, SavedBug> {
   fn add_keys(edit self, _id: BugId, bug: SavedBug) { @library.add(bug.library_id) }
 }
 
+// It's kept for good, since a draft may still have the duplicate.
+data SavedMerge { duplicate: BugId, kept: BugId } where duplicate != kept
+
 pub data SavedRemoval { remover_id: Text, removed_at: Moment, reference: Reference }
 
 pub data SavedWorkaround {
@@ -116,6 +121,7 @@ pub type State {
   bugs: store.Table<BugId, SavedBug, store.InMemory, BugIndexes> = store.Table(),
   workarounds: store.Table<WorkaroundId, SavedWorkaround, store.InMemory, WorkaroundIndexes> =
     store.Table(),
+  merges: store.Table<Int, SavedMerge> = store.Table(),                                 // from 1
   history: store.Table<Int, SavedEntry, store.InMemory, EntryIndexes> = store.Table(),  // from 1
 
   // An id is never given out twice, so an old link can't lead to something else.

@@ -32,6 +32,7 @@ fn sample_state() -> State {
     sample.names.put(user_id, UserName.of(name) else never)
   }
 
+  sample.merges.put(1, SavedMerge { duplicate: BugId(8), kept: leak })
   sample.history.put(1, entry_by("ann", "listed react"))
   sample
 }
@@ -296,6 +297,20 @@ test "a number is never given out twice" {
   expect breaks(rule, "max", db => {
     db.libraries.put(LibraryId(10), SavedLibrary { name: "vite", in_use: none })
   })
+}
+
+test "a merge is noted as its duplicate goes, and never changes" {
+  rule = "a merge is noted as its duplicate goes, and never changes"
+  expect is_allowed("bo", db => db.merge_bug(unused_bug, leak))
+  expect breaks(rule, "bo", db => db.merge_bug(unused_bug, BugId(4)))
+  expect breaks(rule, "bo", db => db.merge_bug(BugId(3), leak))
+  expect breaks(rule, "max", db => db.merges.put(2, SavedMerge { duplicate: leak, kept: flicker }))
+  expect breaks(rule, "max", db => db.merges.put(1, SavedMerge {
+    duplicate: BugId(8),
+    kept: flicker,
+  }))
+
+  expect breaks(rule, "max", db => db.merges.remove(1))
 }
 
 test "people can only add to the history, and in their own name" {

@@ -1,8 +1,9 @@
 // The temporary hacks in the team's code.
 import calls { Edit, Seen }
 import server/backend { Tx, User }
-import ../share/register { BugId }
-import ../share/workaround { Details, Reference, Revision, Workaround, WorkaroundId, tag }
+import ../share/workaround {
+  Details, Reference, Revision, Workaround, WorkaroundId, after_merges, tag,
+}
 import ./history
 import ./state { SavedRemoval, SavedWorkaround, State, Viewer }
 
@@ -42,8 +43,15 @@ export query get(user: User, db: State, id: WorkaroundId) -> Record {
 }
 
 export mutation add(user: User, edit db: State, edit tx: Tx, details: Details) -> WorkaroundId {
-  check_bugs(db, Viewer(user), details.bug_ids)
-  id = db.add_workaround(SavedWorkaround { details, author_id: user.id, recorded_at: tx.now })
+  claim if succeeds { db.has_chosen(result, details.bug_ids) }
+
+  current = with_current_bugs(db, Viewer(user), details)
+  id = db.add_workaround(SavedWorkaround {
+    details: current,
+    author_id: user.id,
+    recorded_at: tx.now,
+  })
+
   history.note_about(edit db, tx, :workaround, "recorded", id, details.title)
   id
 }
@@ -55,10 +63,13 @@ export mutation update(
   id: WorkaroundId,
   change: Edit<Details>,
 ) -> Details {
+  claim if succeeds {
+    any Edit<Details>.over(_, _, _) returned typed { db.has_chosen(id, typed.bug_ids) }
+  }
+
   viewer = Viewer(user)
   saved = db.workaround_to_edit(viewer, id)
-  details = change.over(saved.details)
-  check_bugs(db, viewer, details.bug_ids)
+  details = with_current_bugs(db, viewer, change.over(saved.details))
   if details == saved.details { return details }
 
   db.revise_workaround(id, SavedWorkaround { ..saved, details })
@@ -127,10 +138,14 @@ fn check_revision(seen: Seen<Revision>, saved: SavedWorkaround) {
   seen.check_unchanged(Revision { id, number: saved.revision }, message: message)
 }
 
-fn check_bugs(db: State, viewer: Viewer, ids: [BugId]) {
-  if not ids.all(id => db.has_bug(viewer, id)) {
+// A form or a draft may still have a bug that has been merged since it was chosen.
+fn with_current_bugs(db: State, viewer: Viewer, details: Details) -> Details {
+  chosen = details.bug_ids
+  bug_ids = after_merges(chosen, db.all_merges(viewer))
+  if not bug_ids.all(id => db.has_bug(viewer, id)) {
     fail calls.invalid("One of those bugs has just been deleted. Take it off the list.")
   }
 
-  if Set.of(ids).size < ids.size { fail calls.invalid("Choose each bug just once.") }
+  if Set.of(chosen).size < chosen.size { fail calls.invalid("Choose each bug just once.") }
+  Details { ..details, bug_ids }
 }

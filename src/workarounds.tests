@@ -1,6 +1,6 @@
 import tasks
 import server/scenarios { TestClient, kill, start }
-import ../share/register { LibraryName, Title }
+import ../share/register { BugId, LibraryName, Title }
 import ../share/version { version }
 import ../share/workaround { Standing }
 import ./account { developer, maintainer }

@@ -7,14 +7,14 @@ import text_search
 import extra/code_view
 import widgets/combobox { Option }
 import ../../share/register { Bug, BugId }
-import ../../share/workaround { Details, WorkaroundId, tag }
-import ../../src/bugs
+import ../../share/workaround { Details, WorkaroundId, after_merges, tag }
+import ../../src/bugs { BugChoices }
 import ../../src/workarounds
 import ./bug_dialogs { NewBugDialog }
 import ./layout { Field, Shell }
 
 view NewWorkaround() at "/workarounds/new" in Shell {
-  live known_bugs = await Server.bugs.list()
+  live choices = await Server.bugs.choices()
   var draft = Draft<Details>.blank()
   var is_adding_bug = false
   var bugs_added = 0
@@ -33,7 +33,7 @@ view NewWorkaround() at "/workarounds/new" in Shell {
   >
     <Fields
       draft={edit @draft}
-      known_bugs={@known_bugs}
+      choices={@choices}
       bugs_added={@bugs_added}
       on.new_bug={@is_adding_bug = true}
     />
@@ -64,7 +64,7 @@ view NewWorkaround() at "/workarounds/new" in Shell {
 
 view EditWorkaround(id: WorkaroundId) at "/workarounds/{id}/edit" in Shell {
   live record = await Server.workarounds.get(id)
-  live known_bugs = await Server.bugs.list()
+  live choices = await Server.bugs.choices()
   var draft = Draft.of(@record.details)
   var is_adding_bug = false
   var bugs_added = 0
@@ -82,7 +82,7 @@ view EditWorkaround(id: WorkaroundId) at "/workarounds/{id}/edit" in Shell {
   >
     <Fields
       draft={edit @draft}
-      known_bugs={@known_bugs}
+      choices={@choices}
       bugs_added={@bugs_added}
       on.new_bug={@is_adding_bug = true}
     />
@@ -112,7 +112,7 @@ view EditWorkaround(id: WorkaroundId) at "/workarounds/{id}/edit" in Shell {
 }
 
 // `bugs_added` counts those that "New bug" has added, each of which ends the search.
-view Fields(edit draft: Draft<Details>, known_bugs: [Bug], bugs_added: Int, on.new_bug) {
+view Fields(edit draft: Draft<Details>, choices: BugChoices, bugs_added: Int, on.new_bug) {
   <Field
     label="What it does"
     value={edit @draft.title}
@@ -130,7 +130,7 @@ view Fields(edit draft: Draft<Details>, known_bugs: [Bug], bugs_added: Int, on.n
   <div class="field">
     <label for="bugs">"Bugs behind it"</label>
     <div class="picker">
-      <BugPicker key={bugs_added} chosen={edit @draft.bug_ids} known_bugs={known_bugs}/>
+      <BugPicker key={bugs_added} chosen={edit @draft.bug_ids} choices={choices}/>
       <button type="button" on.click={on.new_bug()}><Icon name={icons.plus}/>"New bug"</button>
     </div>
     <small>"It can be removed once all of these are fixed in the versions we use."</small>
@@ -153,9 +153,12 @@ const max_suggestions = 50
 
 // Words that are left in the search are a bug that the person meant to add, so they stop the form.
 // The form drops a field's message when its `form-value` changes, so a pick has to change that too.
-view BugPicker(edit chosen: Draft<List<BugId>>, known_bugs: [Bug]) {
+view BugPicker(edit chosen: Draft<List<BugId>>, choices: BugChoices) {
   var search = ""
-  live options = known_bugs.map(bug => option_for(bug.id, known_bugs))
+
+  // The draft may still have a duplicate, which the server replaces in the same way.
+  live current = after_merges(@chosen.filter_map(id => id.value()), choices.merges)
+  live options = choices.bugs.map(bug => option_for(bug.id, choices.bugs))
   live matches =
     @options.filter(option => @search.words().all(word => text_search.contains(option.label, word)))
 
@@ -164,7 +167,7 @@ view BugPicker(edit chosen: Draft<List<BugId>>, known_bugs: [Bug]) {
     <combobox.MultiSelect
       id="bugs"
       placeholder="Search the recorded bugs"
-      chosen={@chosen.filter_map(id => id.value()).map(id => option_for(id, known_bugs))}
+      chosen={@current.map(id => option_for(id, choices.bugs))}
       options={@matches[..min(@matches.size, max_suggestions)]}
       no_options="No recorded bug matches. Add it with New bug."
       form-part={edit @chosen}

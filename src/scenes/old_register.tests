@@ -3,9 +3,11 @@
 import test_tabs { css }
 import server/scenarios
 import ../../share/fix { one_in_each_line }
+import ../../share/register { BugId }
 import ../account { maintainer }
 import ../main { play }
 import ../people
+import ../workarounds { add_workaround }
 import ./fixes { type_fix }
 
 with scenarios, test_tabs
@@ -108,5 +110,12 @@ test "an invitation from before senders were recorded stays, and has none until 
     max.send(Server.people.invite("Fay", "fay@example.com", :developer))
     tab.reload()
     expect tab.texts(pending) == ["Fay developer invited fay@example.com Invited by Maintainer 2"]
+  })
+}
+
+test "a bug that was merged before merges were kept is refused as a deleted one" {
+  play_without_senders(() => {
+    expect add_workaround(maintainer(), "Shim", [BugId(2), BugId(3)]) fails e
+      and e.message == "One of those bugs has just been deleted. Take it off the list."
   })
 }
