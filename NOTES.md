@@ -33,6 +33,7 @@ The register:
 16. An invitation stops working once its sender is disabled or demoted.
 17. A workaround is saved with every bug that was chosen for it, or the bug that one was merged
     into, or it isn't saved.
+18. A version gets the same answer whether it's typed or pasted.
 
 ## Other rules that a user would notice
 Fixes:
@@ -107,7 +108,8 @@ Invitations:
 The rest:
 - A version is one to six numbers with dots between, and may have a "v" in front. It may end in
   alpha, beta or rc, with a number, which come before the release in that order. Any other label,
-  such as "-jre", is refused, since its order would be a guess.
+  such as "-jre", is refused, since its order would be a guess. Spaces before or after a version are
+  ignored, and one inside it is a mistake.
 - Recording a bug in a library that isn't listed lists it.
 - People's names, libraries' names and bugs' summaries are compared as they read, ignoring case,
   invisible characters, and the kind and number of spaces. So are links, except that case counts.

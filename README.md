@@ -48,6 +48,7 @@ Open http://127.0.0.1:8081 and sign in with those, as the first maintainer. Invi
 - That the server agrees with a plain model of the brief. Three people add, edit, move, merge and delete rows in generated steps, from fresh screens and old ones, with crashes between. Each pair of 22 overlapping changes is also tried, the second from a screen that missed the first.
 - The upgrades that each screen offers, and how many they free and bring back, against trying every version. The planner's list of what would still be needed.
 - That a workaround's form isn't saved by Enter in "Bugs behind it" or during a search there, with generated keys and clicks.
+- That each field reads a version in the same way, typed or pasted, with generated text.
 - A bug's own status, and which fix its line names.
 - That a register saved when bugs had one fix opens as it was, and that two people's lists of fixes are never mixed.
 - That visitors and disabled accounts get nothing, and that only maintainers manage people.

@@ -105,11 +105,12 @@ view LibraryChoice(library: Library, upgrades: [Upgrade], edit versions: Text) {
       <div class="row suggestions">
         for upgrade in upgrades key "{upgrade.move.to}" {
           to = "{upgrade.move.to}"
+          is_tried = plan.version_for(@versions, library.id) == upgrade.move.to
           <button
             class="small"
             aria-label="Try {library.name} {to}"
-            aria-pressed={@typed == to}
-            on.click={choose(if @typed == to { "" } else { to })}
+            aria-pressed={is_tried}
+            on.click={choose(if is_tried { "" } else { to })}
           >
             <span class="version">{to}</span>
             if upgrade.freed > 0 { <span class="success">"frees {upgrade.freed}"</span> }
