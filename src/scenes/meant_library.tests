@@ -1,13 +1,14 @@
 // Which library a bug goes into when the libraries change under its dialog.
 import calls { Edit, Seen }
 import test_tabs { BrowserTab, css }
-import server/scenarios { TestClient }
+import server/scenarios { TestClient, wait }
 import ../../share/register { LibraryId, LibraryName }
 import ../account { developer, maintainer }
-import ../bugs { bug_titled }
+import ../bugs { add_bug, bug_titled }
 import ../libraries { library_named }
 import ../main { play }
 import ../merging { add_react_bugs }
+import ./merged_forms { click_just_before }
 
 with scenarios, test_tabs
 
@@ -64,5 +65,87 @@ test "a bug isn't saved if the library that was picked has been deleted, unless 
     tab.focus("What goes wrong")
     tab.click("Record bug")
     expect bug_titled(ann, "D").library.name == "vite"
+  })
+}
+
+// ## Whatever happens to the libraries
+
+type Name = react | vite | pg
+
+// A position among the listed libraries, which wraps around.
+type Pick = Int where 0 <= it <= 2
+type Change = rename(Pick, Name) | add(Name) | delete(Pick)
+type Changes = List<Change> where 1 <= it.size <= 4
+
+// Those that the server refuses are left out.
+fn make(max: TestClient, changes: [Change]) {
+  for change in changes {
+    listed = max.send(Server.libraries.list())
+    _ = match change {
+      :add(name) => max.post_call(Server.libraries.add(spelled(name), none))
+      :rename(position, name) => {
+        library = listed[position % listed.size]
+        max.post_call(Server.libraries.rename(library.id, Edit.of(library.name, spelled(name))))
+      }
+      :delete(position) =>
+        max.post_call(Server.libraries.delete(Seen.of(listed[position % listed.size])))
+    }
+  }
+}
+
+fn spelled(name: Name) -> LibraryName { LibraryName.of(name.name) else never }
+
+type Way = filled_in | picked | typed | picked_then_typed
+type Timing = before_the_summary | before_saving | during_saving
+
+test "a bug goes into the library that was meant or nowhere, and only a typed name lists one" (
+  is_edit: Bool,
+  way: Way,
+  changes: Changes,
+  timing: Timing,
+) {
+  set_time_limit(2m)
+  play(() => {
+    (ann, max) = (developer("ann"), maintainer())
+    (react, vite) =
+      (max.send(Server.libraries.add("react", none)), max.send(Server.libraries.add("vite", none)))
+    _ = add_bug(ann, "react", "A", "18.3")
+    starts_in = if is_edit or way is not :filled_in { react } else { vite }
+    tab = ann.open_tab(if is_edit { "/bugs" } else { "/libraries/{Int(starts_in)}" })
+    tab.click(if is_edit { "Edit A" } else { "Record a bug" })
+    if way is :picked | :picked_then_typed { pick_library(tab, "vite") }
+    if way is :typed | :picked_then_typed { tab.type(css("#bug-library"), "vite") }
+
+    var listed = max.send(Server.libraries.list())
+    button = if is_edit { "Save" } else { "Record bug" }
+    if timing is not :before_the_summary { tab.type("What goes wrong", "D") }
+    if timing is :during_saving {
+      click_just_before(tab, button, () => {
+        make(max, changes)
+        listed = max.send(Server.libraries.list())
+      })
+    } else {
+      make(max, changes)
+      listed = max.send(Server.libraries.list())
+      wait(20s)
+    }
+
+    // An edit is stopped once if its bug's library has a new name.
+    if tab.is_visible(button) { tab.type("What goes wrong", "D") }
+    for _ in 0..2 {
+      if tab.is_visible("Keep mine") { tab.click("Keep mine") }
+      if tab.is_visible(button) { tab.click(button) }
+      wait(1s)
+    }
+
+    saved_in = copy ann.send(Server.bugs.list()).first_where(it => it.title == "D")?.library
+    if way is :typed | :picked_then_typed {
+      expect saved_in?.name == "vite"
+    } else {
+      meant = if way is :picked { vite } else { starts_in }
+      expect saved_in == listed.first_where(it => it.id == meant)
+      expect max.send(Server.libraries.list()) == listed
+      expect saved_in is not none or tab.screen().contains("has been deleted")
+    }
   })
 }
