@@ -110,7 +110,11 @@ The rest:
   alpha, beta or rc, with a number, which come before the release in that order. Any other label,
   such as "-jre", is refused, since its order would be a guess. Spaces before or after a version are
   ignored, and one inside it is a mistake.
-- Recording a bug in a library that isn't listed lists it.
+- A library that's filled in for a bug, or picked from the list, is the one that's meant, and the
+  field follows its name. If it has been deleted, nothing is saved, and the dialog says so, or its
+  own screen does in the dialog's place. Typing in the field makes it just a name again.
+- A name that's only typed means the library that has it as the bug is saved, and lists a new one if
+  none does.
 - People's names, libraries' names and bugs' summaries are compared as they read, ignoring case,
   invisible characters, and the kind and number of spaces. So are links, except that case counts.
 - There's no test for a name that's disguised on purpose, as with a Cyrillic "А", or that's wholly

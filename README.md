@@ -37,6 +37,7 @@ Open http://127.0.0.1:8081 and sign in with those, as the first maintainer. Invi
 - **A merge** is accepted exactly when the two bugs are different, are in one library and are as the person saw them, and no removed workaround has the duplicate. A refused merge changes nothing.
 - **After a merge,** the duplicate is gone. Each saved workaround that had it has the kept bug instead, and all of its other bugs. The kept bug and the rest of the register are unchanged. That the kept bug is in each list just once and in the right place, the question's count, and a crash during a merge are only tested.
 - **A workaround that's recorded or edited** is saved with each bug that the page sent, or the one that the noted merges lead to from it, and with no other. Each merge is noted with its two bugs. That such a save is accepted, the order of its bugs, and what a form or a draft shows after a merge are only tested.
+- **A bug that's saved with a picked library** is in that library, whatever name came with it, and no library is listed or changed. That such a save is accepted, and that the page sends the library that was picked or filled in, are only tested.
 - **New versions** are accepted exactly when a maintainer sends them, no library is in them twice, and those libraries are as the maintainer saw them. All are then recorded, and no other library, bug or workaround changes.
 - **A preview** shows just what recording its versions would do. It lists exactly the workarounds that would be needed again, no longer ready, freed or able to stay removed, for an upgrade or a downgrade. That holds for the register as it was when the preview was made. A removal or a fix that's noted after the maintainer presses the button isn't in the warning, and doesn't stop the versions being recorded.
 - **An upgrade that the overview or Libraries suggests** never brings back a removed or a ready workaround. Those that other screens offer can. That one is suggested when it should be, and is the smallest that frees the most, is only tested.
@@ -45,7 +46,7 @@ Open http://127.0.0.1:8081 and sign in with those, as the first maintainer. Invi
 **Checked as the server runs,** and tested: a workaround has from 1 to 50 bugs, only a maintainer sets someone else's name, and no change leaves an invitation whose recorded sender is disabled or demoted.
 
 **Only tested:**
-- That the server agrees with a plain model of the brief. Three people add, edit, move, merge and delete rows in generated steps, from fresh screens and old ones, with crashes between. Each pair of 22 overlapping changes is also tried, the second from a screen that missed the first.
+- That the server agrees with a plain model of the brief. Three people add, edit, move, merge and delete rows in generated steps, from fresh screens and old ones, with crashes between. Each pair of 24 overlapping changes is also tried, the second from a screen that missed the first.
 - The upgrades that each screen offers, and how many they free and bring back, against trying every version. The planner's list of what would still be needed.
 - That a workaround's form isn't saved by Enter in "Bugs behind it" or during a search there, with generated keys and clicks.
 - That each field reads a version in the same way, typed or pasted, with generated text.

@@ -49,9 +49,17 @@ pub fn State.all_libraries(self, _viewer: Viewer) -> List<Library> {
 }
 
 pub fn State.library(self, _viewer: Viewer, id: LibraryId) -> Library {
-  saved = @libraries.get(id) else fail calls.not_found("That library isn't in the register.")
+  saved = @libraries.get(id) else {
+    was_listed = 1 <= Int(id) <= @last_library_id
+    fail calls.not_found(
+      "That library {if was_listed { "has been deleted" } else { "isn't in the register" }}."
+    )
+  }
+
   shown_library(id, saved)
 }
+
+pub fn State.has_library(self, _viewer: Viewer, id: LibraryId) -> Bool { @libraries.has(id) }
 
 pub fn State.library_to_change(self, viewer: Viewer, id: LibraryId) -> Library {
   viewer.check_manages_libraries()

@@ -3,7 +3,7 @@ import calls { Edit, Seen }
 import server/backend { Tx, User }
 import ../share/entry { Topic }
 import ../share/fix { from_typed, in_words }
-import ../share/register { Bug, BugDetails, BugId, Library, Merge }
+import ../share/register { Bug, BugDetails, BugId, Library, LibraryId, Merge }
 import ../share/workaround { WorkaroundId, tag }
 import ./history
 import ./libraries
@@ -21,9 +21,19 @@ export query choices(user: User, db: State) -> BugChoices {
   BugChoices { bugs: db.all_bugs(viewer), merges: db.all_merges(viewer) }
 }
 
-export mutation add(user: User, edit db: State, edit tx: Tx, details: BugDetails) -> BugId {
+// `library_id` is the library that the person picked or was given, which may have another name by
+// now. It's none if they only typed a name.
+export mutation add(
+  user: User,
+  edit db: State,
+  edit tx: Tx,
+  details: BugDetails,
+  library_id: LibraryId? = none,
+) -> BugId {
+  claim if succeeds and library_id is some(meant) { db.has_put_bug_in(result, meant, old db) }
+
   viewer = Viewer(user)
-  bug = to_save(edit db, viewer, details)
+  bug = to_save(edit db, viewer, details, library_id)
   check_is_new(db.bugs_in(viewer, bug.library_id), details, none)
   id = db.add_bug(bug)
   saved = db.bug(viewer, id)
@@ -39,11 +49,14 @@ export mutation update(
   edit tx: Tx,
   id: BugId,
   change: Edit<BugDetails>,
+  library_id: LibraryId? = none,
 ) -> BugDetails {
+  claim if succeeds and library_id is some(meant) { db.has_put_bug_in(id, meant, old db) }
+
   viewer = Viewer(user)
   (was, needs) = (db.bug(viewer, id), db.needs(viewer, it => it.has_bug(id)))
   details = change.over(was.details())
-  bug = to_save(edit db, viewer, details)
+  bug = to_save(edit db, viewer, details, library_id)
   check_is_new(db.bugs_in(viewer, bug.library_id), details, id)
   db.put_bug(id, bug)
 
@@ -147,13 +160,22 @@ fn merge_obstacle(db: State, viewer: Viewer, duplicate: BugId) -> Text? {
   "The duplicate is behind {which}. A removed workaround can't be moved until it's put back."
 }
 
-fn to_save(edit db: State, viewer: Viewer, details: BugDetails) -> SavedBug {
+fn to_save(edit db: State, viewer: Viewer, details: BugDetails, meant: LibraryId?) -> SavedBug {
   BugDetails { library, title, link, fixes: rows } = details
   fixes = from_typed(rows) catch mistake {
     fail calls.invalid(mistake.message, field: "fixes[{mistake.row}].{mistake.column.name}")
   }
 
-  SavedBug { library_id: libraries.find_or_add(edit db, viewer, library), title, link, fixes }
+  if meant is some(id) and not db.has_library(viewer, id) {
+    advice = "Pick another library, or type a name to list it."
+    fail calls.invalid(
+      "{library} has been deleted, so nothing was saved. {advice}",
+      field: "library",
+    )
+  }
+
+  library_id = meant else libraries.find_or_add(edit db, viewer, library)
+  SavedBug { library_id, title, link, fixes }
 }
 
 // If a bug were recorded twice, its fix might be noted on only one of them. An edit may keep the

@@ -54,6 +54,8 @@ type Choice =
   | add_bug(Name, Fixes)
   | note_fix(Pick, Fixes)
   | move_bug(Pick, Name)
+  | add_bug_to(Pick)
+  | move_bug_to(Pick, Pick)
   | delete_bug(Pick)
   | merge_bug(Pick, Pick)
   | add_workaround(Picks)
@@ -91,6 +93,9 @@ fn action_for(screen: Model, choice: Choice) -> Action? {
       id = try pick(screen.bugs.keys(), at)
       :edit_bug(id, name, screen.bug(id).fixes)
     }
+    :add_bug_to(at) => :add_bug_to(try pick(screen.libraries.keys(), at))
+    :move_bug_to(at, to) =>
+      :move_bug_to(try pick(screen.bugs.keys(), at), try pick(screen.libraries.keys(), to))
     :delete_bug(at) => :delete_bug(try pick(screen.bugs.keys(), at))
     :merge_bug(duplicate, kept) =>
       :merge_bug(try pick(screen.bugs.keys(), duplicate), try pick(screen.bugs.keys(), kept))
@@ -169,6 +174,15 @@ fn send(client: TestClient, screen: Model, action: Action, next_bug: Int) -> Rep
       change = Edit.of(bug_of(screen, id).details(), bug_details(id, name, fixes))
       client.post_call(Server.bugs.update(BugId(id), change))
     }
+    :add_bug_to(library) => {
+      details = bug_details(next_bug, screen.library(library).name, [])
+      client.post_call(Server.bugs.add(details, library_id: LibraryId(library)))
+    }
+    :move_bug_to(id, library) => {
+      details = bug_details(id, screen.library(library).name, screen.bug(id).fixes)
+      change = Edit.of(bug_of(screen, id).details(), details)
+      client.post_call(Server.bugs.update(BugId(id), change, library_id: LibraryId(library)))
+    }
     :delete_bug(id) => client.post_call(Server.bugs.delete(Seen.of(bug_of(screen, id))))
     :merge_bug(duplicate, kept) => client.post_call(
       Server.bugs.merge(Seen.of(bug_of(screen, duplicate)), Seen.of(bug_of(screen, kept)))
@@ -212,7 +226,8 @@ fn Game.act(edit self, who: Person, age: Int, action: Action) {
   latest = copy client.send(Server.history.page(none)).entries[0]
   expect latest.number == @past.size - 1
   if model != before {
-    has_effects = action is :use_versions(_) | :edit_bug(_, _, _) | :merge_bug(_, _)
+    has_effects =
+      action is :use_versions(_) | :edit_bug(_, _, _) | :move_bug_to(_, _) | :merge_bug(_, _)
     expect latest.person == who.name
     expect latest.change.consequences.map(it => (Int(it.id), it.effect))
       == if has_effects { model.effects_since(before) } else { [] }
@@ -322,6 +337,8 @@ const rivals: List<Action> = [
   :edit_bug(1, :react, fix_in(3) + fix_in(0, end: 2)),
   :edit_bug(2, :react, []),
   :edit_bug(4, :vite, fix_in(0)),
+  :add_bug_to(3),
+  :move_bug_to(1, 3),
   :delete_bug(4),
   :merge_bug(2, 1),
   :merge_bug(3, 4),

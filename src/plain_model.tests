@@ -35,7 +35,7 @@ pub data PlainWorkaround {
   revision: Int = 1,
 }
 
-// Each Int is the number of a row that the person's screen shows.
+// Each Int is the number of a row that the person's screen shows, and each Name is typed.
 pub type Action =
   | use_versions(List<(Int, Rank)>)
   | add_library(Name, Rank?)
@@ -43,6 +43,8 @@ pub type Action =
   | delete_library(Int)
   | add_bug(Name, List<PlainFix>)
   | edit_bug(Int, Name, List<PlainFix>)
+  | add_bug_to(library: Int)
+  | move_bug_to(bug: Int, library: Int)
   | delete_bug(Int)
   | merge_bug(duplicate: Int, kept: Int)
   | add_workaround(List<Int>)
@@ -121,6 +123,11 @@ pub fn Model.play(edit self, who: Person, screen: Model, action: Action) -> Bool
       library = @find_or_add(name)
       @bugs[id] = PlainBug { library, fixes: fixes.sorted_by(it => it.start) }
     }
+    :add_bug_to(library) => {
+      @bugs_made += 1
+      @bugs[@bugs_made] = PlainBug { library, fixes: [] }
+    }
+    :move_bug_to(id, library) => @bugs[id] = PlainBug { ..@bug(id), library }
     :delete_bug(id) => @bugs.retain((other, _) => other != id)
     :merge_bug(duplicate, kept) => {
       for id in @workarounds.keys() {
@@ -170,6 +177,9 @@ fn Model.is_as_seen(self, screen: Model, action: Action) -> Bool {
     :rename_library(id, _) => @libraries.get(id)?.name == screen.library(id).name
     :delete_library(id) => @libraries.get(id) == screen.library(id)
     :edit_bug(id, _, _) => @bugs.has(id) and @bug_form(id) == screen.bug_form(id)
+    :add_bug_to(library) => @libraries.has(library)
+    :move_bug_to(id, library) =>
+      @libraries.has(library) and @bugs.has(id) and @bug_form(id) == screen.bug_form(id)
     :delete_bug(id) => {
       seen = screen.bug(id)
       @bugs.get(id) == seen and @library(seen.library) == screen.library(seen.library)
@@ -195,6 +205,7 @@ fn Model.allows(self, who: Person, action: Action) -> Bool {
     :rename_library(id, name) => who is :max and (@named(name) else id) == id
     :delete_library(id) => who is :max and not @bugs.any((_, bug) => bug.library == id)
     :add_bug(_, fixes) | :edit_bug(_, _, fixes) => may_be_saved(fixes)
+    :add_bug_to(_) | :move_bug_to(_, _) => true
     :delete_bug(id) => not @workarounds.any((_, workaround) => workaround.bugs.has(id))
     :merge_bug(duplicate, kept) => duplicate != kept
       and @bug(duplicate).library == @bug(kept).library

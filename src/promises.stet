@@ -39,6 +39,13 @@ pub spec fn State.has_recorded(self, moves: [Move], before: State) -> Bool {
     }
 }
 
+// ## Saving a bug
+
+// The bug is in that library, and no library has been listed or changed.
+pub spec fn State.has_put_bug_in(self, id: BugId, library_id: LibraryId, before: State) -> Bool {
+  @bugs.row(id)?.library_id == library_id and identical(@libraries, before.libraries)
+}
+
 // ## Merging bugs
 
 // It's still there, with the summary, link, fixes and library that the person saw.

@@ -6,15 +6,16 @@ import text_search
 import widgets/combobox
 import widgets/dialog
 import ../../share/fix { TypedFix, in_words, max_fixes }
-import ../../share/register { Bug, BugDetails, BugId, LibraryName }
+import ../../share/register { Bug, BugDetails, BugId, Library, LibraryName }
 import ../../src/bugs
 import ../../src/libraries
 import ./layout { Field }
 import ./merging { MergeButton }
 
-pub view NewBugDialog(library: LibraryName? = none, on.add: BugId, on.close) {
+pub view NewBugDialog(library: Library? = none, on.add: BugId, on.close) {
+  var filled_in = library
   var draft = Draft<BugDetails>.blank().preset((edit new) => {
-    if library is some(name) { new.library.set(name) }
+    if @filled_in is some(given) { new.library.set(given.name) }
     _ = new.fixes.add()
   })
 
@@ -29,7 +30,7 @@ pub view NewBugDialog(library: LibraryName? = none, on.add: BugId, on.close) {
       }
     >
       <h2>"Record a bug"</h2>
-      <BugFields draft={edit @draft} starts_at_fix={false}/>
+      <BugFields draft={edit @draft} filled_in={@filled_in} starts_at_fix={false}/>
       <footer>
         <button class="primary">"Record bug"</button>
         <button type="button" on.click={on.close()}>"Cancel"</button>
@@ -94,8 +95,8 @@ pub view EditBugDialog(bug: Bug, may_delete: Bool, on.close) {
   </dialog.AlertDialog>
 }
 
-view BugFields(edit draft: Draft<BugDetails>, starts_at_fix: Bool) {
-  <LibraryField name={edit @draft.library}/>
+view BugFields(edit draft: Draft<BugDetails>, filled_in: Library? = none, starts_at_fix: Bool) {
+  <LibraryField name={edit @draft.library} filled_in={filled_in}/>
   <Field label="What goes wrong" value={edit @draft.title} required autocomplete="off"/>
   <Field
     label="Link to the issue"
@@ -164,24 +165,36 @@ view FixFields(edit rows: Draft<List<TypedFix>>, starts_here: Bool) {
   </div>
 }
 
-view LibraryField(edit name: Draft<LibraryName>) {
+// A library that's filled in or picked is sent by its number, since its name may change. One that
+// an edit begins with needs none, since the form follows its name as it does any saved value.
+view LibraryField(edit name: Draft<LibraryName>, filled_in: Library?) {
   live listed = Server.libraries.list()
-  live matches =
-    (@listed else []).map(it => Text(it.name)).filter(it => text_search.contains(it, @name.text()))
+  var chosen = filled_in
+
+  // A teammate's move of the bug can replace the name that was chosen.
+  live meant = if @chosen?.name == @name.text() { @chosen?.id } else { none }
+  live text = Text((@listed else []).first_where(it => it.id == @meant)?.name else @name.text())
+  live matches = (@listed else []).filter(it => text_search.contains(it.name, @text))
+
+  fn enter(typed: Str, library: Library?) {
+    editing.enter(edit @name, typed)
+    @chosen = library
+  }
 
   <div class="field">
     <label for="bug-library">"Library"</label>
+    <input type="hidden" name="library_id" value={@meant}/>
     <combobox.Combobox
       id="bug-library"
-      text={@name.text()}
+      text={@text}
       options={@matches}
-      no_options="It isn't listed yet, so it will be added."
+      no_options={if @meant is none { "It isn't listed yet, so it will be added." } else { "" }}
       form-part={edit @name}
       required
-      on.input={editing.enter(edit @name, value)}
-      on.pick={editing.enter(edit @name, value)}
+      on.input={enter(value, none)}
+      on.pick={enter(value.name, value)}
     >
-      view row(match_name) { {match_name} }
+      view row(library) { {library.name} }
     </combobox.Combobox>
   </div>
 }

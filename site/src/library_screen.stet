@@ -67,7 +67,7 @@ view LibraryScreen(id: LibraryId) at "/libraries/{id}" in Shell {
     </div>
   </div>
   if @is_adding_bug {
-    <NewBugDialog library={@library.name} on.add={} on.close={@is_adding_bug = false}/>
+    <NewBugDialog key={Int(id)} library={@library} on.add={} on.close={@is_adding_bug = false}/>
   }
 
   // The dialog stays if a teammate moves its bug to another library.

@@ -1,10 +1,10 @@
 // Which library a bug goes into when the libraries change under its dialog.
 import calls { Edit, Seen }
 import test_tabs { BrowserTab, css }
-import server/scenarios { TestClient, wait }
+import server/scenarios { TestClient, becomes_true, wait }
 import ../../share/register { LibraryId, LibraryName }
 import ../account { developer, maintainer }
-import ../bugs { add_bug, bug_titled }
+import ../bugs { add_bug, bug_titled, move_bug }
 import ../libraries { library_named }
 import ../main { play }
 import ../merging { add_react_bugs }
@@ -38,6 +38,7 @@ test "a bug goes into the library that was filled in or picked, whatever it's no
     tab.type("Fixed in version", "18.0")
     rename(max, LibraryId(1), "react-dom")
     if is_name_reused { _ = max.send(Server.libraries.add("react", none)) }
+    expect becomes_true(15s, () => tab.value(css("#bug-library")) == "react-dom")
     tab.click("Record bug")
 
     bug = bug_titled(ann, "D")
@@ -65,6 +66,23 @@ test "a bug isn't saved if the library that was picked has been deleted, unless 
     tab.focus("What goes wrong")
     tab.click("Record bug")
     expect bug_titled(ann, "D").library.name == "vite"
+  })
+}
+
+test "a library that was picked in an edit gives way to a teammate's, if that's the answer" {
+  (answer, library) = each(("Keep mine", "vite"), ("Use theirs", "pg"))
+  play(() => {
+    (ann, max) = (developer("ann"), maintainer())
+    _ = (add_react_bugs(ann), max.send(Server.libraries.add("vite", none)))
+    tab = ann.open_tab("/bugs")
+    tab.click("Edit A")
+    pick_library(tab, "vite")
+    move_bug(max, "A", "pg")
+    tab.click("Save")
+    wait(1s)
+    tab.click(answer)
+    tab.click("Save")
+    expect bug_titled(ann, "A").library.name == library and not tab.is_visible("Edit a bug")
   })
 }
 
