@@ -87,6 +87,11 @@ def play():
     assert len(call("history/page")["entries"][0]["change"]["consequences"]) == WORKAROUNDS - 1
     assert call("workarounds/get", id=WORKAROUNDS)["details"]["bug_ids"] == [kept] + bug_ids[1:]
 
+    # A form that missed the merge is saved with the kept bug too.
+    assert len(call("bugs/choices")["bugs"]) == BUGS
+    late = call("workarounds/add", details={"title": "Late", "location": "a", "bug_ids": bug_ids})
+    assert call("workarounds/get", id=late)["details"]["bug_ids"] == [kept] + bug_ids[1:]
+
 
 settings = dict(os.environ, ADMIN_EMAIL=EMAIL, ADMIN_PASSWORD=PASSWORD)
 with open("server.log", "w") as log:
