@@ -61,6 +61,10 @@ Open http://127.0.0.1:8081 and sign in with those, as the first maintainer. Invi
 
 The app takes people's word for it that code was removed, and for which versions are in use. It doesn't read a repository or a lock file.
 
+## Limits
+- Two links that differ only by a trailing slash or a # part count as different, so one issue can be recorded twice.
+- Nothing stops a name that's disguised on purpose, as with a Cyrillic "А", or that's wholly invisible. People shows a maintainer the address behind each name.
+
 ## How large it can get
 There's no quota, but the list of workarounds fails once it needs more than the 256 MiB that one request may use. These were measured on the built server:
 
