@@ -4,8 +4,12 @@ import ./history
 import ./scenes/team { sample_team }
 import ./workarounds
 
-// Starts the server on a disk that has `files`, and runs a scene.
-pub fn play(files: [(Str, [u8])] = [], scene: fn()) {
+// Starts the server on an empty disk, and runs a scene. `stet eval` starts its lines with this too,
+// which it only does while the scene is the one parameter.
+pub fn play(scene: fn()) { play_on([], scene) }
+
+// `folder` is a data folder that an earlier release left, as `embed` gives it.
+pub fn play_on(folder: [(Str, [u8])], scene: fn()) {
   settings: [Str] = [
     "ADMIN_EMAIL=admin@example.com",
     "ADMIN_PASSWORD=a-password",
@@ -14,6 +18,8 @@ pub fn play(files: [(Str, [u8])] = [], scene: fn()) {
     "SITE_URL=https://app.example",
   ]
 
+  paths = folder.map(it => "data/{it.0}")
+  files = List.filled_by(folder.size, i => (paths[i][..], folder[i].1))
   scenarios.run(main, settings: settings, files: files, scene)
 }
 

@@ -1,34 +1,22 @@
-// one_fix/ is the data folder that the built server left, at the last release in which a bug had
-// one fix. The zeros that padded the journal are cut off.
+// Opens data folders that the built server left at earlier releases. The zeros that padded their
+// journals are cut off.
 import test_tabs { css }
 import server/scenarios
 import ../../share/fix { one_in_each_line }
 import ../../share/register { BugId }
 import ../account { maintainer }
-import ../main { play }
+import ../main { play_on }
 import ../people
 import ../workarounds { add_workaround }
 import ./fixes { type_fix }
 
 with scenarios, test_tabs
 
-const empty_journal: [u8] = embed "one_fix/state.0"
-const journal: [u8] = embed "one_fix/state.1"
-const journal_end: [u8] = embed "one_fix/state.end"
-
-fn play_on_old_register(scene: fn()) {
-  play(
-    files: [
-      ("data/state.0", empty_journal),
-      ("data/state.1", journal),
-      ("data/state.end", journal_end),
-    ],
-    scene,
-  )
-}
+// At the last release in which a bug had one fix.
+const one_fix = embed "one_fix/"
 
 test "a register from before bugs had several fixes has the same statuses, fixes and history" {
-  play_on_old_register(() => {
+  play_on(one_fix, () => {
     tab = maintainer().open_tab("/history")
     expect tab.texts(css(".timeline p")).reversed() == [
       "Maintainer listed react, at version 18.3",
@@ -66,7 +54,7 @@ test "a register from before bugs had several fixes has the same statuses, fixes
 
 test "one of its bugs is given ten fixes on a phone, and nothing scrolls sideways" {
   set_time_limit(2m)
-  play_on_old_register(() => {
+  play_on(one_fix, () => {
     tab = maintainer().open_tab("/workarounds/3")
     tab.resize(390, 800)
     tab.click("Edit Lost focus")
@@ -83,26 +71,12 @@ test "one of its bugs is given ten fixes on a phone, and nothing scrolls sideway
   })
 }
 
-// no_senders/ is from the last release that kept neither who sent an invitation nor what a bug was
-// merged into. Eve, its first maintainer, invited Fay, recorded the react bugs A, B and C, and
-// merged B into A.
-const no_senders_empty_journal: [u8] = embed "no_senders/state.0"
-const no_senders_journal: [u8] = embed "no_senders/state.1"
-const no_senders_journal_end: [u8] = embed "no_senders/state.end"
-
-fn play_without_senders(scene: fn()) {
-  play(
-    files: [
-      ("data/state.0", no_senders_empty_journal),
-      ("data/state.1", no_senders_journal),
-      ("data/state.end", no_senders_journal_end),
-    ],
-    scene,
-  )
-}
+// At the last release that kept neither who sent an invitation nor what a bug was merged into. Eve,
+// its first maintainer, invited Fay, recorded the react bugs A, B and C, and merged B into A.
+const no_senders = embed "no_senders/"
 
 test "an invitation from before senders were recorded stays, and has none until it's sent again" {
-  play_without_senders(() => {
+  play_on(no_senders, () => {
     max = maintainer()
     (tab, pending) = (max.open_tab("/people"), css(".titled", showing: "invited"))
     tab.click("Disable eve@example.com")
@@ -114,7 +88,7 @@ test "an invitation from before senders were recorded stays, and has none until 
 }
 
 test "a bug that was merged before merges were kept is refused as a deleted one" {
-  play_without_senders(() => {
+  play_on(no_senders, () => {
     expect add_workaround(maintainer(), "Shim", [BugId(2), BugId(3)]) fails e
       and e.message == "One of those bugs has just been deleted. Take it off the list."
   })
