@@ -3,14 +3,15 @@ import server/access_test { Customer }
 import server/scenarios { Reply, anonymous }
 import server/two_worlds
 import ../share/version { version }
-import ./account { developer, maintainer }
 import ../share/workaround { WorkaroundId }
+import ./account
 import ./bugs { add_bug, bug_titled, note_fix }
+import ./helpers/accounts { developer, invited, maintainer }
 import ./history
 import ./libraries { move_to }
 import ./main { play }
 import ./merging { merge }
-import ./people { invited, invited_at }
+import ./people
 import ./scenes/team { sample_team }
 import ./workarounds { add_workaround, as_seen }
 
@@ -106,7 +107,7 @@ test "nothing that someone does, or that's refused because of it, gives away the
 
 // Ann joins with this address, records two bugs and two workarounds, and removes the first.
 fn work_as_ann(login: Str) -> Reply {
-  (ann, _) = invited_at(login, "Ann", :developer)
+  (ann, _) = invited("Ann", login: login)
   (cause, _) = (add_bug(ann, "react", "Flicker", "18"), add_bug(ann, "react", "Leak", ""))
   (first, _) = (add_workaround(ann, "Shim", [cause]), add_workaround(ann, "Patch", [cause]))
   ann.post_call(Server.workarounds.mark_removed(as_seen(ann, first), ""))

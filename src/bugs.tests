@@ -2,7 +2,7 @@ import tasks
 import server/scenarios { TestClient }
 import ../share/fix { fixes_of, one_in_each_line, refused_lists, typed }
 import ../share/register { Library, LibraryId, LibraryName, Title }
-import ./account { developer, maintainer }
+import ./helpers/accounts { developer, maintainer }
 import ./libraries { library_named, set_version }
 import ./main { play }
 

@@ -4,8 +4,8 @@ import ../share/fix { typed }
 import ../share/register { BugDetails, Title }
 import ../share/version { version }
 import ../share/workaround { Reference }
-import ./account { developer, maintainer }
 import ./bugs { add_bug, bug_titled, note_fix }
+import ./helpers/accounts { developer, maintainer }
 import ./libraries { set_version }
 import ./main { play }
 import ./workarounds { add_workaround, as_seen, remove, set_bugs }

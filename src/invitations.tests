@@ -1,30 +1,17 @@
 // An invitation lasts only while whoever sent it last is a maintainer who can sign in.
 import tasks
 import test_tabs { css }
-import server/scenarios { TestClient, anonymous, checkpoint, kill, start, wait }
-import ./account { UserName, mailed_code, maintainer, signed_in }
+import server/scenarios { anonymous, checkpoint, kill, start, wait }
+import ./account
+import ./helpers/accounts {
+  accepts, address_of, id_of, invite, invited, maintainer, names, signed_in,
+}
 import ./main { play }
-import ./people { id_of, invited, names }
+import ./people
 import ./reset
 import ./roles { Role }
 
 with scenarios, test_tabs
-
-fn address_of(name: Str) -> Text { "{name.lower_ascii()}@example.com" }
-
-// Returns the code in the link that they're mailed.
-fn invite(sender: TestClient, name: UserName, role: Role = :developer) -> Text {
-  since = checkpoint()
-  sender.send(Server.people.invite(name, address_of(name), role))
-  mailed_code(name, since)
-}
-
-// Whether the link sets a password.
-fn accepts(code: Str) -> Bool {
-  status = anonymous().post_call(Server.reset.set_password(code, "a-password")).status()
-  expect status is 200 | 400 | 403
-  status == 200
-}
 
 test "a maintainer who has been disabled or demoted can't get back in by inviting themselves" {
   play(() => {
@@ -139,7 +126,7 @@ fn Team.act(edit self, by: Name, whom: Name, deed: Deed) {
   was = copy @accounts.get(whom)
   if deed is :invite(role) {
     if was is some(account) and (account.sender is none or account.is_disabled) { return }
-    code = invite(client, UserName.of(whom.name) else never, role)
+    code = invite(client, whom.name, role)
     @codes.push(code)
     @accounts[whom] = Account { role, sender: by, code }
     return

@@ -2,10 +2,10 @@ import tasks
 import server/scenarios { TestClient, anonymous }
 import ../share/register { BugDetails }
 import ../share/version { version }
-import ./account { developer, maintainer }
 import ./bugs
+import ./helpers/accounts { developer, invited, maintainer }
 import ./main { play }
-import ./people { invited }
+import ./people
 
 with scenarios
 

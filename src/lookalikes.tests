@@ -3,8 +3,9 @@
 import calls { Edit }
 import server/scenarios { Reply }
 import ../share/register { BugDetails, LibraryName, Title }
-import ./account { UserName, maintainer }
+import ./account { UserName }
 import ./bugs { add_bug }
+import ./helpers/accounts { maintainer }
 import ./libraries
 import ./main { play }
 import ./people

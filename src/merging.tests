@@ -5,9 +5,9 @@ import server/scenarios { TestClient, kill, start }
 import ../share/entry { Entry }
 import ../share/fix { typed }
 import ../share/register { Bug, BugDetails, BugId, Library, Title }
-import ../share/workaround { Details, Workaround, WorkaroundId }
-import ./account { developer, maintainer }
-import ./bugs { add_bug, bug_titled, move_bug, note_fix }
+import ../share/workaround { Details, Workaround }
+import ./bugs { add_bug, bug_titled }
+import ./helpers/accounts { developer, maintainer }
 import ./history { lines }
 import ./libraries { library_named, set_version }
 import ./main { play }

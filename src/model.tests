@@ -8,10 +8,10 @@ import ../share/register { Bug, BugDetails, BugId, Library, LibraryId, LibraryNa
 import ../share/version { Version, version }
 import ../share/workaround { Details, Revision, Workaround, WorkaroundId }
 import ./bugs
+import ./helpers/accounts { invited }
 import ./history
 import ./libraries
 import ./main { play }
-import ./people { invited }
 import ./plain_model { Action, Model, Name, Person, PlainFix, Rank, versions }
 import ./workarounds
 

@@ -1,32 +1,13 @@
 import calls { Edit }
 import tasks
 import test_tabs { css }
-import server/scenarios { TestClient, anonymous, becomes_true, checkpoint, start, wait }
-import ./account { mailed_code, maintainer, signed_in }
+import server/scenarios { anonymous, becomes_true, checkpoint, start, wait }
 import ./bugs { add_bug }
+import ./helpers/accounts { id_of, invited, mailed_code, maintainer, names, signed_in }
 import ./main { play }
 import ./people
 import ./reset
-import ./roles { Role }
 import ./workarounds { add_workaround, as_seen }
-
-// Returns someone whom the first maintainer has invited, and their account's id.
-pub fn invited(name: Str, role: Role = :developer) -> (TestClient, Text) {
-  invited_at(name.lower_ascii(), name, role)
-}
-
-// Their address is `login` at example.com.
-pub fn invited_at(login: Str, name: Str, role: Role) -> (TestClient, Text) {
-  (admin, since) = (maintainer(), checkpoint())
-  admin.send(Server.people.invite(name, "{login}@example.com", role))
-  anonymous().send(Server.reset.set_password(mailed_code(login, since), "a-password"))
-  (signed_in(login), id_of(admin, login))
-}
-
-pub fn id_of(staff: TestClient, name: Str) -> Text {
-  everyone = staff.send(Server.people.list())
-  copy (everyone.first_where(it => it.email == "{name}@example.com") else panic("not listed")).id
-}
 
 test "a maintainer invites another, demotes them, and disables them" with scenarios, test_tabs {
   play(() => {
@@ -115,10 +96,6 @@ test "of two maintainers who shut each other out at once, one is left" with scen
 
 // ## Names
 
-pub fn names(staff: TestClient) -> List<Text> {
-  staff.send(Server.people.list()).map(it => Text(it.name)).sorted()
-}
-
 test "nobody is invited under a teammate's name, even one who has left" with scenarios {
   play(() => {
     (max, (_, ann_id)) = (maintainer(), invited("ann"))
@@ -136,7 +113,7 @@ test "nobody is invited under a teammate's name, even one who has left" with sce
 test "a no-break space or an invisible character doesn't make a teammate's name a new one"
     with scenarios {
   play(() => {
-    (_, (bo, _)) = (invited_at("ann", "Ann Lee", :developer), invited("bo"))
+    (_, (bo, _)) = (invited("Ann Lee", login: "ann"), invited("bo"))
     name: UserName = each("Ann\u{a0}Lee", "Ann Lee\u{200b}")
     expect bo.send(Server.account.rename(Edit.of("bo", name))) fails e and e.kind is :invalid
   })

@@ -3,8 +3,8 @@ import server/scenarios { TestClient, kill, start }
 import ../share/register { BugId, LibraryName, Title }
 import ../share/version { version }
 import ../share/workaround { Standing }
-import ./account { developer, maintainer }
 import ./bugs { add_bug, bug_titled, move_bug, note_fix }
+import ./helpers/accounts { developer, maintainer }
 import ./libraries { move_to, set_version }
 import ./main { play }
 

@@ -3,8 +3,8 @@ import server/scenarios { becomes_true, wait }
 import ../../share/fix { fixes_of }
 import ../../share/register { BugId, Title }
 import ../../share/workaround { WorkaroundId }
-import ../account { developer }
 import ../bugs { bug_titled, move_bug, note_fix }
+import ../helpers/accounts { developer }
 import ../main { play }
 import ../workarounds { set_bugs }
 import ./team { sample_team }

@@ -1,8 +1,8 @@
 // Typing a bug's fixes.
 import test_tabs { BrowserTab, css }
 import server/scenarios { TestClient, wait }
-import ../account { developer }
 import ../bugs { add_bug, bug_titled, note_fix }
+import ../helpers/accounts { developer }
 import ../libraries
 import ../main { play }
 

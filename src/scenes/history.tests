@@ -1,7 +1,7 @@
 import test_tabs { css }
 import server/scenarios { wait }
-import ../account { developer, maintainer }
 import ../bugs { add_bug }
+import ../helpers/accounts { developer, maintainer }
 import ../libraries { move_to }
 import ../main { play }
 import ../workarounds { add_workaround }

@@ -1,7 +1,7 @@
 import test_tabs { css }
 import server/scenarios
-import ../account { developer, maintainer }
 import ../bugs { add_bug }
+import ../helpers/accounts { developer, maintainer }
 import ../libraries
 import ../main { play }
 import ./team { sample_team }

@@ -3,8 +3,8 @@ import calls { Edit, Seen }
 import test_tabs { BrowserTab, css }
 import server/scenarios { TestClient, becomes_true, wait }
 import ../../share/register { LibraryId, LibraryName }
-import ../account { developer, maintainer }
 import ../bugs { add_bug, bug_titled, move_bug }
+import ../helpers/accounts { developer, maintainer }
 import ../libraries { library_named }
 import ../main { play }
 import ../merging { add_react_bugs }

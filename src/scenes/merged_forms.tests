@@ -2,8 +2,8 @@
 import calls { Seen }
 import test_tabs { BrowserTab, css }
 import server/scenarios { becomes_true, kill, start, wait }
-import ../account { developer }
 import ../bugs { bug_titled }
+import ../helpers/accounts { developer }
 import ../main { play }
 import ../merging { add_react_bugs, causes, merge }
 import ../workarounds { add_workaround }

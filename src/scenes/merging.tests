@@ -3,8 +3,8 @@ import test_tabs { BrowserTab, css }
 import server/scenarios { TestClient, becomes_true, kill, start, wait }
 import ../../share/fix { one_in_each_line }
 import ../../share/register { Title }
-import ../account { developer, maintainer }
 import ../bugs { add_bug, bug_titled, note_fix }
+import ../helpers/accounts { developer, maintainer }
 import ../libraries { set_version }
 import ../main { play }
 import ../merging { add_react_bugs, causes, merge }

@@ -4,7 +4,7 @@ import test_tabs { css }
 import server/scenarios
 import ../../share/fix { one_in_each_line }
 import ../../share/register { BugId }
-import ../account { maintainer }
+import ../helpers/accounts { maintainer }
 import ../main { play_on }
 import ../people
 import ../workarounds { add_workaround }

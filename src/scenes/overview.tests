@@ -1,6 +1,6 @@
 import test_tabs { BrowserTab, css }
 import server/scenarios { becomes_true }
-import ../account { developer }
+import ../helpers/accounts { developer }
 import ../libraries { set_version }
 import ../main { play }
 import ./team { sample_team }

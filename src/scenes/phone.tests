@@ -2,11 +2,10 @@
 import test_tabs { BrowserTab, css }
 import server/scenarios { TestClient }
 import ../../share/register { LibraryName, Title }
-import ../account { developer, maintainer }
 import ../bugs { add_bug, note_fix }
+import ../helpers/accounts { developer, invited, maintainer }
 import ../libraries { set_version }
 import ../main { play }
-import ../people { invited_at }
 import ../workarounds { add_workaround, remove }
 import ./team { screens }
 
@@ -85,7 +84,7 @@ test "a phone has a link to each screen that the side bar has" {
 test "the longest names fit on every screen" {
   set_time_limit(3m)
   play(() => {
-    (max, _) = invited_at("max", "M".repeat(100), :maintainer)
+    (max, _) = invited("M".repeat(100), :maintainer, login: "max")
     library = LibraryName.of("w".repeat(100)) else never
     title = Title.of("m".repeat(160)) else never
     (fixed, unfixed) = (add_bug(max, library, title, "1"), add_bug(max, library, "Leak", "3"))

@@ -1,8 +1,8 @@
 // "Bugs behind it", in the forms that record a workaround and edit one.
 import test_tabs { BrowserTab, css }
 import server/scenarios { TestClient }
-import ../account { developer }
 import ../bugs { add_bug }
+import ../helpers/accounts { developer }
 import ../main { play }
 import ../merging { add_react_bugs, causes }
 import ../workarounds { add_workaround }

@@ -2,7 +2,7 @@ import test_tabs { BrowserTab, css }
 import server/scenarios
 import ../../share/version { version }
 import ../../share/workaround { WorkaroundId }
-import ../account { developer }
+import ../helpers/accounts { developer }
 import ../libraries { library_named, set_version }
 import ../main { play }
 import ../workarounds { remove }

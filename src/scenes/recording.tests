@@ -2,7 +2,7 @@ import test_tabs { BrowserTab, css }
 import server/scenarios { wait }
 import ../../share/register { BugId }
 import ../../share/workaround { WorkaroundId }
-import ../account { developer }
+import ../helpers/accounts { developer }
 import ../main { play }
 import ../workarounds { remove }
 import ./team { sample_team }

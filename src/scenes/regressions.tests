@@ -3,8 +3,8 @@ import test_tabs { BrowserTab, css }
 import server/scenarios { TestClient, becomes_true }
 import ../../share/register { BugId }
 import ../../share/workaround { WorkaroundId }
-import ../account { developer, maintainer }
 import ../bugs { add_bug, note_fix }
+import ../helpers/accounts { developer, maintainer }
 import ../libraries { set_version }
 import ../main { play }
 import ../workarounds { add_workaround, remove, standing_of }

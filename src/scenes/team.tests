@@ -1,13 +1,13 @@
 // A team whose register has a workaround in every standing, for the scenes in this folder. The
 // libraries are real, but their bugs are made up.
-import server/scenarios { TestClient, wait }
+import server/scenarios { TestClient }
 import ../../share/fix { typed }
 import ../../share/register { BugDetails, BugId, LibraryName, Title }
 import ../../share/version { Version }
 import ../../share/workaround { Details, Location, WorkaroundId }
 import ../bugs
+import ../helpers/accounts { invited }
 import ../libraries { set_version }
-import ../people { invited }
 import ../workarounds { as_seen }
 
 // Max is a maintainer, and Ann and Bo are developers.

@@ -3,8 +3,8 @@ import test_tabs { BrowserTab, css }
 import unicode
 import server/scenarios
 import ../../share/version { Version, version }
-import ../account { maintainer }
 import ../bugs { bug_titled }
+import ../helpers/accounts { maintainer }
 import ../libraries { library_named }
 import ../main { play }
 import ../merging { add_react_bugs }

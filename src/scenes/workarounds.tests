@@ -1,6 +1,6 @@
 import test_tabs { css }
 import server/scenarios
-import ../account { developer }
+import ../helpers/accounts { developer }
 import ../main { play }
 import ./team { sample_team }
 
