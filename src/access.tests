@@ -1,19 +1,19 @@
-import calls { Edit, Seen }
+import calls { Edit }
 import server/access_test { Customer }
 import server/scenarios { Reply, anonymous }
 import server/two_worlds
 import ../share/version { version }
 import ../share/workaround { WorkaroundId }
 import ./account
-import ./bugs { add_bug, bug_titled, note_fix }
+import ./bugs
 import ./helpers/accounts { developer, invited, maintainer }
+import ./helpers/records { add_bug, add_workaround, as_seen, merge, move_to, note_fix, seen_bug }
 import ./history
-import ./libraries { move_to }
+import ./libraries
 import ./main { play }
-import ./merging { merge }
 import ./people
 import ./scenes/team { sample_team }
-import ./workarounds { add_workaround, as_seen }
+import ./workarounds
 
 // This fails if a developer can use what's only for maintainers, or someone who has left can use
 // anything. It finds each export by itself. The whole team shares the register.
@@ -85,19 +85,19 @@ test "nothing that someone does, or that's refused because of it, gives away the
       )
 
       (gone, in_code) = (as_seen(bo, WorkaroundId(1)), as_seen(bo, WorkaroundId(2)))
-      (duplicate, kept) = (Seen.of(bug_titled(bo, "Flicker")), Seen.of(bug_titled(bo, "Leak")))
+      (duplicate, kept) = (seen_bug(bo, "Flicker"), seen_bug(bo, "Leak"))
       refusals = [
         bo.post_call(Server.workarounds.mark_removed(gone, "")),
         bo.post_call(Server.workarounds.delete(in_code)),
         bo.post_call(Server.account.rename(Edit.of("bo", "Ann"))),
-        bo.post_call(Server.bugs.delete(Seen.of(bug_titled(bo, "Flicker")))),
+        bo.post_call(Server.bugs.delete(seen_bug(bo, "Flicker"))),
         bo.post_call(Server.libraries.set_versions([move_to(bo, "react", "17")])),
         bo.post_call(Server.bugs.merge(duplicate, kept)),
       ]
 
       expect refusals.map(it => it.status()) == [400, 403, 400, 400, 403, 400]
       note_fix(bo, "Flicker", "18.1")
-      bo.send(Server.bugs.delete(Seen.of(bug_titled(bo, "Leak"))))
+      bo.send(Server.bugs.delete(seen_bug(bo, "Leak")))
       _ = add_bug(bo, "react", "Blinks", "")
       merge(bo, "Blinks", "Flicker")
     },

@@ -1,33 +1,14 @@
 import tasks
-import server/scenarios { TestClient }
+import server/scenarios
 import ../share/fix { fixes_of, one_in_each_line, refused_lists, typed }
-import ../share/register { Library, LibraryId, LibraryName, Title }
+import ../share/register { Library, LibraryId }
 import ./helpers/accounts { developer, maintainer }
-import ./libraries { library_named, set_version }
+import ./helpers/records { add_bug, bug_titled, library_named, note_fix, seen_bug, set_version }
+import ./history
+import ./libraries
 import ./main { play }
 
 with scenarios
-
-// `fixes` is a list such as "4.2.11 until 5.0; 5.0.3", or blank for none.
-pub fn add_bug(client: TestClient, library: LibraryName, title: Title, fixes: Str) -> BugId {
-  client.send(Server.bugs.add(BugDetails { library, title, fixes: typed(fixes) }))
-}
-
-pub fn bug_titled(client: TestClient, title: Str) -> Bug {
-  copy (client.send(Server.bugs.list()).first_where(it => it.title == title) else never)
-}
-
-pub fn note_fix(client: TestClient, title: Str, fixes: Str) {
-  bug = bug_titled(client, title)
-  noted = BugDetails { ..bug.details(), fixes: typed(fixes) }
-  _ = client.send(Server.bugs.update(bug.id, Edit.of(bug.details(), noted)))
-}
-
-pub fn move_bug(client: TestClient, title: Str, library: LibraryName) {
-  bug = bug_titled(client, title)
-  moved = BugDetails { ..bug.details(), library }
-  _ = client.send(Server.bugs.update(bug.id, Edit.of(bug.details(), moved)))
-}
 
 test "a bug is fixed for us once its fix is noted and the version in use has it" {
   play(() => {
@@ -54,9 +35,7 @@ test "a bug lists its library if that's new, and keeps it from being deleted" {
     deleting = Server.libraries.delete(Seen.of(library_named(max, "react")))
     expect max.send(deleting) fails e
       and e.message == "react still has bugs recorded, so it can't be deleted."
-    for title in ["Flicker", "Leak"] {
-      ann.send(Server.bugs.delete(Seen.of(bug_titled(ann, title))))
-    }
+    for title in ["Flicker", "Leak"] { ann.send(Server.bugs.delete(seen_bug(ann, title))) }
 
     max.send(deleting)
   })

@@ -4,20 +4,16 @@ import ../share/fix { typed }
 import ../share/register { BugDetails, Title }
 import ../share/version { version }
 import ../share/workaround { Reference }
-import ./bugs { add_bug, bug_titled, note_fix }
+import ./bugs
 import ./helpers/accounts { developer, maintainer }
-import ./libraries { set_version }
+import ./helpers/records {
+  add_bug, add_workaround, as_seen, bug_titled, lines, note_fix, remove, set_bugs, set_version,
+}
+import ./libraries
 import ./main { play }
-import ./workarounds { add_workaround, as_seen, remove, set_bugs }
+import ./workarounds
 
 with scenarios
-
-pub fn lines(entries: [Entry]) -> List<Text> {
-  entries.reversed().map(entry => {
-    effects = entry.change.consequences.map(it => " [{it.effect.name} {tag(it.id)}]")
-    "{entry.person} {entry.change.text}{effects.join("")}"
-  })
-}
 
 test "the history says who did what, and which workarounds that freed or raised" {
   play(() => {

@@ -4,22 +4,12 @@ import ../share/register { BugDetails }
 import ../share/version { version }
 import ./bugs
 import ./helpers/accounts { developer, invited, maintainer }
+import ./helpers/records { library_named, move_to, set_version }
+import ./history
 import ./main { play }
 import ./people
 
 with scenarios
-
-pub fn library_named(client: TestClient, name: Str) -> Library {
-  copy (client.send(Server.libraries.list()).first_where(it => it.name == name) else never)
-}
-
-pub fn move_to(client: TestClient, name: Str, to: Str) -> Move {
-  Move { library: library_named(client, name), to: version(to) }
-}
-
-pub fn set_version(client: TestClient, name: Str, to: Str) {
-  client.send(Server.libraries.set_versions([move_to(client, name, to)]))
-}
 
 fn versions(client: TestClient) -> List<Text> {
   client.send(Server.libraries.list()).map(it => "{it.name} {it.in_use else version("0")}")

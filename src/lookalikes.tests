@@ -4,8 +4,9 @@ import calls { Edit }
 import server/scenarios { Reply }
 import ../share/register { BugDetails, LibraryName, Title }
 import ./account { UserName }
-import ./bugs { add_bug }
+import ./bugs
 import ./helpers/accounts { maintainer }
+import ./helpers/records { add_bug }
 import ./libraries
 import ./main { play }
 import ./people

@@ -6,36 +6,18 @@ import ../share/entry { Entry }
 import ../share/fix { typed }
 import ../share/register { Bug, BugDetails, BugId, Library, Title }
 import ../share/workaround { Details, Workaround }
-import ./bugs { add_bug, bug_titled }
+import ./bugs
 import ./helpers/accounts { developer, maintainer }
-import ./history { lines }
-import ./libraries { library_named, set_version }
+import ./helpers/records {
+  add_bug, add_react_bugs, add_workaround, as_seen, bug_titled, causes, entries, library_named,
+  lines, merge, remove, seen_bug, set_bugs, set_version, standing_of,
+}
+import ./history
+import ./libraries
 import ./main { play }
-import ./workarounds { add_workaround, as_seen, remove, set_bugs, standing_of }
+import ./workarounds
 
 with scenarios
-
-// We use react 18.2. A has the fix 18.3, B has none, and C has 18.1.
-pub fn add_react_bugs(client: TestClient) -> (BugId, BugId, BugId) {
-  a = add_bug(client, "react", "A", "18.3")
-  (b, c) = (add_bug(client, "react", "B", ""), add_bug(client, "react", "C", "18.1"))
-  set_version(maintainer(), "react", "18.2")
-  (a, b, c)
-}
-
-pub fn merge(client: TestClient, duplicate: Str, kept: Str) {
-  client.send(Server.bugs.merge(seen(client, duplicate), seen(client, kept)))
-}
-
-// The titles of each workaround's bugs, from W-1 on.
-pub fn causes(client: TestClient) -> List<Text> {
-  client.send(Server.workarounds.list())
-    .reversed()
-    .map(it => { it.bugs.map(bug => Text(bug.title)).join(" ") })
-}
-
-fn seen(client: TestClient, title: Str) -> Seen<Bug> { Seen.of(bug_titled(client, title)) }
-fn entries(client: TestClient) -> List<Entry> { client.send(Server.history.page(none)).entries }
 
 fn everything(client: TestClient) -> (List<Library>, List<Bug>, List<Workaround>, List<Entry>) {
   (
@@ -114,13 +96,14 @@ test "a bug isn't merged into itself or another library's, and one with no worka
   play(() => {
     ann = developer("ann")
     _ = (add_react_bugs(ann), add_bug(ann, "vite", "V", ""))
-    expect refusal(ann, seen(ann, "B"), seen(ann, "B")) == "A bug can't be merged into itself."
-    expect refusal(ann, seen(ann, "B"), seen(ann, "V"))
+    expect refusal(ann, seen_bug(ann, "B"), seen_bug(ann, "B"))
+      == "A bug can't be merged into itself."
+    expect refusal(ann, seen_bug(ann, "B"), seen_bug(ann, "V"))
       == "A bug can only be merged into another in the same library."
 
     // A caller can't get round that by saying that V is in react.
     disguised = Seen.of(Bug { ..bug_titled(ann, "V"), library: library_named(ann, "react") })
-    expect refusal(ann, seen(ann, "B"), disguised).starts_with("Someone has edited “V”")
+    expect refusal(ann, seen_bug(ann, "B"), disguised).starts_with("Someone has edited “V”")
 
     earlier = entries(ann).size
     merge(ann, "B", "A")
@@ -134,7 +117,7 @@ test "a merge is refused if any part of either bug has been edited" {
   play(() => {
     (ann, bo) = (developer("ann"), developer("bo"))
     _ = add_workaround(ann, "Shim", [add_react_bugs(ann).1])
-    (duplicate, kept, bug) = (seen(ann, "B"), seen(ann, "A"), bug_titled(bo, title))
+    (duplicate, kept, bug) = (seen_bug(ann, "B"), seen_bug(ann, "A"), bug_titled(bo, title))
     edited = match part {
       "summary" => BugDetails { ..bug.details(), title: "D" }
       "link" => BugDetails { ..bug.details(), link: "https://bugs.example/1" }
@@ -153,8 +136,8 @@ test "a merge is refused if either bug has been deleted" {
   play(() => {
     ann = developer("ann")
     _ = add_react_bugs(ann)
-    (duplicate, kept) = (seen(ann, "B"), seen(ann, "A"))
-    developer("bo").send(Server.bugs.delete(seen(ann, title)))
+    (duplicate, kept) = (seen_bug(ann, "B"), seen_bug(ann, "A"))
+    developer("bo").send(Server.bugs.delete(seen_bug(ann, title)))
     expect refusal(ann, duplicate, kept) == "“{title}” has been deleted, so nothing was merged."
   })
 }
@@ -163,7 +146,7 @@ test "a library's new name or version doesn't stop a merge, and nor does a new w
   play(() => {
     (ann, max) = (developer("ann"), maintainer())
     (_, b, _) = add_react_bugs(ann)
-    merging = Server.bugs.merge(seen(ann, "B"), seen(ann, "A"))
+    merging = Server.bugs.merge(seen_bug(ann, "B"), seen_bug(ann, "A"))
     set_version(max, "react", "18.3")
     _ = max.send(Server.libraries.rename(library_named(max, "react").id, Edit.of("react", "React")))
     _ = add_workaround(max, "Shim", [b])
@@ -184,10 +167,10 @@ test "a removed workaround stops its bug being merged away until it's put back" 
     set_version(max, "react", in_use)
 
     rule = "A removed workaround can't be moved until it's put back."
-    expect refusal(max, seen(ann, "A"), seen(ann, "C"))
+    expect refusal(max, seen_bug(ann, "A"), seen_bug(ann, "C"))
       == "The duplicate is behind W-2 and 1 more that have been removed. {rule}"
     ann.send(Server.workarounds.put_back(as_seen(ann, shim)))
-    expect refusal(max, seen(ann, "A"), seen(ann, "C"))
+    expect refusal(max, seen_bug(ann, "A"), seen_bug(ann, "C"))
       == "The duplicate is behind W-3, which has been removed. {rule}"
     ann.send(Server.workarounds.put_back(as_seen(ann, patch)))
     merge(ann, "A", "C")
@@ -246,7 +229,7 @@ test "of two merges in opposite directions at once, just one is accepted" {
     people = [developer("ann"), developer("bo")]
     (a, b, _) = add_react_bugs(people[0])
     _ = (add_workaround(people[0], "Shim", [a]), add_workaround(people[0], "Patch", [b]))
-    pair = [seen(people[0], "A"), seen(people[0], "B")]
+    pair = [seen_bug(people[0], "A"), seen_bug(people[0], "B")]
     simulate(only: [], () => {
       statuses = tasks.map_index(2, i => {
         people[i].post_call(Server.bugs.merge(pair[1 - i], pair[i])).status()
@@ -263,7 +246,7 @@ test "when a merge races a removal, just one is accepted" {
     (ann, bo) = (developer("ann"), developer("bo"))
     id = add_workaround(ann, "Shim", [add_react_bugs(ann).2])
     racers = [
-      (copy ann, Server.bugs.merge(seen(ann, "C"), seen(ann, "B"))),
+      (copy ann, Server.bugs.merge(seen_bug(ann, "C"), seen_bug(ann, "B"))),
       (bo, Server.workarounds.mark_removed(as_seen(ann, id), "")),
     ]
 
@@ -280,7 +263,7 @@ test "a merge is saved whole or not at all, and only once, even if the server or
     ann = developer("ann")
     (a, b, c) = add_react_bugs(ann)
     _ = (add_workaround(ann, "Shim", [b, c, a]), add_workaround(ann, "Patch", [b, c]))
-    (before, merging) = (everything(ann), Server.bugs.merge(seen(ann, "B"), seen(ann, "A")))
+    (before, merging) = (everything(ann), Server.bugs.merge(seen_bug(ann, "B"), seen_bug(ann, "A")))
     same_call = ann.with_header("idempotency-key", "merge")
     _ = simulate(() => same_call.post_call(merging))
     after_fault = everything(ann)

@@ -2,12 +2,13 @@ import calls { Edit }
 import tasks
 import test_tabs { css }
 import server/scenarios { anonymous, becomes_true, checkpoint, start, wait }
-import ./bugs { add_bug }
+import ./account
 import ./helpers/accounts { id_of, invited, mailed_code, maintainer, names, signed_in }
+import ./helpers/records { add_bug, add_workaround, as_seen }
 import ./main { play }
 import ./people
 import ./reset
-import ./workarounds { add_workaround, as_seen }
+import ./workarounds
 
 test "a maintainer invites another, demotes them, and disables them" with scenarios, test_tabs {
   play(() => {

@@ -1,42 +1,24 @@
 import tasks
 import server/scenarios { TestClient, kill, start }
-import ../share/register { BugId, LibraryName, Title }
+import ../share/register { LibraryName }
 import ../share/version { version }
-import ../share/workaround { Standing }
-import ./bugs { add_bug, bug_titled, move_bug, note_fix }
+import ./bugs
 import ./helpers/accounts { developer, maintainer }
-import ./libraries { move_to, set_version }
+import ./helpers/records {
+  add_bug, add_workaround, as_seen, move_bug, move_to, note_fix, remove, seen_bug, set_bugs,
+  set_version, standing_of,
+}
+import ./history
+import ./libraries
 import ./main { play }
 
 with scenarios
-
-pub fn add_workaround(client: TestClient, title: Title, bug_ids: List<BugId>) -> WorkaroundId {
-  client.send(Server.workarounds.add(Details { title, location: "src/app.ts", bug_ids }))
-}
-
-pub fn standing_of(client: TestClient, id: WorkaroundId) -> Standing {
-  client.send(Server.workarounds.get(id)).workaround.standing()
-}
-
-// What a screen that's opened now would send with a decision.
-pub fn as_seen(client: TestClient, id: WorkaroundId) -> Seen<Revision> {
-  Seen.of(client.send(Server.workarounds.get(id)).workaround.revision)
-}
-
-pub fn remove(client: TestClient, id: WorkaroundId) {
-  client.send(Server.workarounds.mark_removed(as_seen(client, id), ""))
-}
 
 // The team uses react 18.10, which is the first version to fix this workaround's only bug.
 fn add_ready_workaround(author: TestClient) -> WorkaroundId {
   id = add_workaround(author, "Shim", [add_bug(author, "react", "Flicker", "18.10")])
   set_version(maintainer(), "react", "18.10")
   id
-}
-
-pub fn set_bugs(client: TestClient, id: WorkaroundId, bug_ids: List<BugId>) {
-  saved = client.send(Server.workarounds.get(id)).details
-  _ = client.send(Server.workarounds.update(id, Edit.of(saved, Details { ..saved, bug_ids })))
 }
 
 test "a workaround is ready only when every one of its bugs is fixed in the version in use" {
@@ -65,7 +47,7 @@ test "a workaround's bugs have to exist, and can't be deleted while it has them"
     expect add_workaround(ann, "Shim", [flicker, flicker]) fails e and e.kind is :invalid
     id = add_workaround(ann, "Shim", [leak, flicker])
 
-    deleting = Server.bugs.delete(Seen.of(bug_titled(ann, "Flicker")))
+    deleting = Server.bugs.delete(seen_bug(ann, "Flicker"))
     expect ann.send(deleting) fails e and e.message.contains("behind a workaround")
     set_bugs(ann, id, [leak])
     ann.send(deleting)

@@ -3,10 +3,9 @@ import server/scenarios { becomes_true, wait }
 import ../../share/fix { fixes_of }
 import ../../share/register { BugId, Title }
 import ../../share/workaround { WorkaroundId }
-import ../bugs { bug_titled, move_bug, note_fix }
 import ../helpers/accounts { developer }
+import ../helpers/records { bug_titled, move_bug, note_fix, set_bugs }
 import ../main { play }
-import ../workarounds { set_bugs }
 import ./team { sample_team }
 
 with scenarios, test_tabs

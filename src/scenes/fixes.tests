@@ -1,8 +1,8 @@
 // Typing a bug's fixes.
 import test_tabs { BrowserTab, css }
 import server/scenarios { TestClient, wait }
-import ../bugs { add_bug, bug_titled, note_fix }
 import ../helpers/accounts { developer }
+import ../helpers/records { add_bug, bug_titled, note_fix }
 import ../libraries
 import ../main { play }
 

@@ -1,10 +1,9 @@
 import test_tabs { css }
 import server/scenarios { wait }
-import ../bugs { add_bug }
 import ../helpers/accounts { developer, maintainer }
-import ../libraries { move_to }
+import ../helpers/records { add_bug, add_workaround, move_to }
+import ../libraries
 import ../main { play }
-import ../workarounds { add_workaround }
 import ./team { sample_team }
 
 with scenarios, test_tabs

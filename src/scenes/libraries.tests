@@ -1,7 +1,7 @@
 import test_tabs { css }
 import server/scenarios
-import ../bugs { add_bug }
 import ../helpers/accounts { developer, maintainer }
+import ../helpers/records { add_bug }
 import ../libraries
 import ../main { play }
 import ./team { sample_team }

@@ -3,11 +3,11 @@ import calls { Edit, Seen }
 import test_tabs { BrowserTab, css }
 import server/scenarios { TestClient, becomes_true, wait }
 import ../../share/register { LibraryId, LibraryName }
-import ../bugs { add_bug, bug_titled, move_bug }
+import ../bugs
 import ../helpers/accounts { developer, maintainer }
-import ../libraries { library_named }
+import ../helpers/records { add_bug, add_react_bugs, bug_titled, library_named, move_bug }
+import ../libraries
 import ../main { play }
-import ../merging { add_react_bugs }
 import ./merged_forms { click_just_before }
 
 with scenarios, test_tabs

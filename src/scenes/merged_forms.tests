@@ -1,12 +1,10 @@
 // A workaround's form, or its draft, when one of its bugs is merged into another.
-import calls { Seen }
 import test_tabs { BrowserTab, css }
 import server/scenarios { becomes_true, kill, start, wait }
-import ../bugs { bug_titled }
+import ../bugs
 import ../helpers/accounts { developer }
+import ../helpers/records { add_react_bugs, add_workaround, causes, merge, seen_bug }
 import ../main { play }
-import ../merging { add_react_bugs, causes, merge }
-import ../workarounds { add_workaround }
 import ./picking { begin_workaround, chips, choose }
 
 with scenarios, test_tabs
@@ -53,7 +51,7 @@ test "a draft is refused if its bug, or the one that it was merged into, has bee
     tab = begin_workaround(ann)
     for title in ["B", "C"] { choose(tab, title) }
     if is_merged { merge(bo, "B", "A") }
-    bo.send(Server.bugs.delete(Seen.of(bug_titled(bo, if is_merged { "A" } else { "B" }))))
+    bo.send(Server.bugs.delete(seen_bug(bo, if is_merged { "A" } else { "B" })))
     tab.reload()
     expect chips(tab) == ["A deleted bug", "C"]
     tab.click("Record workaround")

@@ -3,12 +3,12 @@ import test_tabs { BrowserTab, css }
 import server/scenarios { TestClient, becomes_true, kill, start, wait }
 import ../../share/fix { one_in_each_line }
 import ../../share/register { Title }
-import ../bugs { add_bug, bug_titled, note_fix }
+import ../bugs
 import ../helpers/accounts { developer, maintainer }
-import ../libraries { set_version }
+import ../helpers/records {
+  add_bug, add_react_bugs, add_workaround, bug_titled, causes, merge, note_fix, remove, set_version,
+}
 import ../main { play }
-import ../merging { add_react_bugs, causes, merge }
-import ../workarounds { add_workaround, remove }
 
 with scenarios, test_tabs
 

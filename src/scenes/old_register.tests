@@ -5,9 +5,9 @@ import server/scenarios
 import ../../share/fix { one_in_each_line }
 import ../../share/register { BugId }
 import ../helpers/accounts { maintainer }
+import ../helpers/records { add_workaround }
 import ../main { play_on }
 import ../people
-import ../workarounds { add_workaround }
 import ./fixes { type_fix }
 
 with scenarios, test_tabs

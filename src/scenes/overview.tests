@@ -1,7 +1,7 @@
 import test_tabs { BrowserTab, css }
 import server/scenarios { becomes_true }
 import ../helpers/accounts { developer }
-import ../libraries { set_version }
+import ../helpers/records { set_version }
 import ../main { play }
 import ./team { sample_team }
 

@@ -2,11 +2,9 @@
 import test_tabs { BrowserTab, css }
 import server/scenarios { TestClient }
 import ../../share/register { LibraryName, Title }
-import ../bugs { add_bug, note_fix }
 import ../helpers/accounts { developer, invited, maintainer }
-import ../libraries { set_version }
+import ../helpers/records { add_bug, add_workaround, note_fix, remove, set_version }
 import ../main { play }
-import ../workarounds { add_workaround, remove }
 import ./team { screens }
 
 with scenarios, test_tabs

@@ -1,11 +1,9 @@
 // "Bugs behind it", in the forms that record a workaround and edit one.
 import test_tabs { BrowserTab, css }
 import server/scenarios { TestClient }
-import ../bugs { add_bug }
 import ../helpers/accounts { developer }
+import ../helpers/records { add_bug, add_react_bugs, add_workaround, causes }
 import ../main { play }
-import ../merging { add_react_bugs, causes }
-import ../workarounds { add_workaround }
 
 with scenarios, test_tabs
 

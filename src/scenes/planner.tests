@@ -3,9 +3,9 @@ import server/scenarios
 import ../../share/version { version }
 import ../../share/workaround { WorkaroundId }
 import ../helpers/accounts { developer }
-import ../libraries { library_named, set_version }
+import ../helpers/records { library_named, remove, set_version }
 import ../main { play }
-import ../workarounds { remove }
+import ../workarounds
 import ./team { sample_team }
 
 with scenarios, test_tabs

@@ -3,8 +3,9 @@ import server/scenarios { wait }
 import ../../share/register { BugId }
 import ../../share/workaround { WorkaroundId }
 import ../helpers/accounts { developer }
+import ../helpers/records { remove }
 import ../main { play }
-import ../workarounds { remove }
+import ../workarounds
 import ./team { sample_team }
 
 with scenarios, test_tabs

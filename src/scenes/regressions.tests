@@ -3,11 +3,9 @@ import test_tabs { BrowserTab, css }
 import server/scenarios { TestClient, becomes_true }
 import ../../share/register { BugId }
 import ../../share/workaround { WorkaroundId }
-import ../bugs { add_bug, note_fix }
 import ../helpers/accounts { developer, maintainer }
-import ../libraries { set_version }
+import ../helpers/records { add_bug, add_workaround, note_fix, remove, set_version, standing_of }
 import ../main { play }
-import ../workarounds { add_workaround, remove, standing_of }
 import ./fixes { type_fix }
 
 with scenarios, test_tabs

@@ -1,10 +1,9 @@
 import test_tabs { BrowserTab, css }
 import server/scenarios { becomes_true, wait }
 import ../../share/workaround { WorkaroundId }
+import ../helpers/records { remove, set_version, standing_of }
 import ../history
-import ../libraries { set_version }
 import ../main { play }
-import ../workarounds { remove, standing_of }
 import ./team { sample_team }
 
 with scenarios, test_tabs

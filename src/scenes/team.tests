@@ -7,8 +7,9 @@ import ../../share/version { Version }
 import ../../share/workaround { Details, Location, WorkaroundId }
 import ../bugs
 import ../helpers/accounts { invited }
-import ../libraries { set_version }
-import ../workarounds { as_seen }
+import ../helpers/records { as_seen, set_version }
+import ../libraries
+import ../workarounds
 
 // Max is a maintainer, and Ann and Bo are developers.
 pub data Team { max: TestClient, ann: TestClient, bo: TestClient }

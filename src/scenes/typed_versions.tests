@@ -3,12 +3,10 @@ import test_tabs { BrowserTab, css }
 import unicode
 import server/scenarios
 import ../../share/version { Version, version }
-import ../bugs { bug_titled }
 import ../helpers/accounts { maintainer }
-import ../libraries { library_named }
+import ../helpers/records { add_react_bugs, add_workaround, bug_titled, library_named }
+import ../libraries
 import ../main { play }
-import ../merging { add_react_bugs }
-import ../workarounds { add_workaround }
 
 with scenarios, test_tabs
 

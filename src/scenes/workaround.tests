@@ -1,10 +1,8 @@
 import test_tabs { css }
 import server/scenarios
 import ../../share/workaround { WorkaroundId }
-import ../bugs { note_fix }
-import ../libraries { set_version }
+import ../helpers/records { note_fix, remove, set_version }
 import ../main { play }
-import ../workarounds { remove }
 import ./team { sample_team }
 
 with scenarios, test_tabs
