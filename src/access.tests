@@ -8,11 +8,11 @@ import ./account
 import ./bugs
 import ./helpers/accounts { developer, invited, maintainer }
 import ./helpers/records { add_bug, add_workaround, as_seen, merge, move_to, note_fix, seen_bug }
+import ./helpers/team { sample_team }
 import ./history
 import ./libraries
 import ./main { play }
 import ./people
-import ./scenes/team { sample_team }
 import ./workarounds
 
 // This fails if a developer can use what's only for maintainers, or someone who has left can use

@@ -1,7 +1,7 @@
 // Scenes run the real main on a simulated network, disk and clock.
 import server/scenarios { kill, start }
+import ./helpers/team { sample_team }
 import ./history
-import ./scenes/team { sample_team }
 import ./workarounds
 
 // Starts the server on an empty disk, and runs a scene. `stet eval` starts its lines with this too,

@@ -5,8 +5,8 @@ import ../../share/register { BugId, Title }
 import ../../share/workaround { WorkaroundId }
 import ../helpers/accounts { developer }
 import ../helpers/records { bug_titled, move_bug, note_fix, set_bugs }
+import ../helpers/team { sample_team }
 import ../main { play }
-import ./team { sample_team }
 
 with scenarios, test_tabs
 

@@ -3,17 +3,11 @@ import test_tabs { BrowserTab, css }
 import server/scenarios { TestClient, wait }
 import ../helpers/accounts { developer }
 import ../helpers/records { add_bug, bug_titled, note_fix }
+import ../helpers/tabs { type_fix }
 import ../libraries
 import ../main { play }
 
 with scenarios, test_tabs
-
-// Rows are numbered from 1.
-pub fn type_fix(tab: BrowserTab, row: Int, version: Str, end: Str) {
-  which = if row == 1 { "" } else { ", fix {row}" }
-  tab.type("Fixed in version{which}", version)
-  tab.type("Missing again from{which}", end)
-}
 
 fn saved_fixes(client: TestClient) -> Text {
   bug_titled(client, "A").fixes.map(it => it.text()).join("; ")

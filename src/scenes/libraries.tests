@@ -2,9 +2,9 @@ import test_tabs { css }
 import server/scenarios
 import ../helpers/accounts { developer, maintainer }
 import ../helpers/records { add_bug }
+import ../helpers/team { sample_team }
 import ../libraries
 import ../main { play }
-import ./team { sample_team }
 
 with scenarios, test_tabs
 

@@ -1,8 +1,8 @@
 // A link whose address doesn't fit is drawn without one, and only panics once it's pressed.
 import test_tabs { css }
 import server/scenarios
+import ../helpers/team { sample_team, screens }
 import ../main { play }
-import ./team { sample_team, screens }
 
 with scenarios, test_tabs
 

@@ -6,9 +6,9 @@ import ../../share/register { LibraryId, LibraryName }
 import ../bugs
 import ../helpers/accounts { developer, maintainer }
 import ../helpers/records { add_bug, add_react_bugs, bug_titled, library_named, move_bug }
+import ../helpers/tabs { click_just_before }
 import ../libraries
 import ../main { play }
-import ./merged_forms { click_just_before }
 
 with scenarios, test_tabs
 

@@ -4,20 +4,12 @@ import server/scenarios { becomes_true, kill, start, wait }
 import ../bugs
 import ../helpers/accounts { developer }
 import ../helpers/records { add_react_bugs, add_workaround, causes, merge, seen_bug }
+import ../helpers/tabs { begin_workaround, chips, click_just_before, pick_bug }
 import ../main { play }
-import ./picking { begin_workaround, chips, choose }
 
 with scenarios, test_tabs
 
 fn verdict(tab: BrowserTab) -> Text { tab.texts(css(".verdict b, .causes b")).join(", ") }
-
-// The save is on its way when the change is made, so the screen can't have heard of it.
-pub fn click_just_before(tab: BrowserTab, button: Str, change: fn()) {
-  tab.set_network(:late_request(5s))
-  tab.click(button)
-  change()
-  wait(10s)
-}
 
 test "a draft has the kept bug in the duplicate's place, after any merges and a restart" {
   set_time_limit(2m)
@@ -30,7 +22,7 @@ test "a draft has the kept bug in the duplicate's place, after any merges and a 
     (ann, bo) = (developer("ann"), developer("bo"))
     _ = add_react_bugs(ann)
     tab = begin_workaround(ann)
-    for title in chosen.words() { choose(tab, title) }
+    for title in chosen.words() { pick_bug(tab, title) }
     tab.visit("/bugs")
     for pair in merges.words() { merge(bo, pair[..1], pair[1..]) }
     kill()
@@ -49,7 +41,7 @@ test "a draft is refused if its bug, or the one that it was merged into, has bee
     (ann, bo) = (developer("ann"), developer("bo"))
     _ = add_react_bugs(ann)
     tab = begin_workaround(ann)
-    for title in ["B", "C"] { choose(tab, title) }
+    for title in ["B", "C"] { pick_bug(tab, title) }
     if is_merged { merge(bo, "B", "A") }
     bo.send(Server.bugs.delete(seen_bug(bo, if is_merged { "A" } else { "B" })))
     tab.reload()
@@ -66,7 +58,7 @@ test "an open form is recorded with the kept bug, whether or not it has heard of
     (ann, bo) = (developer("ann"), developer("bo"))
     _ = add_react_bugs(ann)
     tab = begin_workaround(ann)
-    for title in ["B", "C"] { choose(tab, title) }
+    for title in ["B", "C"] { pick_bug(tab, title) }
     if has_heard {
       merge(bo, "B", "A")
       expect becomes_true(15s, () => chips(tab) == ["A", "C"])
@@ -86,7 +78,7 @@ test "an edit keeps the bug that a merge has just given its workaround" {
     (ann, bo) = (developer("ann"), developer("bo"))
     _ = add_workaround(ann, "Shim", [add_react_bugs(ann).1])
     tab = ann.open_tab("/workarounds/1/edit")
-    choose(tab, "C")
+    pick_bug(tab, "C")
     if news == "unheard" {
       click_just_before(tab, "Save", () => merge(bo, "B", "A"))
     } else {

@@ -6,9 +6,9 @@ import ../../share/fix { one_in_each_line }
 import ../../share/register { BugId }
 import ../helpers/accounts { maintainer }
 import ../helpers/records { add_workaround }
+import ../helpers/tabs { type_fix }
 import ../main { play_on }
 import ../people
-import ./fixes { type_fix }
 
 with scenarios, test_tabs
 

@@ -1,15 +1,12 @@
-import test_tabs { BrowserTab, css }
+import test_tabs { css }
 import server/scenarios { becomes_true }
 import ../helpers/accounts { developer }
 import ../helpers/records { set_version }
+import ../helpers/tabs { group }
+import ../helpers/team { sample_team }
 import ../main { play }
-import ./team { sample_team }
 
 with scenarios, test_tabs
-
-fn listed(tab: BrowserTab, title: Str) -> List<Text> {
-  tab.texts(css("section[aria-label='{title}'] .tag"))
-}
 
 test "the overview counts each standing, and lists what's back, what's ready and what to upgrade" {
   play(() => {
@@ -22,8 +19,7 @@ test "the overview counts each standing, and lists what's back, what's ready and
       "1 Waiting for a fix",
       "1 Removed",
     ]
-    expect listed(tab, "Needed again") == ["W-6"]
-      and listed(tab, "Ready to remove") == ["W-5", "W-1"]
+    expect group(tab, "Needed again") == ["W-6"] and group(tab, "Ready to remove") == ["W-5", "W-1"]
     expect tab.texts(css(".reason")) == ["pg: fixed in 8.12.0, but we use 8.11.3"]
     expect tab.texts(css("section[aria-label^=Upgrades] li"))
       == ["react 18.2.0 → 19.0.0 frees 2 Preview", "vite 5.9.2 → 5.10.0 frees 1 Preview"]
@@ -41,14 +37,14 @@ test "a suggested upgrade is previewed and recorded, and a developer removes wha
     max.click("Preview react")
     max.click("Record as in use")
     max.click("Record")
-    expect listed(max, "Ready to remove") == ["W-5", "W-4", "W-2", "W-1"]
+    expect group(max, "Ready to remove") == ["W-5", "W-4", "W-2", "W-1"]
     expect max.texts(css("section[aria-label^=Upgrades] li"))
       == ["vite 5.9.2 → 5.10.0 frees 2 Preview"]
 
     expect becomes_true(15s, () => ann.is_visible("Mark W-4 as removed"))
     ann.click("Mark W-4 as removed")
     ann.click("Yes, it's removed")
-    expect listed(ann, "Ready to remove") == ["W-5", "W-2", "W-1"]
+    expect group(ann, "Ready to remove") == ["W-5", "W-2", "W-1"]
     expect ann.texts(css(".tally b")) == ["1", "3", "3", "1", "2"]
   })
 }

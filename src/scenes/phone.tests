@@ -4,8 +4,8 @@ import server/scenarios { TestClient }
 import ../../share/register { LibraryName, Title }
 import ../helpers/accounts { developer, invited, maintainer }
 import ../helpers/records { add_bug, add_workaround, note_fix, remove, set_version }
+import ../helpers/team { screens }
 import ../main { play }
-import ./team { screens }
 
 with scenarios, test_tabs
 

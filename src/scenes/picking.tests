@@ -1,27 +1,15 @@
 // "Bugs behind it", in the forms that record a workaround and edit one.
 import test_tabs { BrowserTab, css }
-import server/scenarios { TestClient }
+import server/scenarios
 import ../helpers/accounts { developer }
 import ../helpers/records { add_bug, add_react_bugs, add_workaround, causes }
+import ../helpers/tabs { begin_workaround, chips }
 import ../main { play }
 
 with scenarios, test_tabs
 
 const search = "Bugs behind it"
 const pick_or_clear = "Pick a bug from the list, or clear the search."
-
-pub fn begin_workaround(client: TestClient) -> BrowserTab {
-  tab = client.open_tab("/workarounds/new")
-  tab.type("What it does", "Shim")
-  tab.type("Where it is", "src/app.ts")
-  tab
-}
-
-// `title` is that of a react bug.
-pub fn choose(tab: BrowserTab, title: Str) {
-  tab.type(search, title)
-  tab.click(css("[role=option]", text: "react: {title}"))
-}
 
 fn messages(tab: BrowserTab) -> List<Text> { tab.texts(css(".field-error, .form-error")) }
 
@@ -130,10 +118,6 @@ table Key       | name_of_key: Str {
 
 type Gesture = search_for(Words) | press(Key) | click_match | go_elsewhere | new_bug | save
 type Gestures = List<Gesture> where it.size <= 10
-
-pub fn chips(tab: BrowserTab) -> List<Text> {
-  tab.texts(css(".chip")).map(it => it.replace("react: ", "").replace(" ×", ""))
-}
 
 test "only the button saves, with every bug that's shown and no search left over" (
   is_edit: Bool,

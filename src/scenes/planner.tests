@@ -1,18 +1,15 @@
-import test_tabs { BrowserTab, css }
+import test_tabs { css }
 import server/scenarios
 import ../../share/version { version }
 import ../../share/workaround { WorkaroundId }
 import ../helpers/accounts { developer }
 import ../helpers/records { library_named, remove, set_version }
+import ../helpers/tabs { group }
+import ../helpers/team { sample_team }
 import ../main { play }
 import ../workarounds
-import ./team { sample_team }
 
 with scenarios, test_tabs
-
-fn group(tab: BrowserTab, title: Str) -> List<Text> {
-  tab.texts(css("section[aria-label='{title}'] .tag"))
-}
 
 test "a preview shows what one upgrade frees, and what takes two, without changing anything" {
   play(() => {

@@ -1,19 +1,15 @@
-import test_tabs { BrowserTab, css }
+import test_tabs { css }
 import server/scenarios { wait }
 import ../../share/register { BugId }
 import ../../share/workaround { WorkaroundId }
 import ../helpers/accounts { developer }
 import ../helpers/records { remove }
+import ../helpers/tabs { begin_workaround, pick_bug }
+import ../helpers/team { sample_team }
 import ../main { play }
 import ../workarounds
-import ./team { sample_team }
 
 with scenarios, test_tabs
-
-fn pick_bug(tab: BrowserTab, words: Str) {
-  tab.type(css("#bugs"), words)
-  tab.click(css("[role=option]"))
-}
 
 test "the first workaround is recorded along with its bug and its library" {
   play(() => {
@@ -39,13 +35,24 @@ test "the first workaround is recorded along with its bug and its library" {
   })
 }
 
+test "the search for a bug goes by each word, in its library or its summary, whatever its case" {
+  play(() => {
+    tab = begin_workaround(sample_team().ann)
+    for (words, found) in [
+      ("vite css", "vite: CSS order differs between dev and build"),
+      ("portal", "react: Focus is lost when a portal remounts"),
+    ] {
+      tab.type("Bugs behind it", words)
+      expect tab.texts(css("[role=option]")) == [found]
+    }
+  })
+}
+
 test "a workaround is recorded once, whatever the network does" {
   play(() => {
     ann = sample_team().ann
-    tab = ann.open_tab("/workarounds/new")
-    tab.type("What it does", "Shim")
-    tab.type("Where it is", "src/app.ts")
-    pick_bug(tab, "vite css")
+    tab = begin_workaround(ann)
+    pick_bug(tab, "CSS order")
     tab.set_network(each(:lost_request(1), :lost_reply(1)))
     tab.click("Record workaround")
     wait(45s)

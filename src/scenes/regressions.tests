@@ -1,18 +1,14 @@
 // What the screens show when a fix has an end.
-import test_tabs { BrowserTab, css }
+import test_tabs { css }
 import server/scenarios { TestClient, becomes_true }
 import ../../share/register { BugId }
 import ../../share/workaround { WorkaroundId }
 import ../helpers/accounts { developer, maintainer }
 import ../helpers/records { add_bug, add_workaround, note_fix, remove, set_version, standing_of }
+import ../helpers/tabs { group, type_fix }
 import ../main { play }
-import ./fixes { type_fix }
 
 with scenarios, test_tabs
-
-fn group(tab: BrowserTab, title: Str) -> List<Text> {
-  tab.texts(css("section[aria-label='{title}'] .tag"))
-}
 
 // We use django 4.2.11, which has a backport of A's fix. W-1 has only A, and is removed.
 fn rely_on_backport(max: TestClient) -> BugId {

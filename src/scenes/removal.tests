@@ -2,9 +2,9 @@ import test_tabs { BrowserTab, css }
 import server/scenarios { becomes_true, wait }
 import ../../share/workaround { WorkaroundId }
 import ../helpers/records { remove, set_version, standing_of }
+import ../helpers/team { sample_team }
 import ../history
 import ../main { play }
-import ./team { sample_team }
 
 with scenarios, test_tabs
 

@@ -2,8 +2,8 @@ import test_tabs { css }
 import server/scenarios
 import ../../share/workaround { WorkaroundId }
 import ../helpers/records { note_fix, remove, set_version }
+import ../helpers/team { sample_team }
 import ../main { play }
-import ./team { sample_team }
 
 with scenarios, test_tabs
 

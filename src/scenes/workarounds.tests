@@ -1,8 +1,8 @@
 import test_tabs { css }
 import server/scenarios
 import ../helpers/accounts { developer }
+import ../helpers/team { sample_team }
 import ../main { play }
-import ./team { sample_team }
 
 with scenarios, test_tabs
 

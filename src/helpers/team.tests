@@ -1,15 +1,15 @@
-// A team whose register has a workaround in every standing, for the scenes in this folder. The
-// libraries are real, but their bugs are made up.
+// A team whose register has a workaround in every standing. The libraries are real, but their bugs
+// are made up.
 import server/scenarios { TestClient }
 import ../../share/fix { typed }
 import ../../share/register { BugDetails, BugId, LibraryName, Title }
 import ../../share/version { Version }
 import ../../share/workaround { Details, Location, WorkaroundId }
 import ../bugs
-import ../helpers/accounts { invited }
-import ../helpers/records { as_seen, set_version }
 import ../libraries
 import ../workarounds
+import ./accounts { invited }
+import ./records { as_seen, set_version }
 
 // Max is a maintainer, and Ann and Bo are developers.
 pub data Team { max: TestClient, ann: TestClient, bo: TestClient }
