@@ -1,7 +1,5 @@
-import ./fix { fixes_of }
-import ./register { BugId, LibraryId }
-import ./version { version }
-import ./workaround { Removal, Revision, WorkaroundId }
+import ./helpers { bug_in, needing, version }
+import ./register { LibraryId }
 
 fn react() -> Library {
   Library { id: LibraryId(1), name: "react", in_use: version("18.2") }
@@ -9,25 +7,6 @@ fn react() -> Library {
 
 fn vite() -> Library {
   Library { id: LibraryId(2), name: "vite", in_use: version("5.1") }
-}
-
-pub fn bug_in(library: Library, fixes: Str) -> Bug {
-  Bug { id: BugId(1), library, title: "A bug", link: none, fixes: fixes_of(fixes) }
-}
-
-pub fn needing(title: Str, bugs: List<Bug>, is_removed: Bool = false) -> Workaround {
-  id = WorkaroundId(1)
-  removal = Removal { remover: "ann", removed_at: Moment.epoch(), reference: "" }
-  Workaround {
-    id,
-    revision: Revision { id, number: 1 },
-    title,
-    location: "src/app.ts",
-    bugs,
-    author: "ann",
-    recorded_at: Moment.epoch(),
-    removal: if is_removed { removal } else { none },
-  }
 }
 
 fn sample() -> List<Workaround> {

@@ -1,4 +1,4 @@
-pub fn version(text: Str) -> Version { Version.read(text) else panic("that isn't a version") }
+import ./helpers { version }
 
 test "versions are ordered part by part, and not as text" {
   oldest_first = [

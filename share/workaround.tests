@@ -1,4 +1,5 @@
-import ./preview { bug_in, needing, upgrades_to_free }
+import ./helpers { bug_in, needing }
+import ./preview { upgrades_to_free }
 
 fn django(in_use: Str) -> Library {
   Library { id: LibraryId(1), name: "django", in_use: Version.read(in_use) }

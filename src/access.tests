@@ -2,7 +2,7 @@ import calls { Edit }
 import server/access_test { Customer }
 import server/scenarios { Reply, anonymous }
 import server/two_worlds
-import ../share/version { version }
+import ../share/helpers { version }
 import ../share/workaround { WorkaroundId }
 import ./account
 import ./bugs

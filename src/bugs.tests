@@ -1,6 +1,6 @@
 import tasks
 import server/scenarios
-import ../share/fix { fixes_of, one_in_each_line, refused_lists, typed }
+import ../share/helpers { fixes_of, one_in_each_line, refused_lists, typed }
 import ../share/register { Library, LibraryId }
 import ./helpers/accounts { developer, maintainer }
 import ./helpers/records { add_bug, bug_titled, library_named, note_fix, seen_bug, set_version }

@@ -1,8 +1,7 @@
 import calls { Edit }
 import server/scenarios
-import ../share/fix { typed }
+import ../share/helpers { typed, version }
 import ../share/register { BugDetails, Title }
-import ../share/version { version }
 import ../share/workaround { Reference }
 import ./bugs
 import ./helpers/accounts { developer, maintainer }

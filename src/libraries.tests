@@ -1,7 +1,7 @@
 import tasks
 import server/scenarios { TestClient, anonymous }
+import ../share/helpers { version }
 import ../share/register { BugDetails }
-import ../share/version { version }
 import ./bugs
 import ./helpers/accounts { developer, invited, maintainer }
 import ./helpers/records { library_named, move_to, set_version }

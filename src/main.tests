@@ -1,5 +1,8 @@
-// Scenes run the real main on a simulated network, disk and clock.
+// Scenes run the real main on a simulated network, disk and clock. Their other helpers are in
+// helpers/.
 import server/scenarios { kill, start }
+import ./account
+import ./helpers/accounts { maintainer }
 import ./helpers/team { sample_team }
 import ./history
 import ./workarounds
@@ -21,6 +24,11 @@ pub fn play_on(folder: [(Str, [u8])], scene: fn()) {
   paths = folder.map(it => "data/{it.0}")
   files = List.filled_by(folder.size, i => (paths[i][..], folder[i].1))
   scenarios.run(main, settings: settings, files: files, scene)
+}
+
+// Importing `maintainer` here also lets the lines of `stet eval src/main.stet` use it.
+test "the settings add a maintainer who can sign in" with scenarios {
+  play(() => { expect maintainer().send(Server.account.is_maintainer()) })
 }
 
 test "the register and its history are the same after the server is killed" with scenarios {

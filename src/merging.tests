@@ -3,7 +3,7 @@ import calls { Edit, Seen }
 import tasks
 import server/scenarios { TestClient, kill, start }
 import ../share/entry { Entry }
-import ../share/fix { typed }
+import ../share/helpers { typed }
 import ../share/register { Bug, BugDetails, BugId, Library, Title }
 import ../share/workaround { Details, Workaround }
 import ./bugs

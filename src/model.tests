@@ -3,9 +3,10 @@
 import calls { Edit, Seen }
 import server/scenarios { Reply, TestClient, kill, start }
 import ../share/fix { Fix, TypedFix }
+import ../share/helpers { version }
 import ../share/preview { Effect }
 import ../share/register { Bug, BugDetails, BugId, Library, LibraryId, LibraryName, Move, Title }
-import ../share/version { Version, version }
+import ../share/version as version_type { Version }
 import ../share/workaround { Details, Revision, Workaround, WorkaroundId }
 import ./bugs
 import ./helpers/accounts { invited }

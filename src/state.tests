@@ -1,7 +1,7 @@
+import ../share/helpers { fixes_of, one_in_each_line, typed, version }
+
 // These tests break each rule in rules.stet on purpose. The mutations never do, so nothing else
 // would notice if a rule were weakened or removed.
-import ../share/fix { fixes_of, one_in_each_line, typed }
-import ../share/version { version }
 
 const react = LibraryId(1)
 const lodash = LibraryId(9)

@@ -1,7 +1,7 @@
 import tasks
 import server/scenarios { TestClient, kill, start }
+import ../share/helpers { version }
 import ../share/register { LibraryName }
-import ../share/version { version }
 import ./bugs
 import ./helpers/accounts { developer, maintainer }
 import ./helpers/records {

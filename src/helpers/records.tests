@@ -3,9 +3,8 @@
 import calls { Edit, Seen }
 import server/scenarios { TestClient }
 import ../../share/entry { Entry }
-import ../../share/fix { typed }
+import ../../share/helpers { typed, version }
 import ../../share/register { Bug, BugDetails, BugId, Library, LibraryName, Move, Title }
-import ../../share/version { version }
 import ../../share/workaround { Details, Revision, Standing, WorkaroundId, tag }
 import ../bugs
 import ../history

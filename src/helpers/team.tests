@@ -1,7 +1,7 @@
 // A team whose register has a workaround in every standing. The libraries are real, but their bugs
 // are made up.
 import server/scenarios { TestClient }
-import ../../share/fix { typed }
+import ../../share/helpers { typed }
 import ../../share/register { BugDetails, BugId, LibraryName, Title }
 import ../../share/version { Version }
 import ../../share/workaround { Details, Location, WorkaroundId }

@@ -1,6 +1,6 @@
 import test_tabs { BrowserTab, css }
 import server/scenarios { becomes_true, wait }
-import ../../share/fix { fixes_of }
+import ../../share/helpers { fixes_of }
 import ../../share/register { BugId, Title }
 import ../../share/workaround { WorkaroundId }
 import ../helpers/accounts { developer }

@@ -1,7 +1,7 @@
 // Merging a bug that was recorded twice, from its dialog.
 import test_tabs { BrowserTab, css }
 import server/scenarios { TestClient, becomes_true, kill, start, wait }
-import ../../share/fix { one_in_each_line }
+import ../../share/helpers { one_in_each_line }
 import ../../share/register { Title }
 import ../bugs
 import ../helpers/accounts { developer, maintainer }

@@ -2,7 +2,7 @@
 // journals are cut off.
 import test_tabs { css }
 import server/scenarios
-import ../../share/fix { one_in_each_line }
+import ../../share/helpers { one_in_each_line }
 import ../../share/register { BugId }
 import ../helpers/accounts { maintainer }
 import ../helpers/records { add_workaround }

@@ -1,6 +1,6 @@
 import test_tabs { css }
 import server/scenarios
-import ../../share/version { version }
+import ../../share/helpers { version }
 import ../../share/workaround { WorkaroundId }
 import ../helpers/accounts { developer }
 import ../helpers/records { library_named, remove, set_version }

@@ -2,7 +2,8 @@
 import test_tabs { BrowserTab, css }
 import unicode
 import server/scenarios
-import ../../share/version { Version, version }
+import ../../share/helpers { version }
+import ../../share/version as version_type { Version }
 import ../helpers/accounts { maintainer }
 import ../helpers/records { add_react_bugs, add_workaround, bug_titled, library_named }
 import ../libraries
