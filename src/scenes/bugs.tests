@@ -4,7 +4,9 @@ import ../../share/helpers { fixes_of }
 import ../../share/register { BugId, Title }
 import ../../share/workaround { WorkaroundId }
 import ../helpers/accounts { developer }
-import ../helpers/records { bug_titled, move_bug, note_fix, set_bugs }
+import ../helpers/records {
+  add_react_bugs, add_workaround, bug_titled, move_bug, note_fix, set_bugs,
+}
 import ../helpers/team { sample_team }
 import ../main { play }
 
@@ -128,5 +130,49 @@ test "on any screen, a bug's dialog outlasts every change but its deletion, and 
 
     tab.click("Save")
     expect bug_titled(team.bo, title).fixes == fixes_of("1.45") and tab.count(css("dialog")) == 0
+  })
+}
+
+test "Delete bug is offered for just the bugs that no workaround has" {
+  set_time_limit(2m)
+  (address, title, is_offered) = each(
+    ("/bugs", "C", true),
+    ("/bugs", "A", false),
+    ("/libraries/1", "C", true),
+    ("/libraries/1", "A", false),
+    ("/workarounds/1", "A", false),
+  )
+  play(() => {
+    ann = developer("ann")
+    _ = add_workaround(ann, "Shim", [add_react_bugs(ann).0])
+    tab = ann.open_tab(address)
+    tab.click("Edit {title}")
+    expect tab.is_visible("Edit a bug") and tab.is_visible("Delete bug") == is_offered
+  })
+}
+
+test "a workaround's screen doesn't offer Delete bug, even once the bug has been taken off it" {
+  play(() => {
+    ann = developer("ann")
+    (a, b, _) = add_react_bugs(ann)
+    id = add_workaround(ann, "Shim", [a])
+    tab = ann.open_tab("/workarounds/1")
+    tab.click("Edit A")
+    set_bugs(ann, id, [b])
+    expect becomes_true(15s, () => tab.texts(css(".causes b")) == ["B"])
+    expect tab.is_visible("Edit a bug") and not tab.is_visible("Delete bug")
+  })
+}
+
+test "a bug's dialog doesn't come back with a screen that was left while it was open" {
+  play(() => {
+    ann = developer("ann")
+    _ = add_react_bugs(ann)
+    tab = ann.open_tab("/")
+    tab.click("Bugs")
+    tab.click("Edit A")
+    tab.back()
+    tab.click("Bugs")
+    expect tab.count(css("dialog")) == 0
   })
 }

@@ -1,7 +1,8 @@
+import calls { Seen }
 import test_tabs { css }
 import server/scenarios
 import ../helpers/accounts { developer, maintainer }
-import ../helpers/records { add_bug }
+import ../helpers/records { add_bug, add_react_bugs, add_workaround, library_named }
 import ../helpers/team { sample_team }
 import ../libraries
 import ../main { play }
@@ -97,5 +98,36 @@ test "a maintainer renames a library, and can delete it only while it has no bug
     tab.click("Delete library")
     tab.click("Delete")
     expect tab.is_visible("No libraries have been listed yet.")
+  })
+}
+
+test "a library's address says whether it has been deleted or was never listed" {
+  play(() => {
+    max = maintainer()
+    _ = (add_react_bugs(max), max.send(Server.libraries.add("vite", none)))
+    max.send(Server.libraries.delete(Seen.of(library_named(max, "vite"))))
+    tab = max.open_tab("/libraries/2")
+    expect tab.texts(css("h1")) == ["That library has been deleted."]
+    for address in ["/libraries/3", "/libraries/0"] {
+      tab.visit(address)
+      expect tab.texts(css("h1")) == ["That library isn't in the register."]
+    }
+  })
+}
+
+test "each screen's link to an upgrade opens the planner with just that version" {
+  play(() => {
+    max = maintainer()
+    _ = add_workaround(max, "Shim", [add_react_bugs(max).0])
+    tab = max.open_tab("/")
+    for (address, link) in [
+      ("/", "Preview react"),
+      ("/libraries", "18.3 frees 1"),
+      ("/libraries/1", "Upgrading frees 1"),
+      ("/workarounds/1", "Preview the upgrade"),
+    ] {
+      tab.visit(address)
+      expect tab.attribute(link, "href") == "/planner?versions=1%3A18.3"
+    }
   })
 }

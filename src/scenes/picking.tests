@@ -3,7 +3,7 @@ import test_tabs { BrowserTab, css }
 import server/scenarios
 import ../helpers/accounts { developer }
 import ../helpers/records { add_bug, add_react_bugs, add_workaround, causes }
-import ../helpers/tabs { begin_workaround, chips }
+import ../helpers/tabs { begin_workaround, chips, pick_bug }
 import ../main { play }
 
 with scenarios, test_tabs
@@ -40,6 +40,18 @@ test "neither Enter nor the button records a workaround without the bug that's b
     tab.click("Record workaround")
     expect tab.texts(css(".verdict b, .causes b"))
       == ["Waiting for a fix", "Ids repeat", "Fallback flickers"]
+  })
+}
+
+test "Enter in another field doesn't save during a search either" {
+  play(() => {
+    ann = developer("ann")
+    _ = add_react_bugs(ann)
+    tab = begin_workaround(ann)
+    pick_bug(tab, "C")
+    tab.type(search, "zzz")
+    tab.press_in("What it does", "enter")
+    expect causes(ann) == [] and messages(tab) == [pick_or_clear]
   })
 }
 
@@ -87,6 +99,22 @@ test "each way of adding a bug clears the search, and whichever message the fiel
     }
 
     expect tab.count(css(".chip")) == 1 and messages(tab) == [] and tab.value(search) == ""
+  })
+}
+
+test "a search stays if New bug is canceled, and each new bug clears it" {
+  play(() => {
+    tab = begin_workaround(developer("ann"))
+    for title in ["D", "E"] {
+      tab.type(search, "zzz")
+      tab.click("New bug")
+      tab.click(css("dialog button", text: "Cancel"))
+      expect tab.value(search) == "zzz" and tab.is_focused("New bug")
+      record_bug(tab, title)
+      expect tab.value(search) == "" and tab.is_focused("New bug")
+    }
+
+    expect chips(tab) == ["D", "E"] and tab.value("What it does") == "Shim"
   })
 }
 

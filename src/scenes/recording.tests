@@ -1,10 +1,10 @@
-import test_tabs { css }
+import test_tabs { BrowserTab, css }
 import server/scenarios { wait }
 import ../../share/register { BugId }
 import ../../share/workaround { WorkaroundId }
 import ../helpers/accounts { developer }
-import ../helpers/records { remove }
-import ../helpers/tabs { begin_workaround, pick_bug }
+import ../helpers/records { add_react_bugs, add_workaround, remove }
+import ../helpers/tabs { begin_workaround, chips, pick_bug }
 import ../helpers/team { sample_team }
 import ../main { play }
 import ../workarounds
@@ -81,5 +81,51 @@ test "an edit is refused, and what was typed stays, if the workaround was remove
     tab.click("Save")
     expect tab.is_visible("W-1 has been removed, so its record is locked until it's put back.")
     expect tab.value("What it does") == "Prefix ids"
+  })
+}
+
+// ## Drafts
+
+// What the form has, as in "Shim at src/app.ts for A B".
+fn filled_in(tab: BrowserTab) -> Text {
+  "{tab.value("What it does")} at {tab.value("Where it is")} for {chips(tab).join(" ")}"
+}
+
+const blank = " at  for "
+
+test "a new workaround's draft outlasts a look at another screen, until it's canceled" {
+  play(() => {
+    ann = developer("ann")
+    _ = add_react_bugs(ann)
+    tab = begin_workaround(ann)
+    pick_bug(tab, "C")
+    tab.click("Bugs")
+    tab.back()
+    expect filled_in(tab) == "Shim at src/app.ts for C"
+    tab.click("Cancel")
+    expect tab.address() == "/workarounds"
+    tab.click("Record a workaround")
+    expect filled_in(tab) == blank
+  })
+}
+
+test "each workaround's form has a draft of its own, until it's canceled" {
+  play(() => {
+    ann = developer("ann")
+    (a, _, c) = add_react_bugs(ann)
+    _ = (add_workaround(ann, "One", [a]), add_workaround(ann, "Two", [c]))
+    tab = ann.open_tab("/workarounds/1/edit")
+    tab.type("What it does", "Changed")
+    pick_bug(tab, "B")
+    tab.visit("/workarounds/2/edit")
+    expect filled_in(tab) == "Two at src/app.ts for C"
+    tab.visit("/workarounds/new")
+    expect filled_in(tab) == blank
+    tab.visit("/workarounds/1/edit")
+    expect filled_in(tab) == "Changed at src/app.ts for A B"
+    tab.click("Cancel")
+    expect tab.address() == "/workarounds/1"
+    tab.click("Edit")
+    expect filled_in(tab) == "One at src/app.ts for A"
   })
 }

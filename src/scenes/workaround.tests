@@ -1,9 +1,11 @@
 import test_tabs { css }
 import server/scenarios
-import ../../share/workaround { WorkaroundId }
-import ../helpers/records { note_fix, remove, set_version }
+import ../../share/workaround { Details, WorkaroundId }
+import ../helpers/accounts { developer, maintainer }
+import ../helpers/records { add_bug, add_react_bugs, add_workaround, note_fix, remove, set_version }
 import ../helpers/team { sample_team }
 import ../main { play }
+import ../workarounds
 
 with scenarios, test_tabs
 
@@ -90,5 +92,34 @@ test "a bug's list of fixes is labeled, and a bug with no list has no label" {
     note_fix(team.bo, "Focus is lost when a portal remounts", "18.2.5 until 18.3; 19.0.0")
     tab = team.bo.open_tab("/workarounds/4")
     expect tab.texts(css(".causes .labeled-fixes")) == ["Fixes 18.2.5 until 18.3 19.0.0"]
+  })
+}
+
+test "the heading over a workaround's code is its file, without the line" {
+  play(() => {
+    ann = developer("ann")
+    bug_ids = [add_react_bugs(ann).0]
+    details = Details { title: "Shim", location: "src/app.ts:40", bug_ids, code: "retry()" }
+    _ = ann.send(Server.workarounds.add(details))
+    expect ann.open_tab("/workarounds/1").is_visible(css("section *", text: "src/app.ts"))
+  })
+}
+
+test "a library with two of a workaround's bugs is named once, and tried at the later fix" {
+  play(() => {
+    max = maintainer()
+    _ = add_workaround(max, "Shim", [
+      add_bug(max, "vite", "A", "6"),
+      add_bug(max, "react", "B", "19"),
+      add_bug(max, "vite", "C", "6.1"),
+    ])
+    set_version(max, "vite", "5.9")
+    set_version(max, "react", "18.2")
+    tab = max.open_tab("/workarounds")
+    expect tab.texts(css("tbody td:nth-child(3)")) == ["vite, react"]
+    tab.visit("/workarounds/1")
+    tab.click("Preview the upgrade")
+    expect tab.texts(css(".outcome .badge")) == ["react 19", "vite 6.1"]
+    expect tab.is_visible("Frees 1 workaround")
   })
 }
