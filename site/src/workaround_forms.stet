@@ -13,16 +13,20 @@ import ../../src/workarounds
 import ./bug_dialogs { NewBugDialog }
 import ./layout { Field, Shell }
 
+// Each screen declares its own draft. If its first value, its key or its Autosave name changes, the
+// drafts that people have on their devices can't be put back.
+
 view NewWorkaround() at "/workarounds/new" in Shell {
   live choices = await Server.bugs.choices()
   var draft = Draft<Details>.blank()
-  var is_adding_bug = false
-  var bugs_added = 0
 
   <title>"Record a workaround"</title>
   <h1>"Record a workaround"</h1>
-  <form
-    class="long-form"
+  <WorkaroundForm
+    draft={edit @draft}
+    choices={@choices}
+    save_label="Record workaround"
+    cancel_to="/workarounds"
     edits={edit @draft}
     key={1}
     on.submit={
@@ -31,48 +35,22 @@ view NewWorkaround() at "/workarounds/new" in Shell {
       router.push("/workarounds/{Int(id)}")
     }
   >
-    <Fields
-      draft={edit @draft}
-      choices={@choices}
-      bugs_added={@bugs_added}
-      on.new_bug={@is_adding_bug = true}
-    />
     <drafts.Autosave name="new workaround"/>
-    <footer>
-      <button class="primary">"Record workaround"</button>
-      <button
-        type="button"
-        on.click={
-          form.reset()
-          router.push("/workarounds")
-        }
-      >
-        "Cancel"
-      </button>
-    </footer>
-  </form>
-  if @is_adding_bug {
-    <NewBugDialog
-      on.add={
-        @draft.bug_ids.push(Draft.of(value))
-        @bugs_added += 1
-      }
-      on.close={@is_adding_bug = false}
-    />
-  }
+  </WorkaroundForm>
 }
 
 view EditWorkaround(id: WorkaroundId) at "/workarounds/{id}/edit" in Shell {
   live record = await Server.workarounds.get(id)
   live choices = await Server.bugs.choices()
   var draft = Draft.of(@record.details)
-  var is_adding_bug = false
-  var bugs_added = 0
 
   <title>"Edit {tag(id)}"</title>
   <h1>"Edit {tag(id)}"</h1>
-  <form
-    class="long-form"
+  <WorkaroundForm
+    draft={edit @draft}
+    choices={@choices}
+    save_label="Save"
+    cancel_to="/workarounds/{Int(id)}"
     edits={edit @draft}
     key={Int(id)}
     on.submit={
@@ -80,20 +58,38 @@ view EditWorkaround(id: WorkaroundId) at "/workarounds/{id}/edit" in Shell {
       router.push("/workarounds/{Int(id)}")
     }
   >
-    <Fields
-      draft={edit @draft}
-      choices={@choices}
-      bugs_added={@bugs_added}
-      on.new_bug={@is_adding_bug = true}
-    />
     <drafts.Autosave name="workaround {Int(id)}"/>
+  </WorkaroundForm>
+}
+
+// `children` go between the fields and the buttons.
+view WorkaroundForm(
+  edit draft: Draft<Details>,
+  choices: BugChoices,
+  save_label: Str,
+  cancel_to: Href,
+  children: view(),
+  ...form,
+) {
+  var is_adding_bug = false
+  var newest_bug: BugId? = none
+
+  <form class="long-form" ...>
+    <Fields draft={edit @draft}>
+      // A new bug ends the search, and only a new key clears a MultiSelect's text.
+      <BugPicker key={@newest_bug} chosen={edit @draft.bug_ids} choices={choices}/>
+      <button type="button" on.click={@is_adding_bug = true}>
+        <Icon name={icons.plus}/>"New bug"
+      </button>
+    </Fields>
+    children()
     <footer>
-      <button class="primary">"Save"</button>
+      <button class="primary">{save_label}</button>
       <button
         type="button"
         on.click={
           form.reset()
-          router.push("/workarounds/{Int(id)}")
+          router.push(cancel_to)
         }
       >
         "Cancel"
@@ -104,15 +100,15 @@ view EditWorkaround(id: WorkaroundId) at "/workarounds/{id}/edit" in Shell {
     <NewBugDialog
       on.add={
         @draft.bug_ids.push(Draft.of(value))
-        @bugs_added += 1
+        @newest_bug = value
       }
       on.close={@is_adding_bug = false}
     />
   }
 }
 
-// `bugs_added` counts those that "New bug" has added, each of which ends the search.
-view Fields(edit draft: Draft<Details>, choices: BugChoices, bugs_added: Int, on.new_bug) {
+// `children` are the controls for "Bugs behind it".
+view Fields(edit draft: Draft<Details>, children: view()) {
   <Field
     label="What it does"
     value={edit @draft.title}
@@ -129,10 +125,7 @@ view Fields(edit draft: Draft<Details>, choices: BugChoices, bugs_added: Int, on
   />
   <div class="field">
     <label for="bugs">"Bugs behind it"</label>
-    <div class="picker">
-      <BugPicker key={bugs_added} chosen={edit @draft.bug_ids} choices={choices}/>
-      <button type="button" on.click={on.new_bug()}><Icon name={icons.plus}/>"New bug"</button>
-    </div>
+    <div class="picker">children()</div>
     <small>"It can be removed once all of these are fixed in the versions we use."</small>
   </div>
   <div>
