@@ -77,7 +77,7 @@ view LibrariesScreen() at "/libraries" in Shell {
 
 view BestUpgrade(best: Upgrade?) {
   if best is some(upgrade) {
-    <a class="badge success" href="/planner?versions={plan.of_moves([upgrade.move])}">
+    <a class="badge success" href={plan.address([upgrade.move])}>
       "{upgrade.move.to} frees {upgrade.freed}"
     </a>
   } else {

@@ -134,7 +134,7 @@ view UpgradeLink(upgrade: Upgrade) {
     class="badge"
     class.success={freed > 0 and brought_back == 0}
     class.danger={brought_back > 0}
-    href="/planner?versions={plan.of_moves([upgrade.move])}"
+    href={plan.address([upgrade.move])}
   >
     match (freed, brought_back) {
       (0, 0) => "Preview"
@@ -178,9 +178,7 @@ view FixIcon(fix: Fix?, in_use: Version?) {
 }
 
 view TryForm(library: Library, is_maintainer: Bool) {
-  fn open_preview(to: Version) {
-    router.push("/planner?versions={plan.of_moves([Move { library, to }])}")
-  }
+  fn open_preview(to: Version) { router.push(plan.address([Move { library, to }])) }
 
   <form class="card" on.submit={open_preview(form)}>
     <Field

@@ -126,7 +126,7 @@ view Upgrades(listed: [Library], known_bugs: [Bug], register: [Workaround]) {
             <span class="badge success">"frees {upgrade.freed}"</span>
             <a
               class="button"
-              href="/planner?versions={plan.of_moves([upgrade.move])}"
+              href={plan.address([upgrade.move])}
               aria-label="Preview {library.name}"
             >
               "Preview"

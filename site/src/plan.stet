@@ -27,6 +27,9 @@ pub fn of_moves(moves: [Move]) -> Text {
   moves.map(move => "{Int(move.library.id)}:{move.to}").join(" ")
 }
 
+// The planner, with these moves already typed in.
+pub fn address(moves: [Move]) -> Href { "/planner?versions={of_moves(moves)}" }
+
 // Like a form's field, it ignores any kind of space around the version.
 pub fn version_for(plan: Str, id: LibraryId) -> Version? {
   Version.read(unicode.trim(typed_for(plan, id)))

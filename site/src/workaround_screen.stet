@@ -60,7 +60,7 @@ view Verdict(workaround: Workaround) {
     <StandingIcon standing={@standing}/>
     <div class="titled"><b>{@standing.label}</b> <p>{advice(workaround)}</p></div>
     if not @upgrades.is_empty() {
-      <a class="button" href="/planner?versions={plan.of_moves(@upgrades)}">
+      <a class="button" href={plan.address(@upgrades)}>
         <Icon name={icons.telescope}/>"Preview the upgrade"
       </a>
     }
