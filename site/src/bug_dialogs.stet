@@ -7,6 +7,7 @@ import widgets/combobox
 import widgets/dialog
 import ../../share/fix { TypedFix, in_words, max_fixes }
 import ../../share/register { Bug, BugDetails, BugId, Library, LibraryName }
+import ../../share/workaround { Workaround }
 import ../../src/bugs
 import ../../src/libraries
 import ./layout { Field }
@@ -39,7 +40,26 @@ pub view NewBugDialog(library: Library? = none, on.add: BugId, on.close) {
   </dialog.AlertDialog>
 }
 
-pub view EditBugDialog(bug: Bug, may_delete: Bool, on.close) {
+// Which bug a screen is editing. `known_bugs` has them all, so that the dialog stays if a teammate
+// moves its bug off the screen. Without the `register`, it doesn't offer to delete one.
+pub helper bug_editor(known_bugs: [Bug], register: [Workaround]? = none) {
+  var id: BugId? = none
+  pub live bug: Bug? = known_bugs.first_where(it => it.id == @id)
+
+  pub live may_delete =
+    @id is some(id) and register is some(all) and not all.any(it => it.has_bug(id))
+
+  pub fn open(bug_id: BugId) { @id = bug_id }
+  pub fn close() { @id = none }
+}
+
+pub view EditBugDialog(editor: bug_editor) {
+  bug = editor.bug else return
+
+  <BugDialog key={Int(bug.id)} bug={bug} may_delete={editor.may_delete} on.close={editor.close()}/>
+}
+
+view BugDialog(bug: Bug, may_delete: Bool, on.close) {
   var draft = Draft.of(bug.details()).preset((edit new) => {
     if bug.status() is :open and bug.fixes.size < max_fixes { _ = new.fixes.add() }
   })

@@ -2,12 +2,12 @@
 import fields
 import icons { Icon }
 import extra/data_table { DataTable, FilterOption }
-import ../../share/register { Bug, BugId, BugStatus }
+import ../../share/register { Bug, BugStatus }
 import ../../share/workaround { Workaround, tag }
 import ../../src/bugs
 import ../../src/workarounds
 import ./badges { BugBadge, VersionText }
-import ./bug_dialogs { EditBugDialog, NewBugDialog }
+import ./bug_dialogs { EditBugDialog, NewBugDialog, bug_editor }
 import ./bug_parts { EditBugButton, FixList, IssueLink }
 import ./layout { Shell }
 
@@ -34,8 +34,8 @@ view BugsScreen() at "/bugs" in Shell {
   live rows = @listed.map(bug => Row { bug, library: bug.library.name, status: bug.status() })
   live table =
     data_table.table(@rows, row => "{Int(row.bug.id)}", columns(), default_sort: "status,library")
+  live editor = bug_editor(@listed, @register)
   var is_adding = false
-  var editing_id: BugId? = none
 
   <title>"Bugs"</title>
   <header>
@@ -59,19 +59,12 @@ view BugsScreen() at "/bugs" in Shell {
           <FixList fixes={row.bug.fixes}/>
         }
         "status" => <BugBadge status={row.status}/>
-        else => <EditBugButton bug={row.bug} on.click={@editing_id = row.bug.id}/>
+        else => <EditBugButton bug={row.bug} on.click={@editor.open(row.bug.id)}/>
       }
     }
   </DataTable>
   if @is_adding { <NewBugDialog on.add={} on.close={@is_adding = false}/> }
-  if @listed.first_where(it => it.id == @editing_id) is some(bug) {
-    <EditBugDialog
-      key={Int(bug.id)}
-      bug={bug}
-      may_delete={not @register.any(it => it.has_bug(bug.id))}
-      on.close={@editing_id = none}
-    />
-  }
+  <EditBugDialog editor={@editor}/>
 }
 
 view BugTitle(bug: Bug, register: [Workaround]) {

@@ -12,7 +12,7 @@ import ../../src/bugs
 import ../../src/libraries
 import ../../src/workarounds
 import ./badges { BugIcon, StandingBadge }
-import ./bug_dialogs { EditBugDialog, NewBugDialog }
+import ./bug_dialogs { EditBugDialog, NewBugDialog, bug_editor }
 import ./bug_parts { EditBugButton, IssueLink }
 import ./layout { Field, Shell }
 import ./library_actions { LibraryActions }
@@ -25,8 +25,8 @@ view LibraryScreen(id: LibraryId) at "/libraries/{id}" in Shell {
   live is_maintainer = await Server.account.is_maintainer()
   live own_bugs = @known_bugs.filter(bug => bug.library.id == id)
   live forced = @register.filter(it => it.depends_on(id)).sorted_by(it => Int(it.standing()))
+  live editor = bug_editor(@known_bugs, @register)
   var is_adding_bug = false
-  var editing_id: BugId? = none
 
   <title>{@library.name}</title>
   <header>
@@ -57,7 +57,7 @@ view LibraryScreen(id: LibraryId) at "/libraries/{id}" in Shell {
           library={@library}
           own_bugs={@own_bugs}
           forced={@forced}
-          on.edit={@editing_id = value}
+          on.edit={@editor.open(value)}
         />
       }
     </section>
@@ -69,16 +69,7 @@ view LibraryScreen(id: LibraryId) at "/libraries/{id}" in Shell {
   if @is_adding_bug {
     <NewBugDialog key={Int(id)} library={@library} on.add={} on.close={@is_adding_bug = false}/>
   }
-
-  // The dialog stays if a teammate moves its bug to another library.
-  if @known_bugs.first_where(it => it.id == @editing_id) is some(bug) {
-    <EditBugDialog
-      key={Int(bug.id)}
-      bug={bug}
-      may_delete={not @register.any(it => it.has_bug(bug.id))}
-      on.close={@editing_id = none}
-    />
-  }
+  <EditBugDialog editor={@editor}/>
 }
 
 view Ladder(library: Library, own_bugs: [Bug], forced: [Workaround], on.edit: BugId) {

@@ -7,13 +7,13 @@ import extra/code_view
 import widgets/dialog
 import widgets/toasts
 import ../../share/preview
-import ../../share/register { Bug, BugId }
+import ../../share/register { Bug }
 import ../../share/workaround { Details, Workaround, WorkaroundId, tag }
 import ../../src/bugs
 import ../../src/history
 import ../../src/workarounds
 import ./badges { StandingIcon, tone_of }
-import ./bug_dialogs { EditBugDialog }
+import ./bug_dialogs { EditBugDialog, bug_editor }
 import ./bug_parts { BugRow }
 import ./layout { Shell }
 import ./plan
@@ -89,19 +89,16 @@ fn advice(workaround: Workaround) -> Text {
 }
 
 view Causes(behind: [Bug], known_bugs: [Bug]) {
-  var editing_id: BugId? = none
+  // This screen has to open even when the register is too large to send.
+  live editor = bug_editor(known_bugs, register: none)
 
   <section>
     <h2>"Bugs behind it"</h2>
     <ul class="list causes">
-      for bug in behind { <BugRow bug={bug} on.edit={@editing_id = bug.id}/> }
+      for bug in behind { <BugRow bug={bug} on.edit={@editor.open(bug.id)}/> }
     </ul>
   </section>
-
-  // The dialog stays if a teammate takes its bug off this workaround.
-  if known_bugs.first_where(it => it.id == @editing_id) is some(bug) {
-    <EditBugDialog key={Int(bug.id)} bug={bug} may_delete={false} on.close={@editing_id = none}/>
-  }
+  <EditBugDialog editor={@editor}/>
 }
 
 view Description(details: Details) {
