@@ -14,9 +14,11 @@ import ./layout { Field }
 import ./merging { MergeButton }
 
 pub view NewBugDialog(library: Library? = none, on.add: BugId, on.close) {
-  var filled_in = library
+  // A preset follows what it reads. If it took up a rename, LibraryField would take the new name
+  // for one that was typed, and send no number.
+  var library_at_start = library
   var draft = Draft<BugDetails>.blank().preset((edit new) => {
-    if @filled_in is some(given) { new.library.set(given.name) }
+    if @library_at_start is some(it) { new.library.set(it.name) }
     _ = new.fixes.add()
   })
 
@@ -31,7 +33,7 @@ pub view NewBugDialog(library: Library? = none, on.add: BugId, on.close) {
       }
     >
       <h2>"Record a bug"</h2>
-      <BugFields draft={edit @draft} filled_in={@filled_in} starts_at_fix={false}/>
+      <BugFields draft={edit @draft} library_at_start={@library_at_start} starts_at_fix={false}/>
       <footer>
         <button class="primary">"Record bug"</button>
         <button type="button" on.click={on.close()}>"Cancel"</button>
@@ -115,8 +117,12 @@ view BugDialog(bug: Bug, may_delete: Bool, on.close) {
   </dialog.AlertDialog>
 }
 
-view BugFields(edit draft: Draft<BugDetails>, filled_in: Library? = none, starts_at_fix: Bool) {
-  <LibraryField name={edit @draft.library} filled_in={filled_in}/>
+view BugFields(
+  edit draft: Draft<BugDetails>,
+  library_at_start: Library? = none,
+  starts_at_fix: Bool,
+) {
+  <LibraryField name={edit @draft.library} library_at_start={library_at_start}/>
   <Field label="What goes wrong" value={edit @draft.title} required autocomplete="off"/>
   <Field
     label="Link to the issue"
@@ -187,34 +193,37 @@ view FixFields(edit rows: Draft<List<TypedFix>>, starts_here: Bool) {
 
 // A library that's filled in or picked is sent by its number, since its name may change. One that
 // an edit begins with needs none, since the form follows its name as it does any saved value.
-view LibraryField(edit name: Draft<LibraryName>, filled_in: Library?) {
+view LibraryField(edit name: Draft<LibraryName>, library_at_start: Library?) {
   live listed = Server.libraries.list()
-  var chosen = filled_in
+  var library = library_at_start
 
-  // A teammate's move of the bug can replace the name that was chosen.
-  live meant = if @chosen?.name == @name.text() { @chosen?.id } else { none }
-  live text = Text((@listed else []).first_where(it => it.id == @meant)?.name else @name.text())
+  // A teammate's move of the bug can put another library's name in the draft.
+  live library_id = if @library?.name == @name.text() { @library?.id } else { none }
+  live text =
+    Text((@listed else []).first_where(it => it.id == @library_id)?.name else @name.text())
   live matches = (@listed else []).filter(it => text_search.contains(it.name, @text))
 
-  fn enter(typed: Str, library: Library?) {
+  fn enter(typed: Str, picked: Library?) {
     editing.enter(edit @name, typed)
-    @chosen = library
+    @library = picked
   }
 
   <div class="field">
     <label for="bug-library">"Library"</label>
-    <input type="hidden" name="library_id" value={@meant}/>
+    <input type="hidden" name="library_id" value={@library_id}/>
     <combobox.Combobox
       id="bug-library"
       text={@text}
       options={@matches}
-      no_options={if @meant is none { "It isn't listed yet, so it will be added." } else { "" }}
+      no_options={
+        if @library_id is none { "It isn't listed yet, so it will be added." } else { "" }
+      }
       form-part={edit @name}
       required
       on.input={enter(value, none)}
       on.pick={enter(value.name, value)}
     >
-      view row(library) { {library.name} }
+      view row(option) { {option.name} }
     </combobox.Combobox>
   </div>
 }

@@ -47,6 +47,20 @@ test "a bug goes into the library that was filled in or picked, whatever it's no
   })
 }
 
+test "a library that's filled in is still the one that's meant if it's renamed before any typing" {
+  play(() => {
+    (ann, max) = (developer("ann"), maintainer())
+    _ = add_react_bugs(ann)
+    tab = ann.open_tab("/libraries/1")
+    tab.click("Record a bug")
+    rename(max, LibraryId(1), "react-dom")
+    wait(20s)
+    tab.type("What goes wrong", "D")
+    click_just_before(tab, "Record bug", () => rename(max, LibraryId(1), "preact"))
+    expect bug_titled(ann, "D").library.name == "preact" and library_names(ann) == ["preact"]
+  })
+}
+
 test "a bug isn't saved if the library that was picked has been deleted, unless its name is then typed" {
   play(() => {
     (ann, max) = (developer("ann"), maintainer())
