@@ -6,7 +6,6 @@ import ../share/entry { Entry }
 import ../share/helpers { typed }
 import ../share/register { Bug, BugDetails, BugId, Library, Title }
 import ../share/workaround { Details, Workaround }
-import ./bugs
 import ./helpers/accounts { developer, maintainer }
 import ./helpers/records {
   add_bug, add_react_bugs, add_workaround, as_seen, bug_titled, causes, entries, library_named,
