@@ -3,10 +3,10 @@ part merging
 
 import calls { Edit, Seen }
 import server/backend { Tx, User }
-import ../share/entry { Topic }
-import ../share/fix { from_typed, in_words }
+import ../share/fix { from_typed }
 import ../share/register { Bug, BugDetails, BugId, Library, LibraryId, Merge }
 import ../share/workaround { WorkaroundId, tag }
+import ./bug_wording
 import ./history
 import ./libraries
 import ./spelling { as_read, name_key }
@@ -38,9 +38,7 @@ export mutation add(
   bug = to_save(edit db, viewer, details, library_id)
   check_is_new(db.bugs_in(viewer, bug.library_id), details, none)
   id = db.add_bug(bug)
-  saved = db.bug(viewer, id)
-  ending = if saved.fixes.is_empty() { "" } else { ", fixed in {in_words(saved.fixes)}" }
-  history.note(edit db, tx, :bug, "recorded {describe(saved)}{ending}")
+  history.note(edit db, tx, :bug, bug_wording.recorded(db.bug(viewer, id)))
   id
 }
 
@@ -64,7 +62,7 @@ export mutation update(
 
   saved = db.bug(viewer, id)
   if saved != was {
-    (topic, text) = describe_edit(was, saved)
+    (topic, text) = bug_wording.edited(was, saved)
     history.note_with_effects(edit db, tx, viewer, topic, text, needs)
   }
 
@@ -80,7 +78,7 @@ export mutation delete(user: User, edit db: State, edit tx: Tx, seen: Seen<Bug>)
   }
 
   db.delete_bug(bug.id)
-  history.note(edit db, tx, :bug, "deleted {describe(bug)}")
+  history.note(edit db, tx, :bug, bug_wording.deleted(bug))
 }
 
 fn to_save(edit db: State, viewer: Viewer, details: BugDetails, meant: LibraryId?) -> SavedBug {
@@ -115,27 +113,4 @@ fn check_is_new(in_library: [Bug], details: BugDetails, edited: BugId?) {
   if same_link.first() is some(other) and not same_link.any(bug => bug.id == edited) {
     fail calls.invalid("That issue is already recorded, as “{other.title}”.", field: "link")
   }
-}
-
-fn describe(bug: Bug) -> Text { "the {bug.library.name} bug “{bug.title}”" }
-
-fn describe_edit(was: Bug, bug: Bug) -> (Topic, Text) {
-  has_new_fixes = bug.fixes != was.fixes
-  if bug.library.id != was.library.id {
-    moved = "moved {describe(was)} to {bug.library.name}"
-    return (:bug, if has_new_fixes { "{moved}, and {describe_fixes(bug)}" } else { moved })
-  }
-
-  if not has_new_fixes { return (:bug, "edited {describe(bug)}") }
-  (if bug.fixes.is_empty() { :bug } else { :fix }, describe_fixes(bug))
-}
-
-fn describe_fixes(bug: Bug) -> Text {
-  name = bug.library.name
-  if bug.fixes.is_empty() {
-    return "noted that {name} has no fix for “{bug.title}” after all"
-  }
-
-  verb = if bug.fixes.size == 1 { "fixes" } else { "fix" }
-  "noted that {name} {in_words(bug.fixes)} {verb} “{bug.title}”"
 }

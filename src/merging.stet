@@ -47,7 +47,7 @@ export mutation merge(
 
   needs = db.needs(viewer, it => it.has_bug(duplicate.id))
   db.merge_bug(duplicate.id, kept.id)
-  text = "merged {describe(duplicate)} into “{kept.title}”"
+  text = bug_wording.merged(duplicate, kept)
   history.note_with_effects(edit db, tx, viewer, :merge, text, needs)
 }
 
