@@ -151,26 +151,32 @@ pub fn State.all_workarounds(self, _viewer: Viewer) -> List<Workaround> {
   @workarounds.all().reversed().map(row => @shown_workaround(row.key(), row.value()))
 }
 
-// Whether each of the wanted workarounds is needed, newest first. It holds one's bugs at a time.
-pub fn State.needs(
+// A workaround that a change is about to concern. It's taken down beforehand, so that the history
+// can say what the change did to it.
+pub data Concerned { id: WorkaroundId, was_needed: Bool }
+
+// The newest comes first. This holds just one workaround's bugs at a time.
+pub fn State.concerned_workarounds(
   self,
   _viewer: Viewer,
-  is_wanted: fn(Workaround) -> Bool,
-) -> List<(WorkaroundId, Bool)> {
-  claim every it in result { @has_workaround(it.0) }
+  is_concerned: fn(Workaround) -> Bool,
+) -> List<Concerned> {
+  claim every it in result { @has_workaround(it.id) }
 
   // It has looked up every workaround's bugs, so none is missing.
   claim every id: WorkaroundId {
     every bug_id: BugId { not @is_behind(bug_id, id) or @bugs.row(bug_id) is not none }
   }
 
-  var found = List<(WorkaroundId, Bool)>()
+  var concerned = List<Concerned>()
   for row in @workarounds.all().reversed() {
     shown = @shown_workaround(row.key(), row.value())
-    if is_wanted(shown) { found.push((shown.id, shown.is_needed())) }
+    if is_concerned(shown) {
+      concerned.push(Concerned { id: shown.id, was_needed: shown.is_needed() })
+    }
   }
 
-  found
+  concerned
 }
 
 pub fn State.count_needed_again(self, _viewer: Viewer) -> Int {

@@ -54,7 +54,8 @@ export mutation update(
   claim if succeeds and library_id is some(meant) { db.has_put_bug_in(id, meant, old db) }
 
   viewer = Viewer(user)
-  (was, needs) = (db.bug(viewer, id), db.needs(viewer, it => it.has_bug(id)))
+  was = db.bug(viewer, id)
+  concerned = db.concerned_workarounds(viewer, it => it.has_bug(id))
   details = change.over(was.details())
   bug = to_save(edit db, viewer, details, library_id)
   check_is_new(db.bugs_in(viewer, bug.library_id), details, id)
@@ -63,7 +64,7 @@ export mutation update(
   saved = db.bug(viewer, id)
   if saved != was {
     (topic, text) = bug_wording.edited(was, saved)
-    history.note_with_effects(edit db, tx, viewer, topic, text, needs)
+    history.note_with_effects(edit db, tx, viewer, topic, text, concerned)
   }
 
   saved.details()

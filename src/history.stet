@@ -3,7 +3,7 @@ import server/backend { Tx, User }
 import ../share/entry { Change, Consequence, Entry, HistoryPage, Topic }
 import ../share/preview
 import ../share/workaround { WorkaroundId, tag }
-import ./state { State, Viewer }
+import ./state { Concerned, State, Viewer }
 
 const page_size = 40
 
@@ -34,26 +34,25 @@ pub fn note_about(
   db.add_entry(tx, Change { topic, text: "{verb} {tag(id)} “{title}”{ending}", subject: id }, [id])
 }
 
-// For a merge, or a change to a bug or a version. `before` has each workaround that it concerns,
-// and whether that was needed.
+// For a merge, or a change to a bug or a version, once it has been made.
 pub fn note_with_effects(
   edit db: State,
   tx: Tx,
   viewer: Viewer,
   topic: Topic,
   text: Str,
-  before: [(WorkaroundId, Bool)],
+  concerned: [Concerned],
 ) {
   claim db.has_same_register(old db)
-  claim if (every earlier in before { (old db).has_workaround(earlier.0) }) { succeeds }
+  claim if (every it in concerned { (old db).has_workaround(it.id) }) { succeeds }
 
   var change = Change { topic, text }
-  for (id, was_needed) in before {
-    current = db.workaround(viewer, id)
+  for it in concerned {
+    current = db.workaround(viewer, it.id)
     is_removed = current.removal is not none
-    effect = preview.effect(is_removed, was_needed, current.is_needed()) else continue
-    change.consequences.push(Consequence { id, title: current.title, effect })
+    effect = preview.effect(is_removed, it.was_needed, current.is_needed()) else continue
+    change.consequences.push(Consequence { id: it.id, title: current.title, effect })
   }
 
-  db.add_entry(tx, change, before.map(it => it.0))
+  db.add_entry(tx, change, concerned.map(it => it.id))
 }

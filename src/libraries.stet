@@ -72,16 +72,11 @@ export mutation set_versions(user: User, edit db: State, edit tx: Tx, moves: Lis
   changes = moves.filter(move => move.library.in_use != move.to)
   if changes.is_empty() { return }
 
-  needs = db.needs(viewer, it => changes.any(move => it.depends_on(move.library.id)))
+  concerned =
+    db.concerned_workarounds(viewer, it => changes.any(move => it.depends_on(move.library.id)))
   db.put_versions(changes)
-  history.note_with_effects(
-    edit db,
-    tx,
-    viewer,
-    :version,
-    as_sentence(changes.map(describe)),
-    needs,
-  )
+  text = as_sentence(changes.map(describe))
+  history.note_with_effects(edit db, tx, viewer, :version, text, concerned)
 }
 
 fn check_are_current(db: State, viewer: Viewer, moves: [Move]) {

@@ -45,10 +45,10 @@ export mutation merge(
 
   if merge_obstacle(db, viewer, duplicate.id) is some(reason) { fail calls.invalid(reason) }
 
-  needs = db.needs(viewer, it => it.has_bug(duplicate.id))
+  concerned = db.concerned_workarounds(viewer, it => it.has_bug(duplicate.id))
   db.merge_bug(duplicate.id, kept.id)
   text = bug_wording.merged(duplicate, kept)
-  history.note_with_effects(edit db, tx, viewer, :merge, text, needs)
+  history.note_with_effects(edit db, tx, viewer, :merge, text, concerned)
 }
 
 fn unedited_bug(db: State, viewer: Viewer, seen: Seen<Bug>) -> Bug {
