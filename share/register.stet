@@ -35,7 +35,9 @@ pub data Bug { key id: BugId, library: Library, title: Title, link: Link?, fixes
 // The duplicate was deleted, and the kept bug has stood for it since.
 pub data Merge { duplicate: BugId, kept: BugId } where duplicate != kept
 
-// What a person types about a bug. Naming a library that isn't listed yet lists it.
+// What a person types about a bug. A library's name that isn't listed yet lists it, unless the
+// number of a library that was picked or filled in is sent as well. The bug then goes into that
+// one.
 pub data BugDetails {
   library: LibraryName,
   title: Title,

@@ -25,7 +25,7 @@ pub data Details {
   where 1 <= bug_ids.size <= 50, "Choose the bugs that make it necessary, up to 50.",
     code.char_count() <= 5_000, "Keep the code to 5,000 characters."
 
-// The location without a line number, as "src/app.ts" is for "src/app.ts:40".
+// The location up to its first colon, as "src/app.ts" is for "src/app.ts:40".
 pub fn Details.file(self) -> Str { @location.cut(':').0.trim() }
 
 // The kept bug takes the duplicate's place, unless it has a place of its own.
@@ -70,7 +70,7 @@ spec fn heir(id: BugId, merges: [Merge]) -> BugId {
   if earlier == last.duplicate { last.kept } else { earlier }
 }
 
-// Its number goes up whenever the workaround is edited, removed or put back.
+// Its number goes up whenever the workaround is edited, moved by a merge, removed or put back.
 pub data Revision { id: WorkaroundId, number: Int }
 
 // A commit or a pull request, which is what to revert if the workaround is needed again.

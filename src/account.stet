@@ -20,7 +20,7 @@ pub fn set_name(edit db: State, user_id: Str, name: UserName, field: Str? = none
     fail calls.invalid("Someone else on the team has that name.", field: field)
   }
 
-  db.names.put(user_id, name)
+  db.put_name(user_id, name)
 }
 
 export query is_maintainer(user: User) -> Bool { roles.with_rank(user.role) is :maintainer }

@@ -21,7 +21,7 @@ pub fn add_first_maintainer() {
     database,
     Role.maintainer.rank(),
     (draft, first) => {
-      draft.state.names.insert(first.id, spare_name(draft.state, first.id))
+      draft.state.put_name(first.id, spare_name(draft.state, first.id))
     },
   )
 }
@@ -117,6 +117,6 @@ fn withdraw_invitations_from(staff: Staff, edit db: State, edit tx: Tx, sender_i
 // Removes someone who hasn't accepted, which ends their link and frees their name and address.
 fn withdraw_invitation(staff: Staff, edit db: State, edit tx: Tx, id: Str) {
   members.withdraw_invitation(edit tx, id, members.as_staff(staff), database)
-  db.names.remove(id)
+  db.delete_name(id)
   db.delete_invitation(id)
 }

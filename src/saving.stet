@@ -1,6 +1,9 @@
 // The only ways to change the tables. The mutations decide whether to, and rules.stet checks them.
 part of state
 
+pub fn State.put_name(edit self, user_id: Str, name: UserName) { @names.put(user_id, name) }
+pub fn State.delete_name(edit self, user_id: Str) { @names.remove(user_id) }
+
 pub fn State.put_invitation(edit self, tx: Tx, invitee_id: Str) {
   @invitations.put(invitee_id, SavedInvitation { sender_id: tx.user_id })
 }

@@ -112,7 +112,7 @@ EntryIndexes is store.Indexes<Int, SavedEntry> {
 
 pub type State {
   // by user id
-  pub names: store.Table<Text, UserName, store.InMemory, NameIndexes> = store.Table(),
+  names: store.Table<Text, UserName, store.InMemory, NameIndexes> = store.Table(),
 
   // The unaccepted ones, by the invitee's id. One from before senders were recorded has no row.
   invitations: store.Table<Text, SavedInvitation, store.InMemory, InvitationIndexes> =
