@@ -1,5 +1,6 @@
 // A bug's fixes, each of which covers a run of its library's versions.
 import ./version { Version }
+import ./wording { joined }
 
 pub const max_fixes = 10
 
@@ -51,8 +52,7 @@ pub fn next_fix(fixes: [Fix], in_use: Version?) -> read Fix? {
 pub fn in_words(fixes: [Fix]) -> Text {
   require not fixes.is_empty()
 
-  (words, last) = (fixes.map(fix => fix.text()), fixes.size - 1)
-  if last == 0 { words[0] } else { "{words[..last].join(", ")}, and {words[last]}" }
+  joined(fixes.map(fix => fix.text()))
 }
 
 // If two fixes share any version, they share the one at which the later starts.

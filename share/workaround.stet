@@ -95,15 +95,7 @@ pub fn Workaround.depends_on(self, id: LibraryId) -> Bool { @bugs.any(bug => bug
 
 pub fn Workaround.has_bug(self, id: BugId) -> Bool { @bugs.any(bug => bug.id == id) }
 
-pub fn Workaround.library_names(self) -> List<Text> {
-  var names = List<Text>()
-  for bug in @bugs {
-    if not names.has(bug.library.name) { names.push(bug.library.name) }
-  }
-
-  names
-}
-
+// Each comes once, in the order of its first bug.
 pub fn Workaround.libraries(self) -> List<Library> {
   claim every bug in @bugs { result.has(bug.library) }
   claim every library in result {

@@ -4,6 +4,7 @@ import unicode
 import server/backend { Tx, User }
 import ../share/register { Library, LibraryId, LibraryName, Move }
 import ../share/version { Version }
+import ../share/wording { joined }
 import ./history
 import ./roles
 import ./state { SavedLibrary, State, Viewer }
@@ -75,7 +76,7 @@ export mutation set_versions(user: User, edit db: State, edit tx: Tx, moves: Lis
   concerned =
     db.concerned_workarounds(viewer, it => changes.any(move => it.depends_on(move.library.id)))
   db.put_versions(changes)
-  text = as_sentence(changes.map(describe))
+  text = joined(changes.map(describe))
   history.note_with_effects(edit db, tx, viewer, :version, text, concerned)
 }
 
@@ -94,13 +95,6 @@ fn check_are_current(db: State, viewer: Viewer, moves: [Move]) {
       )
     }
   }
-}
-
-fn as_sentence(clauses: [Text]) -> Text {
-  require not clauses.is_empty()
-
-  last = clauses.size - 1
-  if last == 0 { clauses[0] } else { "{clauses[..last].join(", ")}, and {clauses[last]}" }
 }
 
 fn describe(move: Move) -> Text {

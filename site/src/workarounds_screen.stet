@@ -26,7 +26,7 @@ fn Row.new(workaround: Workaround) -> Row {
     title: workaround.title,
     location: workaround.location,
     standing: workaround.standing(),
-    libraries: workaround.library_names().join(", "),
+    libraries: workaround.libraries().map(it => Text(it.name)).join(", "),
     author: workaround.author,
   }
 }
